@@ -35,6 +35,19 @@ pub fn Puzzle.of(take letters: List<Char>, take tray: List<Text>, take jobs: Lis
   Puzzle { letters, tray, jobs }
 }
 
+// Takes each job's name and words. The tray is all of those words.
+pub fn Puzzle.from_chants(take letters: List<Char>, chants: [(Text, List<Text>)]) -> Puzzle? {
+  var tray = List<Text>()
+  for word in chants.flat_map(((_, words)) => words) {
+    if not tray.has(word) { tray.push(word) }
+  }
+
+  var jobs = List<Job>()
+  for (name, words) in chants { jobs.push(Job { name, known: try Chant.of(tray, words) }) }
+
+  Puzzle.of(letters, tray, jobs)
+}
+
 // A chant is over as soon as it spells a job, so VET would stop anyone from becoming a VETERAN.
 pub fn names_clash(a: Str, b: Str) -> Bool { a.starts_with(b) or b.starts_with(a) }
 

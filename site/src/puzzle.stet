@@ -43,7 +43,9 @@ pub fn Puzzle.from_chants(take letters: List<Char>, chants: [(Text, List<Text>)]
   }
 
   var jobs = List<Job>()
-  for (name, words) in chants { jobs.push(Job { name, known: try Chant.of(tray, words) }) }
+  for (name, words) in chants {
+    jobs.push(Job { name, known: try Chant.of(copy tray, words) })
+  }
 
   Puzzle.of(letters, tray, jobs)
 }

@@ -74,11 +74,21 @@ pub fn Ring.count(self, length: Size) -> List<Int> {
 pub fn Ring.count_out(edit self, length: Size) -> List<Int> {
   claim result == (old self).count(length)
   claim @size == old @size
+  claim if old @out.size < @size { result.size == length }
   claim if result.last() is some(last) { @out == old @out + [last] } else { @out == old @out }
 
+  proof has_room(self)
   counted = @count(length)
   if counted.last() is some(last) { @out.push(last) }
   counted
+}
+
+proof fn has_room(ring: Ring) {
+  claim if (every place in 0..ring.size { ring.out.has(place) }) { ring.out.size >= ring.size }
+
+  if (every place in 0..ring.size { ring.out.has(place) }) {
+    pigeonhole(range_list(0, ring.size), place => place, ring.out)
+  }
 }
 
 // The places that are still in, in the order that the next word will count them.

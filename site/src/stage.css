@@ -1,0 +1,14 @@
+.stage { display: block; width: 100%; max-height: max(26rem, 100dvh - 10.5rem); }
+
+.start { stroke: var(--chalk); stroke-width: 4; }
+.steps { fill: var(--faint); font-size: 17px; font-weight: 700; text-anchor: middle; dominant-baseline: central; }
+
+.place circle { stroke: currentColor; stroke-width: 3; fill: currentColor; fill-opacity: 0.1; transition: opacity 0.4s, fill-opacity 0.35s; }
+.place.out circle { opacity: 0.3; fill-opacity: 0; stroke-dasharray: 3 10; }
+
+.letter { transition: transform 0.6s cubic-bezier(0.5, -0.25, 0.5, 1.15); }
+.spin { transition: rotate 0.6s; }
+.out .spin { rotate: 1turn; }
+
+.slot { color: rgb(255 255 255 / 0.22); }
+.slot > path { stroke: var(--faint); stroke-width: 3; }

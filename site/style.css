@@ -32,6 +32,19 @@ body, .playground { background: none; color: var(--chalk); }
 .chalk-3 { color: var(--lilac); }
 .chalk-4 { color: var(--yellow); }
 
+.tone-0 { --tone: var(--chalk); }
+.tone-1 { --tone: var(--pink); }
+.tone-2 { --tone: var(--blue); }
+.tone-3 { --tone: var(--mint); }
+.tone-4 { --tone: var(--lilac); }
+
+h2 { margin: 0 0 0.5rem; font-size: 1.05rem; }
+
+button { height: auto; min-height: 2.5rem; border: 2px solid rgb(255 255 255 / 0.4); border-radius: var(--wobbly); background: none; box-shadow: none; color: inherit; }
+button:where(:enabled:hover) { background: rgb(255 255 255 / 0.1); }
+button.primary { border-color: var(--yellow); background: var(--yellow); color: var(--asphalt); font-weight: 700; }
+button.ghost { border-color: transparent; }
+
 @media (prefers-reduced-motion: reduce) {
   * { animation: none !important; transition: none !important; }
 }

@@ -2,3 +2,19 @@
 
 header { display: flex; flex-wrap: wrap; align-items: center; justify-content: space-between; gap: 0.5rem 1.5rem; }
 h1 { width: 21rem; margin: 0; line-height: 0; }
+
+.board {
+  display: grid;
+  grid-template: "ground wishes" auto "ground desk" 1fr / minmax(0, 1fr) minmax(0, 1.05fr);
+  gap: 1rem 2.5rem;
+  padding-block-start: 1.25rem;
+}
+.wishes { grid-area: wishes; }
+.ground { grid-area: ground; }
+.desk { grid-area: desk; display: grid; grid-template-columns: minmax(0, 1fr); align-content: start; gap: 1.1rem; }
+
+@media (max-width: 56rem) {
+  .playground { max-width: 40rem; padding: 0.5rem 0.75rem 1.5rem; }
+  .board { grid-template: "wishes" "ground" "desk" / minmax(0, 1fr); gap: 0.5rem; padding-block-start: 0.6rem; }
+  .desk { gap: 0.75rem; }
+}

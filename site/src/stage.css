@@ -12,3 +12,11 @@
 
 .slot { color: rgb(255 255 255 / 0.22); }
 .slot > path { stroke: var(--faint); stroke-width: 3; }
+
+.wrong .letter { color: var(--faint); }
+.wrong .strike { stroke: var(--pink); stroke-width: 3; }
+
+@media (max-width: 56rem) {
+  .stage { max-height: max(18rem, 42dvh); }
+  .steps { font-size: 23px; }
+}

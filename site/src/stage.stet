@@ -1,7 +1,7 @@
 // The chalk circle, and the line under it where the letters fall.
 import math { tau }
 import ./chalk { Glyph }
-import ./puzzle { fallen }
+import ./game
 import ./ring { Ring }
 
 const ring_radius = 208.0
@@ -17,43 +17,54 @@ fn on_ring(place: Int, size: Size, radius: F64) -> Point {
   Point { x: (radius * angle.sin()).round(), y: (-radius * angle.cos()).round() }
 }
 
-fn slot_width(slots: Int) -> F64 { min(widest_slot, line_width / F64(slots)) }
+live letters = game.circle.puzzle.letters
+live slots = max(game.goal.size, game.ring.out.size)
+live slot_width = min(widest_slot, line_width / F64(@slots))
 
-fn on_line(slot: Int, slots: Int) -> Point {
-  Point { x: (F64(slot) - F64(slots - 1) / 2.0) * slot_width(slots), y: line_y }
+fn on_line(slot: Int) -> Point {
+  Point { x: (F64(slot) - F64(@slots - 1) / 2.0) * @slot_width, y: line_y }
 }
 
-// `goal` is written faintly on the line, for the letters to land on.
-pub view Stage(letters: [Char], ring: Ring, goal: Str) {
-  live slots = max(goal.size, ring.out.size)
-  live standing = ring.standing().map(place => "{letters[place]}").join(" ")
-  live out = if ring.out.is_empty() { "none" } else { fallen(letters, ring) }
+pub view Stage() {
+  live standing = game.ring.standing().map(place => "{@letters[place]}").join(" ")
 
   <svg
     class="stage"
     viewBox="-270 -272 540 610"
     role="img"
-    aria-label="In counting order: {@standing}. Fallen: {@out}."
+    aria-label="In counting order: {or_none(@standing)}. Fallen: {or_none(game.fallen_letters)}."
   >
-    <StartArrow place={ring.start()} size={ring.size}/>
-    <Numbers ring={ring}/>
-    <Line goal={goal} filled={ring.out.size} slots={@slots}/>
-    for place, letter in letters key place {
-      <Letter letter={letter} place={place} ring={ring} slots={@slots}/>
+    if game.ring.standing().first() is some(first) {
+      <StartArrow place={first} size={game.ring.size}/>
     }
+    <Numbers ring={game.ring}/>
+    <Line/>
+    for place, letter in @letters key place { <Letter letter={letter} place={place}/> }
   </svg>
 }
 
-// The same element stands in the ring and lies on the line, so a transition carries it across.
-view Letter(letter: Char, place: Int, ring: Ring, slots: Int) {
-  live home = on_ring(place, ring.size, ring_radius)
-  live slot = ring.out.find(place)
-  live at = if @slot is some(slot) { on_line(slot, slots) } else { @home }
+fn or_none(text: Str) -> Text {
+  if text.is_empty() { "none" } else { text }
+}
 
-  <g class="place chalk-{place % 5}" class.out={@slot is not none} data-letter="{letter}">
+// The same element stands in the ring and lies on the line, so a transition carries it across.
+view Letter(letter: Char, place: Int) {
+  live home = on_ring(place, game.ring.size, ring_radius)
+  live slot = game.ring.out.find(place)
+  live at = if @slot is some(slot) { on_line(slot) } else { @home }
+
+  <g
+    class="place chalk-{place % 5}"
+    class.out={@slot is not none}
+    class.wrong={@slot is some(slot) and slot >= game.words_on_track}
+    data-letter="{letter}"
+  >
     <circle cx={@home.x} cy={@home.y} r="31"/>
     <g class="letter" style.transform="translate({@at.x}px, {@at.y}px)">
-      <g class="spin"><Glyph letter={letter} height={30.0}/></g>
+      <g class="spin">
+        <Glyph letter={letter} height={30.0}/>
+        <path class="strike" d="M-19 14 L19 -13"/>
+      </g>
     </g>
   </g>
 }
@@ -74,13 +85,18 @@ view Numbers(ring: Ring) {
   }
 }
 
-view Line(goal: Str, filled: Size, slots: Int) {
-  for slot in 0..slots {
-    at = on_line(slot, slots)
-    half = slot_width(slots) * 0.38
+// The goal is written faintly on the line, for the letters to land on.
+view Line() {
+  live goal = if game.is_hidden(game.goal) { "?".repeat(game.goal.size) } else { game.goal }
+  live half = @slot_width * 0.38
+
+  for slot in 0..@slots {
+    at = on_line(slot)
     <g class="slot" transform="translate({at.x} {at.y})">
-      <path d="M{-half} 27 L{half} 26"/>
-      if filled <= slot < goal.size { <Glyph letter={Char(goal[slot])} height={30.0}/> }
+      <path d="M{-@half} 27 L{@half} 26"/>
+      if game.ring.out.size <= slot < @goal.size {
+        <Glyph letter={Char(@goal[slot])} height={30.0}/>
+      }
     </g>
   }
 }

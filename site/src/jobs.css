@@ -1,0 +1,12 @@
+.jobs > div { display: grid; grid-auto-flow: column; grid-auto-columns: minmax(0, 1fr); gap: 0.75rem; }
+
+.job { position: relative; min-height: 3.6rem; gap: 0.5rem; padding: 0.25rem 0.5rem; font-weight: 700; letter-spacing: 0.04em; }
+.job[aria-pressed="true"] { border-color: var(--yellow); background: rgb(255 224 122 / 0.14); color: var(--yellow); rotate: -1.5deg; }
+.picture { font-size: 1.7rem; line-height: 1; }
+
+@media (max-width: 34rem) {
+  .jobs > div { gap: 0.4rem; }
+  .job { flex-direction: column; gap: 0.1rem; min-height: 3.1rem; padding-inline: 0; font-size: 0.8rem; }
+  .picture { font-size: 1.2rem; }
+  h2 { display: none; }
+}

@@ -1,0 +1,25 @@
+// The jobs that this circle can spell, and which of them the player is after.
+import ./careers { picture_of }
+import ./game
+
+pub view Jobs() {
+  <section class="jobs" aria-label="Jobs">
+    <h2>"I want to be…"</h2>
+    <div>
+      for job in game.circle.puzzle.jobs key job.name { <JobCard name={job.name}/> }
+    </div>
+  </section>
+}
+
+view JobCard(name: Str) {
+  live is_hidden = game.is_hidden(name)
+
+  <button class="job" aria-pressed={game.goal == name} on.click={game.want(name)}>
+    <span class="picture" aria-hidden="true">
+      if @is_hidden { "❔" } else { {picture_of(name)} }
+    </span>
+    <span class="name">
+      if @is_hidden { "Mystery job" } else { {name} }
+    </span>
+  </button>
+}

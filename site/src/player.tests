@@ -1,0 +1,13 @@
+// What the page tests do and read, as a player would.
+import test_tabs { BrowserTab, css }
+import ./rhyme { words_in }
+
+pub fn tile(word: Str) -> Text { "{word}, {word.size.with_noun("letter", "letters")}" }
+
+pub fn pick(tab: BrowserTab, words: Str) {
+  for word in words_in(words) { tab.click(tile(word)) }
+}
+
+pub fn chant_of(tab: BrowserTab) -> Text { tab.texts(css(".word .text")).join(" ") }
+pub fn remark_of(tab: BrowserTab) -> Text { tab.texts(css(".coach")).join("") }
+pub fn stage_of(tab: BrowserTab) -> Text { tab.name_of(css(".stage")) }

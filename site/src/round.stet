@@ -1,0 +1,61 @@
+// One go at a circle: the chant so far, and the job that it's aiming for.
+import ./chant { Chant }
+import ./circles { Circle }
+import ./puzzle { Job, spelled }
+
+pub type Round { pub readonly circle: Circle, pub readonly chant: Chant, wanted: Text }
+  claim @chant.tray == @circle.puzzle.tray
+  // Every word has a letter left to knock out.
+  claim @chant.words.size <= @circle.puzzle.letters.size
+
+pub fn Round.new(take circle: Circle) -> Round {
+  chant = Chant(circle.puzzle.tray)
+  wanted = copy circle.puzzle.jobs[0].name
+  Round { circle, chant, wanted }
+}
+
+pub fn Round.spelling(self) -> Text { spelled(@circle.puzzle.letters, @chant.words) }
+
+pub fn Round.is_won(self) -> Bool { @circle.puzzle.job_named(@spelling()) is not none }
+
+// The job that the chant gets furthest into. Of several, it's the one that the player asked for.
+pub fn Round.goal(self) -> Job {
+  spelling = @spelling()
+  @circle.puzzle.jobs.min_by(job => (-shared_letters(job.name, spelling), job.name != @wanted))
+    else panic("a puzzle has jobs")
+}
+
+// How many of the chant's words knock out the goal's letters, before the first that doesn't.
+pub fn Round.words_on_track(self) -> Size { shared_letters(@goal().name, @spelling()) }
+
+fn shared_letters(a: Str, b: Str) -> Size {
+  shorter = min(a.size, b.size)
+  for at in 0..shorter {
+    if a[at] != b[at] { return at }
+  }
+
+  shorter
+}
+
+// Aims for a job. A chant that was aimed elsewhere, and can't lead to this one, is rubbed out.
+pub fn Round.want(edit self, job: Str) {
+  if job != @goal().name and not job.starts_with(@spelling()) { @clear() }
+  @wanted = job
+}
+
+pub fn Round.has_room(self) -> Bool {
+  @chant.words.size < @circle.puzzle.letters.size and not @is_won()
+}
+
+pub fn Round.add(edit self, word: Text) {
+  if @has_room() { _ = @chant.add(word) }
+}
+
+pub fn Round.remove(edit self, word: Text) { @chant.remove(word) }
+
+pub fn Round.take_back(edit self) {
+  last = copy (@chant.words.last() else return)
+  @remove(last)
+}
+
+pub fn Round.clear(edit self) { @chant = Chant(@circle.puzzle.tray) }

@@ -1,0 +1,37 @@
+import ./circles { playground }
+import ./rhyme { words_in }
+
+// The first circle is R L B T A P E I K O, and its jobs are PILOT, BAKER and POET.
+pub fn teatime(words: Str) -> Round {
+  var round = Round(playground[0])
+  for word in words_in(words) { round.add(word) }
+
+  round
+}
+
+test "the goal follows the chant, even after it has gone wrong" {
+  expect teatime("").goal().name == "PILOT"
+  expect teatime("bee").goal().name == "BAKER"
+  astray = teatime("bee in tea")
+  expect (astray.spelling(), astray.goal().name, astray.words_on_track()) == ("BAI", "BAKER", 2)
+}
+
+test "asking for another job keeps the chant only if it could still lead there" {
+  var round = teatime("magpie")
+  round.want("POET")
+  expect round.goal().name == "POET" and round.chant.words == ["magpie"]
+  round.want("BAKER")
+  expect round.goal().name == "BAKER" and round.chant.words.is_empty()
+}
+
+test "asking for the same job again loses nothing" {
+  var round = teatime("bee in tea")
+  round.want("BAKER")
+  expect round.chant.words.size == 3
+}
+
+test "no word can follow a finished job, or the last letter" {
+  expect teatime("magpie in your cherry pie tea").spelling() == "PILOT"
+  everything = teatime("in pie bee tea your flea cherry magpie greedy settee")
+  expect everything.chant.words.size == 10 and not everything.has_room()
+}

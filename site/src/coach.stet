@@ -10,8 +10,9 @@ pub view Coach() {
 
 fn remark() -> Text {
   (fallen, goal) = (game.fallen_letters, game.goal)
-  if fallen == goal { return "You'll be {article_of(goal)} {goal}!" }
+  if game.is_foretold { return "You'll be {article_of(goal)} {goal}!" }
   if @is_astray { return "No job here begins with {fallen}. Take a word back." }
+  if game.is_counting { return "What will I be? Count and see…" }
   if game.is_hidden(goal) {
     return "Your clue, for {goal.size} letters: {prophecy_of(goal)}"
   }

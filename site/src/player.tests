@@ -1,10 +1,16 @@
 // What the page tests do and read, as a player would.
-import test_tabs { BrowserTab, css }
+import test_tabs { BrowserTab, css, wait }
 import ./rhyme { words_in }
 
 pub fn tile(word: Str) -> Text { "{word}, {word.size.with_noun("letter", "letters")}" }
 
+// Picks words, and waits while they're counted.
 pub fn pick(tab: BrowserTab, words: Str) {
+  pick_quickly(tab, words)
+  wait(420ms * words.size + 100ms)
+}
+
+pub fn pick_quickly(tab: BrowserTab, words: Str) {
   for word in words_in(words) { tab.click(tile(word)) }
 }
 

@@ -1,9 +1,16 @@
-// One go at a circle: the chant so far, and the job that it's aiming for.
+// One go at a circle: the chant so far, the job that it's aiming for, and how many of its beats
+// have been heard.
+import ./beats { Beat, beats_of, shared_beats }
 import ./chant { Chant }
 import ./circles { Circle }
 import ./puzzle { Job, spelled }
 
-pub type Round { pub readonly circle: Circle, pub readonly chant: Chant, wanted: Text }
+pub type Round {
+  pub readonly circle: Circle,
+  pub readonly chant: Chant,
+  wanted: Text,
+  heard: Size = 0,
+}
   claim @chant.tray == @circle.puzzle.tray
   // Every word has a letter left to knock out.
   claim @chant.words.size <= @circle.puzzle.letters.size
@@ -51,11 +58,41 @@ pub fn Round.add(edit self, word: Text) {
   if @has_room() { _ = @chant.add(word) }
 }
 
-pub fn Round.remove(edit self, word: Text) { @chant.remove(word) }
+pub fn Round.remove(edit self, word: Text) {
+  before = copy @chant.words
+  @chant.remove(word)
+  @recount_changes(before)
+}
 
 pub fn Round.take_back(edit self) {
   last = copy (@chant.words.last() else return)
   @remove(last)
 }
 
-pub fn Round.clear(edit self) { @chant = Chant(@circle.puzzle.tray) }
+pub fn Round.clear(edit self) {
+  @chant = Chant(@circle.puzzle.tray)
+  @rewind()
+}
+
+// The count goes back to the first word that's different, unless it hasn't got that far yet.
+fn Round.recount_changes(edit self, before: [Text]) {
+  @heard = min(@heard, shared_beats(before, @chant.words))
+}
+
+fn Round.beats(self) -> List<Beat> { beats_of(@circle.puzzle.letters.size, @chant.words) }
+
+pub fn Round.heard_beats(self) -> List<Beat> {
+  var beats = @beats()
+  beats.truncate(@heard)
+  beats
+}
+
+pub fn Round.next_beat(self) -> Beat? { @beats().get(@heard) }
+
+pub fn Round.hear_beat(edit self) {
+  if @next_beat() is not none { @heard += 1 }
+}
+
+pub fn Round.rewind(edit self) { @heard = 0 }
+
+pub fn Round.skip_ahead(edit self) { @heard = @beats().size }

@@ -35,3 +35,18 @@ test "no word can follow a finished job, or the last letter" {
   everything = teatime("in pie bee tea your flea cherry magpie greedy settee")
   expect everything.chant.words.size == 10 and not everything.has_room()
 }
+
+test "removing a word counts again from where it stood" {
+  var round = teatime("magpie in your")
+  round.skip_ahead()
+  round.remove("in")
+  expect round.heard_beats().size == 6
+  expect round.next_beat() == Beat { word: 1, letter: 'y', before: 0, after: 3, place: 6 }
+}
+
+test "removing a word that the count hasn't reached doesn't disturb it" {
+  var round = teatime("magpie in")
+  round.hear_beat()
+  round.take_back()
+  expect round.heard_beats().size == 1
+}

@@ -3,7 +3,9 @@
 .sung { display: flex; flex-wrap: wrap; gap: 0.4rem; margin: 0; padding: 0; list-style: none; }
 
 .word { display: inline-flex; align-items: center; color: var(--tone); font-size: 1.2rem; font-weight: 700; }
+.now .text { text-decoration: underline wavy; text-underline-offset: 0.3em; }
 
+.sing { min-width: 6.6em; }
 .controls { display: flex; flex-wrap: wrap; gap: 0.5rem; margin-block-start: 0.75rem; }
 
 @media (max-width: 34rem) {

@@ -20,11 +20,22 @@ pub view Slate() {
 }
 
 view SungWord(word: Text) {
-  <span class="word tone-{tone_of(word)}"><span class="text">{word}</span></span>
+  live is_now = game.next_beat is some(beat) and game.words[beat.word] == word
+
+  <span class="word tone-{tone_of(word)}" class.now={@is_now}>
+    <span class="text">{word}</span>
+  </span>
 }
 
 view Controls() {
   <div class="controls">
+    <button class="sing" disabled={game.words.is_empty()} on.click={game.sing_or_skip()}>
+      if game.is_counting {
+        <Icon name={icons.fast_forward}/>"Skip"
+      } else {
+        <Icon name={icons.music}/>"Sing it"
+      }
+    </button>
     <button disabled={game.words.is_empty()} on.click={game.take_back()}>
       <Icon name={icons.undo_2}/>"Take back"
     </button>

@@ -5,6 +5,8 @@
 
 .place circle { stroke: currentColor; stroke-width: 3; fill: currentColor; fill-opacity: 0.1; transition: opacity 0.4s, fill-opacity 0.35s; }
 .place.out circle { opacity: 0.3; fill-opacity: 0; stroke-dasharray: 3 10; }
+.counted circle { fill-opacity: 1; stroke-width: 9; transition: none; }
+.counted .letter { color: var(--asphalt); }
 
 .letter { transition: transform 0.6s cubic-bezier(0.5, -0.25, 0.5, 1.15); }
 .spin { transition: rotate 0.6s; }

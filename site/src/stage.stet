@@ -3,6 +3,7 @@ import math { tau }
 import ./chalk { Glyph }
 import ./game
 import ./ring { Ring }
+import ./skippers { Skippers }
 
 const ring_radius = 208.0
 const number_radius = 162.0
@@ -38,6 +39,7 @@ pub view Stage() {
       <StartArrow place={first} size={game.ring.size}/>
     }
     <Numbers ring={game.ring}/>
+    <Skippers/>
     <Line/>
     for place, letter in @letters key place { <Letter letter={letter} place={place}/> }
   </svg>
@@ -57,6 +59,9 @@ view Letter(letter: Char, place: Int) {
     class="place chalk-{place % 5}"
     class.out={@slot is not none}
     class.wrong={@slot is some(slot) and slot >= game.words_on_track}
+    class.counted={
+      game.heard.last() is some(beat) and beat.place == place and not beat.knocks_out()
+    }
     data-letter="{letter}"
   >
     <circle cx={@home.x} cy={@home.y} r="31"/>

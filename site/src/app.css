@@ -2,6 +2,8 @@
 
 header { display: flex; flex-wrap: wrap; align-items: center; justify-content: space-between; gap: 0.5rem 1.5rem; }
 h1 { width: 21rem; margin: 0; line-height: 0; }
+.tools { display: flex; gap: 0.25rem; }
+.tools .icon { width: 2.5rem; font-size: 1.2rem; }
 
 .board {
   display: grid;

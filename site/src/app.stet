@@ -1,15 +1,25 @@
 // What Will I Be: rig a skipping chant, so that the letters it counts out spell the job you want.
+import icons { Icon }
+import widgets/tooltips
 import ./chalk { Writing }
 import ./coach { Coach }
 import ./jobs { Jobs }
+import ./music
 import ./slate { Slate }
+import ./speaker { Speaker, WebAudio }
 import ./stage { Stage }
 import ./tray { Tray }
 
+with Speaker = WebAudio {}
+
 view Page() {
-  <div class="playground dark">
-    <header><h1><Writing text="WHAT WILL I BE?"/></h1></header>
+  <div class="playground dark" on.click={Speaker.wake()} on.keydown={Speaker.wake()}>
+    <header>
+      <h1><Writing text="WHAT WILL I BE?"/></h1>
+      <div class="tools"><SoundButton/></div>
+    </header>
     <main><Board/></main>
+    <tooltips.Tooltips/>
   </div>
 }
 
@@ -23,4 +33,12 @@ view Board() {
       <Slate/>
     </div>
   </div>
+}
+
+view SoundButton() {
+  live label = if music.is_muted { "Turn the sound on" } else { "Turn the sound off" }
+
+  <button class="ghost icon" aria-label={@label} data-tip={@label} on.click={music.toggle()}>
+    <Icon name={if music.is_muted { icons.volume_x } else { icons.volume_2 }}/>
+  </button>
 }

@@ -1,8 +1,13 @@
 // The game's state, and all that changes it.
 import ./circles { playground }
+import ./music
 import ./puzzle { fallen, ring_after }
+import ./rhyme { ends_on_rhyme }
 import ./round { Round }
 import ./tune
+
+// Each beat sounds this long after it's due, so a timer can be that late without its being heard.
+const leeway = 40ms
 
 pub var round = Round(playground[0])
 
@@ -39,13 +44,21 @@ task count_aloud {
   loop {
     beat = @round.next_beat() else return
 
-    // Going by when the last beat was due keeps the rope steady, even if a timer is a little late.
-    // One that's very late starts the rhythm afresh, so that beats never pile up.
-    if Clock.monotonic() - due > 50ms { due = Clock.monotonic() }
+    // After a long hold-up the rhythm starts afresh, so that the missed beats don't all come at
+    // once.
+    if Clock.monotonic() - due > leeway { due = Clock.monotonic() }
     due += tune.wait_before(beat)
     await sleep(due - Clock.monotonic())
 
     // The chant may have been changed meanwhile.
-    if @round.next_beat() == beat { @round.hear_beat() }
+    if @round.next_beat() != beat { continue }
+    music.sing(@round, beat, due + leeway - Clock.monotonic())
+    @round.hear_beat()
   }
+}
+
+task celebrate {
+  run while @is_foretold
+
+  music.celebrate(ends_on_rhyme(@words))
 }

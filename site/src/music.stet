@@ -1,0 +1,36 @@
+// Chooses what to play, and keeps quiet if the player has asked for that.
+import storage
+import ./beats { Beat }
+import ./round { Round }
+import ./rhyme { rhyme_in }
+import ./speaker { Speaker }
+import ./synth { Note, Outcome }
+import ./tune
+
+live muted = storage.slot("muted", false)
+pub live is_muted = @muted.value
+
+pub fn toggle() { @muted.set(not @is_muted) }
+
+pub fn sing(round: Round, beat: Beat, delay: Duration) {
+  if not @is_muted { Speaker.play(:beat(note_for(round, beat)), delay) }
+}
+
+pub fn celebrate(has_star: Bool) {
+  if not @is_muted { Speaker.play(:fanfare(has_star), 450ms) }
+}
+
+fn note_for(round: Round, beat: Beat) -> Note {
+  is_rhyme = rhyme_in(round.chant.tray, round.chant.words[beat.word]) is not none
+  Note {
+    letter: beat.letter,
+    pitch: tune.pitch_of(beat, is_rhyme),
+    has_slap: tune.has_slap(beat),
+    outcome: outcome_of(round, beat),
+  }
+}
+
+fn outcome_of(round: Round, beat: Beat) -> Outcome {
+  if not beat.knocks_out() { return :passes }
+  if beat.word < round.words_on_track() { :falls_right } else { :falls_wrong }
+}

@@ -1,0 +1,67 @@
+import test_tabs { open_tab, wait }
+import ./player { pick, pick_quickly, stage_of }
+import ./synth { Sound }
+
+with test_tabs, Speaker = Ear {}
+
+type Ear {}
+
+Ear is Speaker {
+  fn wake(self) {}
+  fn play(self, _sound: Sound, _delay: Duration) {}
+}
+
+fn notes() -> List<Note> {
+  Speaker.play.calls.filter_map(call => if call.args.sound is :beat(note) {
+    some(note)
+  } else {
+    none
+  })
+}
+
+fn sung() -> Text { notes().map(note => note.letter).utf8_lossy() }
+
+test "every counted letter gets one beat, however quickly the words are picked" {
+  tab = open_tab("/")
+  pick(tab, "magpie in your cherry pie")
+  expect sung() == "magpieinyourcherrypie"
+  expect notes().count(note => note.outcome == :falls_right) == 5
+  expect Speaker.play.calls.size == 22 and Speaker.play.calls[21].args.sound == :fanfare(true)
+}
+
+test "a chant that doesn't rhyme gets the plain fanfare" {
+  tab = open_tab("/")
+  pick(tab, "greedy in your cherry pie")
+  expect Speaker.play.calls[21].args.sound == :fanfare(false)
+}
+
+test "the tune and the rope follow the words, and a wrong letter droops" {
+  tab = open_tab("/")
+  pick(tab, "bee your")
+  expect notes().map(note => note.pitch.name).join(" ") == "sol la doh mi mi re sol"
+  expect notes().map(note => note.has_slap) == [true, false, true, false, true, false, true]
+  expect (notes()[2].outcome, notes()[6].outcome) == (:falls_right, :falls_wrong)
+}
+
+test "a word that's taken back stops being sung" {
+  tab = open_tab("/")
+  pick_quickly(tab, "magpie")
+  wait(760ms)
+  tab.click("Take back")
+  pick(tab, "bee")
+  tab.click("Sing it")
+  wait(3s)
+  expect sung() == "magbeebee"
+}
+
+test "with the sound off the count goes on in silence, even after a reload" {
+  tab = open_tab("/")
+  tab.click("Turn the sound off")
+  tab.reload()
+  pick(tab, "bee in your cherry tea")
+  expect Speaker.play.calls.is_empty() and stage_of(tab).ends_with("Fallen: BAKER.")
+  tab.click("Turn the sound on")
+  tab.click("Take back")
+  pick(tab, "pie")
+  expect sung() == "pie"
+}

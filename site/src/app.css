@@ -15,6 +15,11 @@ h1 { width: 21rem; margin: 0; line-height: 0; }
 .ground { grid-area: ground; }
 .desk { grid-area: desk; display: grid; grid-template-columns: minmax(0, 1fr); align-content: start; gap: 1.1rem; }
 
+/* The fortune lies on top of the tray, so that the buttons below them both stay where they are. */
+.choosing, .cover { grid-area: 1 / 1; display: grid; gap: inherit; }
+.choosing { align-content: start; min-height: 16.5rem; transition: opacity 0.3s; }
+.covered { opacity: 0; }
+
 @media (max-width: 56rem) {
   .playground { max-width: 40rem; padding: 0.5rem 0.75rem 1.5rem; }
   .board { grid-template: "wishes" "ground" "desk" / minmax(0, 1fr); gap: 0.5rem; padding-block-start: 0.6rem; }

@@ -3,6 +3,8 @@ import icons { Icon }
 import widgets/tooltips
 import ./chalk { Writing }
 import ./coach { Coach }
+import ./fortune { FortuneNote }
+import ./game
 import ./jobs { Jobs }
 import ./music
 import ./slate { Slate }
@@ -28,8 +30,11 @@ view Board() {
     <div class="wishes"><Jobs/></div>
     <div class="ground"><Stage/></div>
     <div class="desk">
-      <Coach/>
-      <Tray/>
+      <div class="choosing" class.covered={game.shows_fortune}>
+        <Coach/>
+        <div inert={game.shows_fortune}><Tray/></div>
+      </div>
+      if game.shows_fortune { <div class="cover"><FortuneNote/></div> }
       <Slate/>
     </div>
   </div>

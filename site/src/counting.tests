@@ -1,7 +1,8 @@
 import test_tabs { css, open_tab, wait }
-import ./player { pick, pick_quickly, remark_of, stage_of }
+import ./player { Ear, pick, pick_quickly, remark_of, stage_of }
+import ./speaker { Speaker }
 
-with test_tabs
+with test_tabs, Speaker = Ear {}
 
 test "the count lights each standing letter in turn, and hops over a gap" {
   tab = open_tab("/")

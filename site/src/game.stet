@@ -1,8 +1,9 @@
 // The game's state, and all that changes it.
+import ./book { Fortune }
 import ./circles { playground }
 import ./music
+import ./progress
 import ./puzzle { fallen, ring_after }
-import ./rhyme { ends_on_rhyme }
 import ./round { Round }
 import ./tune
 
@@ -25,8 +26,14 @@ live words_counted = @heard.count(beat => beat.knocks_out())
 pub live ring = ring_after(@circle.puzzle.letters.size, @words[..@words_counted])
 pub live fallen_letters = fallen(@circle.puzzle.letters, @ring)
 pub live is_foretold = not @is_counting and @round.is_won()
+pub live shows_fortune = @is_foretold or @round.is_encore
 
-pub fn is_hidden(job: Str) -> Bool { @circle.mystery == job and @fallen_letters != job }
+pub live jobs_left =
+  @circle.puzzle.jobs.map(job => job.name).filter(job => fortune_for(job) is none)
+
+pub fn fortune_for(job: Str) -> Fortune? { progress.book.find(@circle.id, job) }
+
+pub fn is_hidden(job: Str) -> Bool { @circle.mystery == job and fortune_for(job) is none }
 
 pub fn want(job: Str) { @round.want(job) }
 pub fn add(word: Text) { @round.add(word) }
@@ -60,5 +67,7 @@ task count_aloud {
 task celebrate {
   run while @is_foretold
 
-  music.celebrate(ends_on_rhyme(@words))
+  fortune = Fortune { circle: @circle.id, job: @goal, words: @words }
+  progress.record(fortune)
+  music.celebrate(fortune.has_star())
 }

@@ -3,6 +3,8 @@
 .job { position: relative; min-height: 3.6rem; gap: 0.5rem; padding: 0.25rem 0.5rem; font-weight: 700; letter-spacing: 0.04em; }
 .job[aria-pressed="true"] { border-color: var(--yellow); background: rgb(255 224 122 / 0.14); color: var(--yellow); rotate: -1.5deg; }
 .picture { font-size: 1.7rem; line-height: 1; }
+.won { position: absolute; inset: -0.7rem -0.3rem auto auto; width: 1.6rem; border-radius: 50%; background: var(--mint); color: var(--asphalt); font-size: 1.05rem; letter-spacing: 0; line-height: 1.6rem; }
+.star { background: var(--yellow); }
 
 @media (max-width: 34rem) {
   .jobs > div { gap: 0.4rem; }

@@ -21,5 +21,12 @@ view JobCard(name: Str) {
     <span class="name">
       if @is_hidden { "Mystery job" } else { {name} }
     </span>
+    if game.fortune_for(name) is some(fortune) {
+      if fortune.has_star() {
+        <span class="won star" role="img" aria-label="with a gold star">"★"</span>
+      } else {
+        <span class="won" role="img" aria-label="spelled">"✓"</span>
+      }
+    }
   </button>
 }

@@ -1,15 +1,7 @@
 import test_tabs { open_tab, wait }
-import ./player { pick, pick_quickly, stage_of }
-import ./synth { Sound }
+import ./player { Ear, pick, pick_quickly, stage_of }
 
 with test_tabs, Speaker = Ear {}
-
-type Ear {}
-
-Ear is Speaker {
-  fn wake(self) {}
-  fn play(self, _sound: Sound, _delay: Duration) {}
-}
 
 fn notes() -> List<Note> {
   Speaker.play.calls.filter_map(call => if call.args.sound is :beat(note) {

@@ -1,6 +1,16 @@
 // What the page tests do and read, as a player would.
 import test_tabs { BrowserTab, css, wait }
 import ./rhyme { words_in }
+import ./speaker { Speaker }
+import ./synth { Sound }
+
+// With this in the speaker's place, a test finds what was played in `Speaker.play.calls`.
+pub data Ear {}
+
+pub Ear is Speaker {
+  fn wake(self) {}
+  fn play(self, _sound: Sound, _delay: Duration) {}
+}
 
 pub fn tile(word: Str) -> Text { "{word}, {word.size.with_noun("letter", "letters")}" }
 

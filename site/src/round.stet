@@ -10,6 +10,7 @@ pub type Round {
   pub readonly chant: Chant,
   wanted: Text,
   heard: Size = 0,
+  pub readonly is_encore: Bool = false,  // Whether a winning chant is being sung again.
 }
   claim @chant.tray == @circle.puzzle.tray
   // Every word has a letter left to knock out.
@@ -70,13 +71,14 @@ pub fn Round.take_back(edit self) {
 }
 
 pub fn Round.clear(edit self) {
-  @chant = Chant(@circle.puzzle.tray)
-  @rewind()
+  before = replace(edit @chant, Chant(@circle.puzzle.tray))
+  @recount_changes(before.words)
 }
 
 // The count goes back to the first word that's different, unless it hasn't got that far yet.
 fn Round.recount_changes(edit self, before: [Text]) {
   @heard = min(@heard, shared_beats(before, @chant.words))
+  @is_encore = false
 }
 
 fn Round.beats(self) -> List<Beat> { beats_of(@circle.puzzle.letters.size, @chant.words) }
@@ -93,6 +95,9 @@ pub fn Round.hear_beat(edit self) {
   if @next_beat() is not none { @heard += 1 }
 }
 
-pub fn Round.rewind(edit self) { @heard = 0 }
+pub fn Round.rewind(edit self) {
+  @heard = 0
+  @is_encore = @is_won()
+}
 
 pub fn Round.skip_ahead(edit self) { @heard = @beats().size }

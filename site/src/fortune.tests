@@ -1,0 +1,60 @@
+import test_tabs { css, open_blank_tab, open_tab, wait }
+import ./player { Ear, chant_of, pick, pick_quickly }
+import ./speaker { Speaker }
+
+with test_tabs, Speaker = Ear {}
+
+test "the fortune waits for the last beat, and sets a rhyming chant out as a couplet" {
+  tab = open_tab("/")
+  pick_quickly(tab, "magpie in your cherry pie")
+  expect tab.count(css(".fortune")) == 0
+  wait(7s)
+  expect tab.texts(css(".fortune h2, .fortune p")) == [
+    "You'll be a PILOT!",
+    "You'll eat your lunch above the clouds.",
+    "Magpie,",
+    "In your cherry pie!",
+    "It rhymes! Have a gold star.",
+  ]
+  tab.click("Now try BAKER")
+  expect chant_of(tab) == "" and tab.texts(css(".job[aria-pressed=true] .name")) == ["BAKER"]
+}
+
+test "the fortune stays for an encore, and goes when the chant is changed" {
+  tab = open_tab("/")
+  pick(tab, "bee in your cherry tea")
+  tab.click("Sing it")
+  wait(1s)
+  expect tab.count(css(".fortune")) == 1
+  tab.click("Take back")
+  expect tab.count(css(".fortune")) == 0
+}
+
+test "a rhyme turns a tick into a star, which outlasts a worse chant and a reload" {
+  tab = open_tab("/")
+  pick(tab, "greedy in your cherry pie")
+  expect tab.texts(css(".won")) == ["✓"]
+  for words in ["magpie in your cherry pie", "greedy in your cherry pie"] {
+    tab.click("Rub out")
+    pick(tab, words)
+  }
+
+  tab.reload()
+  expect tab.texts(css(".won")) == ["★"]
+}
+
+test "two tabs that win at the same time keep both jobs" {
+  (first, second) = (open_tab("/"), open_tab("/"))
+  pick_quickly(first, "greedy in your cherry pie")
+  pick(second, "bee in your cherry tea")
+  expect first.texts(css(".won")) == ["✓", "★"]
+}
+
+test "the game can be played when its saved book is damaged, or can't be saved" {
+  tab = open_blank_tab()
+  tab.store(:local, "chant-book", "not a book")
+  tab.visit("/")
+  tab.set_storage_full(each(false, true))
+  pick(tab, "bee in your cherry tea")
+  expect tab.texts(css(".fortune h2")) == ["You'll be a BAKER!"]
+}

@@ -1,10 +1,12 @@
 // What Will I Be: rig a skipping chant, so that the letters it counts out spell the job you want.
 import icons { Icon }
+import widgets/tabs
 import widgets/tooltips
 import ./chalk { Writing }
 import ./coach { Coach }
 import ./fortune { FortuneNote }
 import ./game
+import ./hopscotch { Hopscotch }
 import ./jobs { Jobs }
 import ./music
 import ./slate { Slate }
@@ -18,9 +20,10 @@ view Page() {
   <div class="playground dark" on.click={Speaker.wake()} on.keydown={Speaker.wake()}>
     <header>
       <h1><Writing text="WHAT WILL I BE?"/></h1>
+      <Hopscotch/>
       <div class="tools"><SoundButton/></div>
     </header>
-    <main><Board/></main>
+    <main><tabs.Panel id="circles" class="panel"><Board key={game.circle.id}/></tabs.Panel></main>
     <tooltips.Tooltips/>
   </div>
 }

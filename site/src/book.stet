@@ -14,6 +14,8 @@ fn page_for(circle: Str, job: Str) -> Text { "{circle}/{job}" }
 
 pub fn Book.find(self, circle: Str, job: Str) -> Fortune? { @fortunes.get(page_for(circle, job)) }
 
+pub fn Book.has_circle(self, circle: Str) -> Bool { @fortunes.any((_, it) => it.circle == circle) }
+
 // The newest chant takes the old one's place, unless that would cost a gold star.
 pub fn Book.write(edit self, fortune: Fortune) {
   claim @fortunes.has(page_for(fortune.circle, fortune.job))

@@ -1,5 +1,6 @@
 // The note that's passed to the player when a chant spells a job.
 import ./careers { article_of, prophecy_of }
+import ./circles { playground }
 import ./game
 import ./rhyme { ends_on_rhyme, verse }
 
@@ -40,5 +41,7 @@ view Onward() {
     <button class="primary" autofocus on.click={game.want(job)}>
       if game.is_hidden(job) { "Try the mystery job" } else { "Now try {job}" }
     </button>
+  } else if game.square is some(square) and playground.get(square + 1) is some(next) {
+    <button class="primary" autofocus on.click={game.open(next)}>"Next circle"</button>
   }
 }

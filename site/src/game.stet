@@ -1,6 +1,7 @@
 // The game's state, and all that changes it.
+import router
 import ./book { Fortune }
-import ./circles { playground }
+import ./circles { Circle, playground }
 import ./music
 import ./progress
 import ./puzzle { fallen, ring_after }
@@ -10,9 +11,10 @@ import ./tune
 // Each beat sounds this long after it's due, so a timer can be that late without its being heard.
 const leeway = 40ms
 
-pub var round = Round(playground[0])
+pub var round = Round(first_circle())
 
 pub live circle = @round.circle
+pub live square = playground.find_where(it => it.id == @circle.id)
 pub live words = @round.chant.words
 pub live goal = @round.goal().name
 pub live has_room = @round.has_room()
@@ -34,6 +36,19 @@ pub live jobs_left =
 pub fn fortune_for(job: Str) -> Fortune? { progress.book.find(@circle.id, job) }
 
 pub fn is_hidden(job: Str) -> Bool { @circle.mystery == job and fortune_for(job) is none }
+
+// The page opens on the circle that its address names, or else the furthest that has had a win.
+fn first_circle() -> Circle {
+  id = router.query("circle") else ""
+  if playground.first_where(it => it.id == id) is some(named) { return named }
+  playground.last_where(it => progress.book.has_circle(it.id)) else playground[0]
+}
+
+pub fn open(next: Circle) {
+  if next.id == @circle.id { return }
+  @round = Round(next)
+  router.replace("?circle={next.id}")
+}
 
 pub fn want(job: Str) { @round.want(job) }
 pub fn add(word: Text) { @round.add(word) }

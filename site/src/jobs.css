@@ -1,3 +1,7 @@
+hgroup { display: flex; flex-flow: row wrap; align-items: baseline; gap: 0 0.75rem; margin-block-end: 0.7rem; }
+hgroup p { margin: 0; color: var(--faint); }
+.title { margin: 0; font-size: 1.6rem; }
+
 .jobs > div { display: grid; grid-auto-flow: column; grid-auto-columns: minmax(0, 1fr); gap: 0.75rem; }
 
 .job { position: relative; min-height: 3.6rem; gap: 0.5rem; padding: 0.25rem 0.5rem; font-weight: 700; letter-spacing: 0.04em; }
@@ -10,5 +14,5 @@
   .jobs > div { gap: 0.4rem; }
   .job { flex-direction: column; gap: 0.1rem; min-height: 3.1rem; padding-inline: 0; font-size: 0.8rem; }
   .picture { font-size: 1.2rem; }
-  h2 { display: none; }
+  hgroup { display: none; }
 }

@@ -4,7 +4,7 @@ import ./game
 
 pub view Jobs() {
   <section class="jobs" aria-label="Jobs">
-    <h2>"I want to be…"</h2>
+    <hgroup><h2 class="title">{game.circle.title}</h2><p>"I want to be…"</p></hgroup>
     <div>
       for job in game.circle.puzzle.jobs key job.name { <JobCard name={job.name}/> }
     </div>

@@ -2,12 +2,12 @@
 
 pub table Rhyme | sound: Str | spelled: Str {
   ee            | "ee"       | "me be tea sea bee tree knee flea three agree settee referee jubilee jamboree bumblebee chimpanzee"
-  oo            | "oo"       | "do to you zoo moo blue shoe stew kazoo canoe cuckoo bamboo shampoo kangaroo cockatoo toodleloo hullabaloo"
+  oo            | "oo"       | "do to you new zoo moo blue flew into shoe stew kazoo canoe cuckoo bamboo through shampoo kangaroo cockatoo toodleloo hullabaloo"
   eye           | "eye"      | "I my by pie sky fly tie high reply magpie lullaby firefly hushabye butterfly dragonfly"
   ay            | "ay"       | "day hay bay play tray today spray hooray sleigh ballet holiday bouquet stowaway yesterday"
   oh            | "oh"       | "O go toe bow snow crow show hello banjo tiptoe rainbow buffalo piccolo bungalow scarecrow"
   oon           | "oon"      | "moon tune spoon prune baboon lagoon balloon raccoon bassoon macaroon afternoon tablespoon"
-  at            | "at"       | "at cat hat bat mat rat gnat splat wombat cravat acrobat pussycat aristocrat"
+  at            | "at"       | "at cat hat bat mat rat sat fat gnat splat wombat cravat acrobat pussycat aristocrat"
   ing           | "ing"      | "king ring wing swing spring string anything everything"
   ake           | "ake"      | "cake lake rake snake pancake cupcake milkshake snowflake cheesecake"
   ail           | "ail"      | "pail tail sail gale whale snail pigtail ponytail fairytale fingernail"

@@ -52,6 +52,8 @@ pub fn open(next: Circle) {
 
 pub fn want(job: Str) { @round.want(job) }
 pub fn add(word: Text) { @round.add(word) }
+pub fn remove(word: Text) { @round.remove(word) }
+pub fn move(word: Text, to: Size) { @round.move(word, to) }
 pub fn take_back() { @round.take_back() }
 pub fn clear() { @round.clear() }
 

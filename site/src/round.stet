@@ -65,6 +65,12 @@ pub fn Round.remove(edit self, word: Text) {
   @recount_changes(before)
 }
 
+pub fn Round.move(edit self, word: Text, to: Size) {
+  before = copy @chant.words
+  @chant.move(word, to)
+  @recount_changes(before)
+}
+
 pub fn Round.take_back(edit self) {
   last = copy (@chant.words.last() else return)
   @remove(last)

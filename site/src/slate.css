@@ -1,14 +1,23 @@
-.lines { display: grid; align-items: center; min-height: 4rem; padding: 0.6rem 0.75rem; border: 2px dashed rgb(255 255 255 / 0.3); border-radius: var(--wobbly); outline: none; }
-.lines p { margin: 0; color: var(--faint); }
-.sung { display: flex; flex-wrap: wrap; gap: 0.4rem; margin: 0; padding: 0; list-style: none; }
+header { display: flex; flex-wrap: wrap; align-items: end; justify-content: space-between; gap: 0.5rem; margin-block-end: 0.6rem; }
+h2 { margin: 0; }
 
-.word { display: inline-flex; align-items: center; color: var(--tone); font-size: 1.2rem; font-weight: 700; }
-.now .text { text-decoration: underline wavy; text-underline-offset: 0.3em; }
+.controls { display: flex; gap: 0.4rem; }
+.controls button { gap: 0.35rem; padding-inline: 0.6rem; font-size: 0.95rem; }
+.sing { min-width: 6.2em; }
 
-.sing { min-width: 6.6em; }
-.controls { display: flex; flex-wrap: wrap; gap: 0.5rem; margin-block-start: 0.75rem; }
+.lines { display: grid; align-items: center; min-height: 4rem; padding: 0.6rem; border: 2px dashed rgb(255 255 255 / 0.3); border-radius: var(--wobbly); outline: none; }
+.lines p { margin: 0 0.4rem; color: var(--faint); }
 
+.sung { display: flex; flex-wrap: wrap; gap: 0.35rem; margin: 0; padding: 0; }
+.sung :global(li) { gap: 0; padding: 0 0.1rem; border: 0; border-radius: 8px; background: rgb(0 0 0 / 0.28); }
+.sung :global(button) { width: 1.5rem; min-width: 0; min-height: 2.2rem; padding: 0; border: 0; color: var(--faint); font-size: 0.8rem; }
+
+.word { display: inline-flex; align-items: center; color: var(--tone); font-size: 1.1rem; font-weight: 700; }
+.now .text { text-decoration: underline wavy; text-underline-offset: 0.2em; }
+
+/* On a phone the buttons stay under the thumb, so that the circle needn't be scrolled away. */
 @media (max-width: 34rem) {
-  .controls { gap: 0.35rem; }
-  .controls button { flex: auto; gap: 0.25rem; padding-inline: 0.35rem; font-size: 0.85rem; }
+  .slate { padding-block-end: 3rem; }
+  .controls { position: fixed; z-index: 2; inset: auto 0 0; padding: 0.4rem 0.5rem; background: #1c212a; }
+  .controls button { flex: auto; gap: 0.2rem; padding-inline: 0.2rem; font-size: 0.8rem; }
 }

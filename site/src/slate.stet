@@ -1,21 +1,29 @@
 // The chant so far, and the buttons that change it.
 import icons { Icon }
+import extra/sortable { Sortable }
 import ./game
 import ./tray { tone_of }
 
 pub view Slate() {
   <section class="slate" aria-label="Your chant">
-    <h2>"Your chant"</h2>
+    <header><h2>"Your chant"</h2><Controls/></header>
     <div class="lines" tabindex="-1">
       if game.words.is_empty() {
         <p>"The words that you pick line up here."</p>
       } else {
-        <ul class="sung">
-          for word in game.words { <li><SungWord word={word}/></li> }
-        </ul>
+        <Sortable
+          class="sung"
+          label="Words of your chant"
+          items={game.words}
+          id={word => word}
+          name={word => word}
+          flow={:across}
+          on.move={game.move(value.id, value.to.index)}
+        >
+          view row(word) { <SungWord word={word}/> }
+        </Sortable>
       }
     </div>
-    <Controls/>
   </section>
 }
 
@@ -24,6 +32,9 @@ view SungWord(word: Text) {
 
   <span class="word tone-{tone_of(word)}" class.now={@is_now}>
     <span class="text">{word}</span>
+    <button class="ghost" aria-label="Remove {word}" on.click={game.remove(word)}>
+      <Icon name={icons.x}/>
+    </button>
   </span>
 }
 

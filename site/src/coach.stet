@@ -1,26 +1,37 @@
 // A line that says how the chant is going, and what to do next.
 import ./careers { article_of, prophecy_of }
 import ./game
+import ./hint { Hint, is_dead_end }
 
 live is_astray = game.fallen_letters.size > game.words_on_track
+live is_stuck = not game.is_counting and is_dead_end(game.round)
 
 pub view Coach() {
-  <p class="coach" class.astray={@is_astray} role="status">{remark()}</p>
+  <p class="coach" class.astray={@is_astray or @is_stuck} role="status">{remark()}</p>
 }
 
 fn remark() -> Text {
   (fallen, goal) = (game.fallen_letters, game.goal)
   if game.is_foretold { return "You'll be {article_of(goal)} {goal}!" }
+  if game.advice is some(hint) { return whisper(hint) }
   if @is_astray { return "No job here begins with {fallen}. Take a word back." }
   if game.is_counting { return "What will I be? Count and see…" }
+  if @is_stuck {
+    return "{fallen}… but no word that's left can reach the next letter. Go back, and try another way."
+  }
+
   if game.is_hidden(goal) {
     return "Your clue, for {goal.size} letters: {prophecy_of(goal)}"
   }
 
   next = Char(goal[fallen.size])
-  if fallen.is_empty() {
-    "{game.circle.tip} Knock out {next} first."
-  } else {
-    "{fallen}… Now knock out {next}."
+  if fallen.is_empty() { return "{game.circle.tip} Knock out {next} first." }
+  "{fallen}… Now knock out {next}."
+}
+
+fn whisper(hint: Hint) -> Text {
+  match hint {
+    :add(word) => "Psst! Try “{word}”."
+    :take_back(count) => "Psst! Take back {count.with_noun("word", "words")}, and try another way."
   }
 }

@@ -2,6 +2,7 @@
 import router
 import ./book { Fortune }
 import ./circles { Circle, playground }
+import ./hint { Hint, hint_for }
 import ./music
 import ./progress
 import ./puzzle { fallen, ring_after }
@@ -12,6 +13,7 @@ import ./tune
 const leeway = 40ms
 
 pub var round = Round(first_circle())
+pub var advice: Hint? = none
 
 pub live circle = @round.circle
 pub live square = playground.find_where(it => it.id == @circle.id)
@@ -56,6 +58,15 @@ pub fn remove(word: Text) { @round.remove(word) }
 pub fn move(word: Text, to: Size) { @round.move(word, to) }
 pub fn take_back() { @round.take_back() }
 pub fn clear() { @round.clear() }
+
+// Someone who has spelled this job before must be after its gold star.
+pub fn ask_for_hint() { @advice = hint_for(@round, fortune_for(@goal) is not none) }
+
+task forget_hint {
+  restart on @words, @goal, @circle.id
+
+  @advice = none
+}
 
 pub fn sing_or_skip() {
   if @is_counting { @round.skip_ahead() } else { @round.rewind() }

@@ -53,5 +53,8 @@ view Controls() {
     <button disabled={game.words.is_empty()} on.click={game.clear()}>
       <Icon name={icons.eraser}/>"Rub out"
     </button>
+    <button disabled={game.round.is_won()} on.click={game.ask_for_hint()}>
+      <Icon name={icons.lightbulb}/>"Hint"
+    </button>
   </div>
 }

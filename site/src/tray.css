@@ -20,6 +20,9 @@ h3 { margin: 0; color: var(--faint); font-size: 0.85rem; font-weight: 400; }
 .tile:hover { translate: 0 -2px; }
 .tile small { min-width: 1.5rem; border-radius: 1rem; background: var(--asphalt); color: var(--tone); font-size: 0.85rem; line-height: 1.5rem; }
 .tile[aria-disabled="true"] { border-style: dashed; background: none; box-shadow: none; color: var(--tone); opacity: 0.35; translate: none; }
+.hinted { outline: 3px solid var(--yellow); outline-offset: 2px; animation: wiggle 0.35s 4; }
+
+@keyframes wiggle { 25% { rotate: -6deg; } 75% { rotate: 6deg; } }
 
 @media (max-width: 34rem) {
   .shelf, .words { display: contents; }

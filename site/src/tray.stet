@@ -25,6 +25,7 @@ pub view Tray() {
 view Tile(word: Text) {
   <button
     class="tile tone-{tone_of(word)}"
+    class.hinted={game.advice == :add(word)}
     aria-label="{word}, {word.size.with_noun("letter", "letters")}"
     aria-disabled={game.words.has(word) or not game.has_room}
     on.click={game.add(word)}

@@ -1,0 +1,33 @@
+import test_tabs { css, open_tab }
+import ./player { Ear, pick, remark_of, tile }
+import ./speaker { Speaker }
+
+with test_tabs, Speaker = Ear {}
+
+test "a hint points to a word, and is forgotten when the chant changes" {
+  tab = open_tab("/")
+  tab.click("Hint")
+  expect remark_of(tab) == "Psst! Try “magpie”." and tab.name_of(css(".hinted")) == tile("magpie")
+  pick(tab, "in your")
+  expect tab.count(css(".hinted")) == 0
+  tab.click("Hint")
+  expect remark_of(tab) == "Psst! Take back 2 words, and try another way."
+}
+
+test "a hint for one job doesn't stay up for another" {
+  tab = open_tab("/")
+  tab.click("Hint")
+  tab.click("BAKER")
+  expect remark_of(tab).ends_with("Knock out B first.")
+}
+
+// Once the first S has fallen, the only A needs a word of 1 or 12 letters, and the tray has
+// neither.
+test "the coach says when no word can reach the next letter" {
+  tab = open_tab("/?circle=4")
+  pick(tab, "in")
+  expect remark_of(tab).starts_with("S… but no word that's left can reach the next letter.")
+  tab.click("Take back")
+  pick(tab, "salty")
+  expect remark_of(tab) == "S… Now knock out A."
+}

@@ -1,0 +1,69 @@
+// Finds a way on from the player's own chant, which needn't be the way that the known chant goes.
+import ./puzzle { Job, ring_after }
+import ./rhyme { ends_on_rhyme }
+import ./round { Round }
+
+pub type Hint = add(word: Text) | take_back(count: Size)
+
+// A job such as AAAAAAAB has billions of chants to try, so a search gives up after this many.
+const most_tries = 400
+
+// A rhyming chant is preferred. With `needs_rhyme`, one is worth taking words back for.
+pub fn hint_for(round: Round, needs_rhyme: Bool) -> Hint? {
+  if round.is_won() { return none }
+  (letters, job, words) = (round.circle.puzzle.letters, round.goal(), round.chant.words)
+  for kept in reverse 0..=min(round.words_on_track(), words.size) {
+    whole = finish(letters, job, words[..kept], needs_rhyme) else continue
+    return if kept == words.size { :add(whole[kept]) } else { :take_back(words.size - kept) }
+  }
+
+  none
+}
+
+// Whether the chant is right so far, but no word that's left can knock out the next letter.
+pub fn is_dead_end(round: Round) -> Bool {
+  words = round.chant.words
+  round.words_on_track() == words.size
+    and not round.is_won()
+    and next_words(round.circle.puzzle.letters, round.goal(), words).is_empty()
+}
+
+// A whole chant for the job that begins with `start`.
+fn finish(letters: [Char], job: Job, start: [Text], needs_rhyme: Bool) -> List<Text>? {
+  if job.known.words.starts_with(start) { return job.known.words }
+  var tries = 0
+  if search(letters, job, start, true, edit tries) is some(rhyming) { return rhyming }
+  if needs_rhyme { return none }
+  tries = 0
+  search(letters, job, start, false, edit tries)
+}
+
+fn search(
+  letters: [Char],
+  job: Job,
+  start: [Text],
+  needs_rhyme: Bool,
+  edit tries: Int,
+) -> List<Text>? {
+  tries += 1
+  if tries > most_tries { return none }
+  if start.size >= job.name.size {
+    if needs_rhyme and not ends_on_rhyme(start) { return none }
+    return start
+  }
+
+  for word in next_words(letters, job, start) {
+    if search(letters, job, start + [word], needs_rhyme, edit tries) is some(whole) { return whole }
+  }
+
+  none
+}
+
+// The unused words that would knock out the job's next letter.
+fn next_words(letters: [Char], job: Job, start: [Text]) -> List<Text> {
+  standing = ring_after(letters.size, start).standing()
+  wanted = Char(job.name[start.size])
+  job.known.tray.filter(word => {
+    not start.has(word) and letters[standing[(word.size - 1) % standing.size]] == wanted
+  })
+}

@@ -1,0 +1,54 @@
+import ./circles { playground }
+import ./round { teatime }
+
+expect hint_for(teatime(""), false) == :add("magpie")
+expect hint_for(teatime("magpie pie bee"), false) == :take_back(2)
+expect hint_for(teatime("magpie in your cherry pie"), false) is none
+
+test "a hint goes on from the player's own words, and finds them a rhyme" {
+  expect hint_for(teatime("settee in your cherry"), false) == :add("bee")
+}
+
+test "words are taken back for a rhyme only if one is needed" {
+  round = teatime("greedy in your cherry")
+  expect hint_for(round, false) == :add("pie")
+  expect hint_for(round, true) == :take_back(1)
+}
+
+pub fn follow_hints(edit round: Round, needs_rhyme: Bool) {
+  for _ in 0..30 {
+    match hint_for(round, needs_rhyme) else return {
+      :add(word) => round.add(word)
+      :take_back(count) => for _ in 0..count { round.take_back() }
+    }
+  }
+}
+
+test "hints lead to a job from any chant" (
+  circle: u8,
+  job: u8,
+  picks: List<u8>,
+  needs_rhyme: Bool,
+) {
+  var round = Round(playground[circle % 12])
+  puzzle = copy round.circle.puzzle
+  round.want(puzzle.jobs[job % 3].name)
+
+  // The picks stay on track for as long as they can, since that's how a player meets a dead end.
+  for pick in picks {
+    if not round.has_room() { break }
+    is_stuck = is_dead_end(round) or round.words_on_track() < round.chant.words.size
+    choices = if is_stuck {
+      puzzle.tray
+    } else {
+      next_words(puzzle.letters, round.goal(), round.chant.words)
+    }
+
+    round.add(choices[pick % choices.size])
+  }
+
+  if round.is_won() { round.take_back() }
+  follow_hints(edit round, needs_rhyme)
+  expect round.is_won()
+  expect ends_on_rhyme(round.chant.words) or not needs_rhyme
+}

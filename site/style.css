@@ -46,6 +46,9 @@ button:where(:enabled:hover) { background: rgb(255 255 255 / 0.1); }
 button.primary { border-color: var(--yellow); background: var(--yellow); color: var(--asphalt); font-weight: 700; }
 button.ghost { border-color: transparent; }
 
+dialog { border: 2px solid rgb(255 255 255 / 0.5); border-radius: var(--wobbly); background: var(--asphalt); color: var(--chalk); }
+dialog h2 { margin: 0; font-size: 1.5rem; }
+
 @media (prefers-reduced-motion: reduce) {
   * { animation: none !important; transition: none !important; }
 }

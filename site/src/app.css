@@ -2,8 +2,6 @@
 
 header { display: flex; flex-wrap: wrap; align-items: center; justify-content: space-between; gap: 0.5rem 1.5rem; }
 h1 { flex: 1 1 8rem; max-width: 21rem; margin: 0; line-height: 0; }
-.tools { display: flex; gap: 0.25rem; }
-.tools .icon { width: 2.5rem; font-size: 1.2rem; }
 
 .panel { margin: 0; padding: 0; }
 .board {
@@ -24,7 +22,6 @@ h1 { flex: 1 1 8rem; max-width: 21rem; margin: 0; line-height: 0; }
 @media (max-width: 56rem) {
   .playground { max-width: 40rem; padding: 0.5rem 0.75rem 1.5rem; }
   header { gap: 0.1rem 0.5rem; }
-  .tools { gap: 0; }
   .board { grid-template: "wishes" "ground" "desk" / minmax(0, 1fr); gap: 0.5rem; padding-block-start: 0.6rem; }
   .desk { gap: 0.75rem; }
 }

@@ -1,6 +1,6 @@
 // What Will I Be: rig a skipping chant, so that the letters it counts out spell the job you want.
-import icons { Icon }
 import widgets/tabs
+import widgets/toasts
 import widgets/tooltips
 import ./chalk { Writing }
 import ./coach { Coach }
@@ -8,10 +8,11 @@ import ./fortune { FortuneNote }
 import ./game
 import ./hopscotch { Hopscotch }
 import ./jobs { Jobs }
-import ./music
+import ./maker { Maker }
 import ./slate { Slate }
 import ./speaker { Speaker, WebAudio }
 import ./stage { Stage }
+import ./tools { Tools }
 import ./tray { Tray }
 
 with Speaker = WebAudio {}
@@ -21,9 +22,11 @@ view Page() {
     <header>
       <h1><Writing text="WHAT WILL I BE?"/></h1>
       <Hopscotch/>
-      <div class="tools"><SoundButton/></div>
+      <Tools/>
     </header>
     <main><tabs.Panel id="circles" class="panel"><Board key={game.circle.id}/></tabs.Panel></main>
+    <Maker/>
+    <toasts.ToastList/>
     <tooltips.Tooltips/>
   </div>
 }
@@ -41,12 +44,4 @@ view Board() {
       <Slate/>
     </div>
   </div>
-}
-
-view SoundButton() {
-  live label = if music.is_muted { "Turn the sound on" } else { "Turn the sound off" }
-
-  <button class="ghost icon" aria-label={@label} data-tip={@label} on.click={music.toggle()}>
-    <Icon name={if music.is_muted { icons.volume_x } else { icons.volume_2 }}/>
-  </button>
 }

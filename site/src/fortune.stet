@@ -2,6 +2,7 @@
 import ./careers { article_of, prophecy_of }
 import ./circles { playground }
 import ./game
+import ./maker
 import ./rhyme { ends_on_rhyme, verse }
 
 pub view FortuneNote() {
@@ -43,5 +44,7 @@ view Onward() {
     </button>
   } else if game.square is some(square) and playground.get(square + 1) is some(next) {
     <button class="primary" autofocus on.click={game.open(next)}>"Next circle"</button>
+  } else {
+    <button class="primary" autofocus on.click={maker.open()}>"Make your own"</button>
   }
 }

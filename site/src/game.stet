@@ -3,6 +3,7 @@ import router
 import ./book { Fortune }
 import ./circles { Circle, playground }
 import ./hint { Hint, hint_for }
+import ./homemade { circle_from_id }
 import ./music
 import ./progress
 import ./puzzle { fallen, ring_after }
@@ -41,8 +42,7 @@ pub fn is_hidden(job: Str) -> Bool { @circle.mystery == job and fortune_for(job)
 
 // The page opens on the circle that its address names, or else the furthest that has had a win.
 fn first_circle() -> Circle {
-  id = router.query("circle") else ""
-  if playground.first_where(it => it.id == id) is some(named) { return named }
+  if router.query("circle") is some(id) and circle_from_id(id) is some(named) { return named }
   playground.last_where(it => progress.book.has_circle(it.id)) else playground[0]
 }
 

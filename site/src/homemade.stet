@@ -2,7 +2,7 @@
 // that's needed to make it again, so it can be sent to a friend in a link.
 import random
 import ./careers { Career }
-import ./circles { Circle }
+import ./circles { Circle, playground }
 import ./inventor { invent, letters_needed, most_letters }
 import ./puzzle { names_clash }
 
@@ -40,7 +40,9 @@ fn problem_with(jobs: [Text]) -> Problem? {
   none
 }
 
+// The circle that an id names, whether it's homemade or one of the playground's.
 pub fn circle_from_id(id: Str) -> Circle? {
+  if playground.first_where(circle => circle.id == id) is some(found) { return found }
   (jobs, some(digits)) = id.cut_last('-') else return none
   seed = try Size.of(try digits.to_int())
   make_circle(jobs.split('-').list().map(job => Text(job)), seed) catch _ { return none }

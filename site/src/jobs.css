@@ -1,5 +1,5 @@
-hgroup { display: flex; flex-flow: row wrap; align-items: baseline; gap: 0 0.75rem; margin-block-end: 0.7rem; }
-hgroup p { margin: 0; color: var(--faint); }
+header { display: flex; flex-flow: row wrap; align-items: baseline; gap: 0 0.75rem; margin-block-end: 0.7rem; }
+header p { margin: 0; color: var(--faint); }
 .title { margin: 0; font-size: 1.6rem; }
 
 .jobs > div { display: grid; grid-auto-flow: column; grid-auto-columns: minmax(0, 1fr); gap: 0.75rem; }
@@ -14,5 +14,7 @@ hgroup p { margin: 0; color: var(--faint); }
   .jobs > div { gap: 0.4rem; }
   .job { flex-direction: column; gap: 0.1rem; min-height: 3.1rem; padding-inline: 0; font-size: 0.8rem; }
   .picture { font-size: 1.2rem; }
-  hgroup { display: none; }
+  header { margin: 0; }
+  header:has(:global(button)) { margin-block-end: 0.6rem; }
+  header > :is(h2, p) { display: none; }
 }

@@ -1,10 +1,15 @@
 // The jobs that this circle can spell, and which of them the player is after.
 import ./careers { picture_of }
 import ./game
+import ./maker { ShareButton }
 
 pub view Jobs() {
   <section class="jobs" aria-label="Jobs">
-    <hgroup><h2 class="title">{game.circle.title}</h2><p>"I want to be…"</p></hgroup>
+    <header>
+      <h2 class="title">{game.circle.title}</h2>
+      <p>"I want to be…"</p>
+      if game.square is none { <ShareButton/> }
+    </header>
     <div>
       for job in game.circle.puzzle.jobs key job.name { <JobCard name={job.name}/> }
     </div>

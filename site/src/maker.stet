@@ -1,0 +1,75 @@
+// The form that makes a circle for any jobs, and the button that shares one.
+import browser
+import icons { Icon }
+import widgets/dialog
+import widgets/toasts
+import ./game
+import ./homemade { Problem, make_circle, most_jobs, surprise_jobs }
+
+const seeds = 10_000
+const examples: List<Text> = ["dragon", "wizard", "optional"]
+
+var is_open = false
+
+pub fn open() { @is_open = true }
+
+pub view Maker() {
+  if @is_open {
+    <dialog.Dialog aria-label="Make a circle" on.close={@is_open = false}>
+      <JobsForm/>
+    </dialog.Dialog>
+  }
+}
+
+view JobsForm() {
+  var jobs = List.filled(most_jobs, Text(""))
+  var problem: Problem? = none
+
+  fn surprise() {
+    @jobs = surprise_jobs(Random.below(seeds))
+    @problem = none
+  }
+
+  fn submit() {
+    circle = make_circle(@jobs, Random.below(seeds)) catch refusal {
+      @problem = refusal
+      return
+    }
+
+    game.open(circle)
+    @is_open = false
+  }
+
+  <form on.submit={submit()} on.input={@problem = none}>
+    <h2>"Make a circle"</h2>
+    <p>
+      "Name two or three jobs. You'll get a circle that can spell each, and a link to send to a friend."
+    </p>
+    for at in 0..most_jobs {
+      <label>
+        "Job {at + 1}"
+        <input value={edit @jobs[at]} placeholder={examples[at]} autocomplete="off"/>
+      </label>
+    }
+    <p class="problem" role="alert">{@problem?.advice else ""}</p>
+    <footer>
+      <button type="button" class="ghost" on.click={@is_open = false}>"Cancel"</button>
+      <button type="button" on.click={surprise()}><Icon name={icons.dices}/>"Surprise me"</button>
+      <button class="primary">"Chalk it"</button>
+    </footer>
+  </form>
+}
+
+action copy_link() {
+  skip if running
+
+  if await Clipboard.write(window.location.href) {
+    toasts.show("The link to this circle is copied.", kind: :success)
+  } else {
+    toasts.show("The link couldn't be copied, but it's in the address bar.", kind: :warning)
+  }
+}
+
+pub view ShareButton() {
+  <button class="share" on.click={copy_link()}><Icon name={icons.link}/>"Copy link"</button>
+}

@@ -1,0 +1,17 @@
+// The row of small buttons at the top of the page.
+import icons { Icon }
+import ./maker
+import ./music
+
+pub view Tools() {
+  <div class="tools">
+    <Tool label="Make a circle" on.press={maker.open()}><Icon name={icons.pencil}/></Tool>
+    <Tool label="Turn the sound {if music.is_muted { "on" } else { "off" }}" on.press={music.toggle()}>
+      <Icon name={if music.is_muted { icons.volume_x } else { icons.volume_2 }}/>
+    </Tool>
+  </div>
+}
+
+view Tool(label: Str, on.press, children: view()) {
+  <button class="ghost icon" aria-label={label} data-tip={label} on.click={on.press()}>children()</button>
+}

@@ -52,6 +52,13 @@ pub fn open(next: Circle) {
   router.replace("?circle={next.id}")
 }
 
+pub fn replay(fortune: Fortune) {
+  open(circle_from_id(fortune.circle) else return)
+  @round.clear()
+  for word in fortune.words { @round.add(word) }
+  @round.rewind()
+}
+
 pub fn want(job: Str) { @round.want(job) }
 pub fn add(word: Text) { @round.add(word) }
 pub fn remove(word: Text) { @round.remove(word) }

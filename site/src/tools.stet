@@ -1,15 +1,20 @@
 // The row of small buttons at the top of the page.
 import icons { Icon }
+import ./album { Album }
 import ./maker
 import ./music
 
 pub view Tools() {
+  var shows_album = false
+
   <div class="tools">
+    <Tool label="My chant book" on.press={@shows_album = true}><Icon name={icons.book_open}/></Tool>
     <Tool label="Make a circle" on.press={maker.open()}><Icon name={icons.pencil}/></Tool>
     <Tool label="Turn the sound {if music.is_muted { "on" } else { "off" }}" on.press={music.toggle()}>
       <Icon name={if music.is_muted { icons.volume_x } else { icons.volume_2 }}/>
     </Tool>
   </div>
+  if @shows_album { <Album on.close={@shows_album = false}/> }
 }
 
 view Tool(label: Str, on.press, children: view()) {

@@ -1,0 +1,52 @@
+// The pages of the chant book, from which any chant can be sung again.
+import icons { Icon }
+import widgets/dialog
+import ./book { Fortune }
+import ./careers { picture_of }
+import ./fortune { Verse }
+import ./game
+import ./progress
+
+pub view Album(on.close) {
+  live fortunes = progress.book.fortunes
+  live stars = @fortunes.count((_, fortune) => fortune.has_star())
+
+  <dialog.Dialog class="album" aria-label="My chant book" on.close={on.close()}>
+    <header>
+      <h2>"My chant book"</h2>
+      <button on.click={on.close()}>"Close"</button>
+    </header>
+    <p class="tally">
+      if @fortunes.is_empty() {
+        "It's empty so far. Every chant that spells a job is kept here."
+      } else {
+        "{@fortunes.size.with_noun("chant", "chants")} and {@stars.with_noun("gold star", "gold stars")}"
+      }
+    </p>
+    <div class="pages">
+      for page, fortune in @fortunes key page { <Leaf fortune={fortune} on.sing={on.close()}/> }
+    </div>
+  </dialog.Dialog>
+}
+
+view Leaf(fortune: Fortune, on.sing) {
+  fn sing() {
+    game.replay(fortune)
+    on.sing()
+  }
+
+  <article class="paper">
+    <header>
+      <h3>
+        "{picture_of(fortune.job)} {fortune.job}"
+        if fortune.has_star() {
+          <span class="star" role="img" aria-label="with a gold star">" ★"</span>
+        }
+      </h3>
+      <button aria-label="Sing {fortune.job}" on.click={sing()}>
+        <Icon name={icons.music}/>"Sing"
+      </button>
+    </header>
+    <Verse words={fortune.words}/>
+  </article>
+}

@@ -1,4 +1,5 @@
 // What Will I Be: rig a skipping chant, so that the letters it counts out spell the job you want.
+import site
 import widgets/tabs
 import widgets/toasts
 import widgets/tooltips
@@ -8,6 +9,7 @@ import ./fortune { FortuneNote }
 import ./game
 import ./hopscotch { Hopscotch }
 import ./jobs { Jobs }
+import ./keys
 import ./maker { Maker }
 import ./slate { Slate }
 import ./speaker { Speaker, WebAudio }
@@ -17,8 +19,15 @@ import ./tray { Tray }
 
 with Speaker = WebAudio {}
 
+const config = site.Config { base: "./" }
+
+fn hear_key(key: KeyEvent) {
+  Speaker.wake()
+  keys.press(key)
+}
+
 view Page() {
-  <div class="playground dark" on.click={Speaker.wake()} on.keydown={Speaker.wake()}>
+  <div class="playground dark" on.click={Speaker.wake()} on.keydown={hear_key(event)}>
     <header>
       <h1><Writing text="WHAT WILL I BE?"/></h1>
       <Hopscotch/>

@@ -1,4 +1,4 @@
-import test_tabs { css, open_tab }
+import test_tabs { css, open_tab, wait }
 import ./player { chant_of, pick, remark_of, stage_of, tile }
 
 with test_tabs
@@ -47,4 +47,21 @@ test "the mystery job gives only its clue until it's spelled" {
   expect not tab.screen().contains("POET")
   pick(tab, "greedy flea cherry settee")
   expect tab.texts(css(".job .name")) == ["PILOT", "BAKER", "POET"]
+}
+
+test "the keys do what the help says, but not while a dialog is open" {
+  tab = open_tab("/")
+  pick(tab, "magpie in")
+  tab.click("How to play")
+  tab.press("backspace")
+  tab.click("Got it")
+  tab.press("backspace")
+  expect chant_of(tab) == "magpie"
+  tab.press("s")
+  expect stage_of(tab).ends_with("Fallen: none.")
+  wait(2s)
+  tab.press("h")
+  expect remark_of(tab) == "Psst! Try “in”."
+  tab.press("m")
+  expect tab.is_visible("Turn the sound on")
 }

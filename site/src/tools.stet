@@ -1,11 +1,13 @@
 // The row of small buttons at the top of the page.
 import icons { Icon }
 import ./album { Album }
+import ./help { Help }
 import ./maker
 import ./music
 
 pub view Tools() {
   var shows_album = false
+  var shows_help = false
 
   <div class="tools">
     <Tool label="My chant book" on.press={@shows_album = true}><Icon name={icons.book_open}/></Tool>
@@ -13,7 +15,9 @@ pub view Tools() {
     <Tool label="Turn the sound {if music.is_muted { "on" } else { "off" }}" on.press={music.toggle()}>
       <Icon name={if music.is_muted { icons.volume_x } else { icons.volume_2 }}/>
     </Tool>
+    <Tool label="How to play" on.press={@shows_help = true}><Icon name={icons.circle_question_mark}/></Tool>
   </div>
+  if @shows_help { <Help on.close={@shows_help = false}/> }
   if @shows_album { <Album on.close={@shows_album = false}/> }
 }
 

@@ -21,7 +21,7 @@
 }
 
 /* grit.png is asphalt with pinholes. It speckles the ground, and as a mask it roughens the chalk. */
-html { background: #424a59 url(./grit.png); }
+html { background: #424a59 url(./grit.png); scroll-padding-block-end: 4.5rem; }
 body, .playground { background: none; color: var(--chalk); }
 .stage, .writing { mask-image: url(./grit.png); fill: none; stroke-linecap: round; stroke-linejoin: round; }
 

@@ -1,7 +1,7 @@
 .playground { max-width: 78rem; margin-inline: auto; padding: 1rem 1.5rem; outline: none; }
 
 header { display: flex; flex-wrap: wrap; align-items: center; justify-content: space-between; gap: 0.5rem 1.5rem; }
-h1 { flex: 1 1 8rem; max-width: 21rem; margin: 0; line-height: 0; }
+h1 { flex: 3 1 8rem; max-width: 21rem; margin: 0; line-height: 0; }
 
 .panel { margin: 0; padding: 0; }
 .board {
@@ -15,7 +15,7 @@ h1 { flex: 1 1 8rem; max-width: 21rem; margin: 0; line-height: 0; }
 .desk { grid-area: desk; display: grid; grid-template-columns: minmax(0, 1fr); align-content: start; gap: 1.1rem; }
 
 /* The fortune lies on top of the tray, so that the buttons below them both stay where they are. */
-.choosing, .cover { grid-area: 1 / 1; display: grid; gap: inherit; }
+.choosing, .cover { grid-area: 1 / 1; display: grid; grid-template-columns: minmax(0, 1fr); gap: inherit; }
 .choosing { align-content: start; min-height: 16.5rem; transition: opacity 0.3s; }
 .covered { opacity: 0; }
 
@@ -23,5 +23,6 @@ h1 { flex: 1 1 8rem; max-width: 21rem; margin: 0; line-height: 0; }
   .playground { max-width: 40rem; padding: 0.5rem 0.75rem 1.5rem; }
   header { gap: 0.1rem 0.5rem; }
   .board { grid-template: "wishes" "ground" "desk" / minmax(0, 1fr); gap: 0.5rem; padding-block-start: 0.6rem; }
-  .desk { gap: 0.75rem; }
+  .desk { gap: 0.6rem; }
+  .choosing { min-height: 13rem; }
 }

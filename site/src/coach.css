@@ -1,7 +1,7 @@
-/* It has room for two lines, so that the tray stays put when the remark changes. */
+/* It has room to spare, so that the tray stays put when the remark changes. */
 .coach { display: grid; align-items: center; min-height: 4.3rem; margin: 0; padding: 0.5rem 1rem; border-radius: var(--wobbly); background: rgb(0 0 0 / 0.22); font-size: 1.05rem; }
 .astray { color: var(--pink); }
 
 @media (max-width: 34rem) {
-  .coach { padding: 0.25rem 0.6rem; font-size: 0.9rem; line-height: 1.35; text-align: center; }
+  .coach { min-height: 3.5rem; padding: 0 0.6rem; font-size: 0.9rem; line-height: 1.25; text-align: center; }
 }

@@ -1,17 +1,17 @@
-.fortune { position: relative; display: flex; flex-direction: column; justify-content: space-between; gap: 0.3rem; padding: 1.1rem 1.5rem; rotate: -1deg; animation: pass 0.5s ease-out; }
+.fortune { position: relative; display: flex; flex-direction: column; gap: 0.4rem; padding: 1.1rem 1.5rem; rotate: -1deg; animation: pass 0.5s ease-out; }
 .fortune h2 { margin: 0; padding-inline-end: 2.5rem; font-size: 1.9rem; line-height: 1.15; }
 .fortune strong { color: #b82a5e; font-weight: 800; }
-.fortune blockquote { font-size: 1.35rem; }
+.fortune blockquote { margin-block: auto; font-size: 1.5rem; }
 p { margin: 0; }
 
 blockquote { margin: 0.4rem 0; padding: 0 0 0 0.9rem; border: 0; border-inline-start: 2px solid #ee9db4; color: #27468c; font-style: italic; }
 blockquote p { border-block-end: 1px solid #b9d3e8; line-height: 1.5; }
 
-.sticker { position: absolute; inset: -1.6rem -0.2rem auto auto; color: #ffc21f; font-size: 5.5rem; line-height: 1; rotate: 14deg; text-shadow: 0 3px 0 #a87400; animation: stick 0.4s 1.9s backwards; }
+.sticker { position: absolute; inset: -1.4rem 0.4rem auto auto; color: #ffc21f; font-size: 5.5rem; line-height: 1; rotate: 14deg; pointer-events: none; text-shadow: 0 3px 0 #a87400; animation: stick 0.4s 1.9s backwards; }
 
-footer { display: flex; align-items: center; justify-content: space-between; gap: 1rem; }
+footer { display: flex; flex-wrap: wrap; align-items: center; justify-content: end; gap: 0.4rem 1rem; }
 footer button.primary { flex: none; border-color: var(--asphalt); outline-color: var(--asphalt); }
-.mark { font-size: 0.95rem; }
+.mark { flex: 1 1 7rem; font-size: 0.95rem; }
 
 @keyframes pass { 0% { opacity: 0; translate: 0 2rem; rotate: 3deg; } }
 @keyframes stick { 0% { opacity: 0; scale: 0.2; rotate: -90deg; } }

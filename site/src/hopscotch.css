@@ -1,4 +1,4 @@
-.hopscotch { display: flex; flex: 0 1 36rem; gap: 0; margin: 0; padding: 4px 2px; overflow: visible; border: 0; background: none; box-shadow: none; }
+.hopscotch { display: flex; flex: 2 1 22rem; max-width: 34rem; gap: 0; margin: 0; padding: 4px 2px; overflow: visible; border: 0; background: none; box-shadow: none; }
 
 .hopscotch :global([role="tab"]) { position: relative; flex: 1; flex-direction: column; justify-content: center; gap: 2px; min-width: 0; min-height: 2.9rem; margin: 0 -1px; padding: 0; border-radius: 5px 3px 6px 2px; }
 .hopscotch :global([role="tab"]:nth-child(odd)) { rotate: -2deg; }
@@ -12,7 +12,7 @@
 .starred { border-radius: 0; background: var(--yellow); rotate: 45deg; }
 
 @media (max-width: 56rem) {
-  .hopscotch { order: 1; flex-basis: 100%; }
+  .hopscotch { order: 1; flex-basis: 100%; max-width: none; }
   .hopscotch :global([role="tab"]) { min-height: 2.4rem; }
   .numeral { font-size: 0.95rem; }
 }

@@ -10,9 +10,14 @@ header p { margin: 0; color: var(--faint); }
 .won { position: absolute; inset: -0.7rem -0.3rem auto auto; width: 1.6rem; border-radius: 50%; background: var(--mint); color: var(--asphalt); font-size: 1.05rem; letter-spacing: 0; line-height: 1.6rem; }
 .star { background: var(--yellow); }
 
+@media (max-width: 76rem) {
+  .job { flex-direction: column; gap: 0.1rem; padding-inline: 0; font-size: 0.9rem; }
+  .picture { font-size: 1.4rem; }
+}
+
 @media (max-width: 34rem) {
   .jobs > div { gap: 0.4rem; }
-  .job { flex-direction: column; gap: 0.1rem; min-height: 3.1rem; padding-inline: 0; font-size: 0.8rem; }
+  .job { min-height: 2.8rem; padding: 0; font-size: min(0.8rem, 3.4vw); line-height: 1.1; }
   .picture { font-size: 1.2rem; }
   header { margin: 0; }
   header:has(:global(button)) { margin-block-end: 0.6rem; }

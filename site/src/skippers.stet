@@ -58,5 +58,7 @@ view Caption() {
     </text>
   } else if game.words.last() is some(word) {
     <text class="lyric done" y="-72">"{word}…"</text>
+  } else {
+    <text class="lyric done" y="-72">"Ready?"</text>
   }
 }

@@ -10,8 +10,10 @@ pub view Tools() {
   var shows_help = false
 
   <div class="tools">
+    <button class="make" aria-label="Make a circle" on.click={maker.open()}>
+      <Icon name={icons.pencil}/><span>"Make a circle"</span>
+    </button>
     <Tool label="My chant book" on.press={@shows_album = true}><Icon name={icons.book_open}/></Tool>
-    <Tool label="Make a circle" on.press={maker.open()}><Icon name={icons.pencil}/></Tool>
     <Tool label="Turn the sound {if music.is_muted { "on" } else { "off" }}" on.press={music.toggle()}>
       <Icon name={if music.is_muted { icons.volume_x } else { icons.volume_2 }}/>
     </Tool>

@@ -28,5 +28,5 @@ h3 { margin: 0; color: var(--faint); font-size: 0.85rem; font-weight: 400; }
   .shelf, .words { display: contents; }
   .tray { display: flex; flex-wrap: wrap; justify-content: center; gap: 0.55rem 0.4rem; }
   h2, h3 { position: absolute; clip-path: inset(50%); }
-  .tile { padding-inline: 0.55rem 0.35rem; gap: 0.3rem; font-size: 1rem; }
+  .tile { min-height: 2.25rem; padding-inline: 0.45rem 0.25rem; gap: 0.3rem; font-size: 1rem; }
 }

@@ -45,9 +45,11 @@ fn shared_letters(a: Str, b: Str) -> Size {
   shorter
 }
 
-// Aims for a job. A chant that was aimed elsewhere, and can't lead to this one, is rubbed out.
+// Aims for a job. The chant is rubbed out if it's finished, or was aimed elsewhere and can't lead
+// here.
 pub fn Round.want(edit self, job: Str) {
-  if job != @goal().name and not job.starts_with(@spelling()) { @clear() }
+  leads_elsewhere = job != @goal().name and not job.starts_with(@spelling())
+  if leads_elsewhere or @is_won() { @clear() }
   @wanted = job
 }
 

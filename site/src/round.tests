@@ -30,6 +30,12 @@ test "asking for the same job again loses nothing" {
   expect round.chant.words.size == 3
 }
 
+test "asking for a job that's just been spelled starts another try at it" {
+  var round = teatime("greedy in your cherry pie")
+  round.want("PILOT")
+  expect round.chant.words.is_empty()
+}
+
 test "no word can follow a finished job, or the last letter" {
   expect teatime("magpie in your cherry pie tea").spelling() == "PILOT"
   everything = teatime("in pie bee tea your flea cherry magpie greedy settee")

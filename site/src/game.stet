@@ -1,5 +1,6 @@
 // The game's state, and all that changes it.
 import router
+import widgets/toasts
 import ./book { Fortune }
 import ./circles { Circle, playground }
 import ./hint { Hint, hint_for }
@@ -44,6 +45,12 @@ pub fn is_hidden(job: Str) -> Bool { @circle.mystery == job and fortune_for(job)
 fn first_circle() -> Circle {
   if router.query("circle") is some(id) and circle_from_id(id) is some(named) { return named }
   playground.last_where(it => progress.book.has_circle(it.id)) else playground[0]
+}
+
+task explain_broken_link {
+  if router.query("circle") is some(id) and circle_from_id(id) is none {
+    toasts.show("That link doesn't lead to a circle, so here's another.", kind: :warning)
+  }
 }
 
 pub fn open(next: Circle) {

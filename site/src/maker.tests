@@ -52,3 +52,9 @@ test "the keyboard can get back to the hopscotch from a homemade circle" {
   tab.press("tab")
   expect tab.is_focused(css("[role=tab]:first-child"))
 }
+
+test "a link that was cut short says so" {
+  notice = "That link doesn't lead to a circle, so here's another."
+  expect open_tab("/?circle=dragon-wiz").is_visible(notice)
+  expect not open_tab("/?circle=dragon-wizard-42").is_visible(notice)
+}

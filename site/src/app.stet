@@ -27,7 +27,12 @@ fn hear_key(key: KeyEvent) {
 }
 
 view Page() {
-  <div class="playground dark" role="presentation" on.click={Speaker.wake()} on.keydown={hear_key(event)}>
+  <div
+    class="playground dark"
+    role="presentation"
+    on.click={Speaker.wake()}
+    on.keydown={hear_key(event)}
+  >
     <header>
       <h1><Writing text="WHAT WILL I BE?"/></h1>
       <Hopscotch/>

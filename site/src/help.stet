@@ -9,12 +9,23 @@ pub view Help(on.close) {
       <h2>"How to rig the future"</h2>
       <button class="primary" on.click={on.close()}>"Got it"</button>
     </header>
-    <p>"The letters that fall out of the circle spell what you'll be. But you get to write the chant."</p>
+    <p>
+      "The letters that fall out of the circle spell what you'll be. But you get to write the chant."
+    </p>
     <ol>
-      <li><b>"Pick a word. "</b>"It counts round from the arrow, one beat for each of its letters, and knocks out the letter where it stops."</li>
-      <li><b>"Carry on from the gap. "</b>"Letters that are out are skipped, and a long word keeps going round."</li>
+      <li>
+        <b>"Pick a word. "</b>
+        "It counts round from the arrow, one beat for each of its letters, and knocks out the letter where it stops."
+      </li>
+      <li>
+        <b>"Carry on from the gap. "</b>
+        "Letters that are out are skipped, and a long word keeps going round."
+      </li>
       <li><b>"Spell a job, in order. "</b>"You can use each word only once in a chant."</li>
-      <li><b>"End on a rhyme. "</b>"If your last word rhymes with an earlier one, you get a gold star. Words that rhyme share a color, and fillers are white."</li>
+      <li>
+        <b>"End on a rhyme. "</b>
+        "If your last word rhymes with an earlier one, you get a gold star. Words that rhyme share a color, and fillers are white."
+      </li>
     </ol>
     <shortcuts.Sheet class="wide-only" commands={commands}/>
   </dialog.Dialog>

@@ -14,15 +14,22 @@ pub view Tools() {
       <Icon name={icons.pencil}/><span>"Make a circle"</span>
     </button>
     <Tool label="My chant book" on.press={@shows_album = true}><Icon name={icons.book_open}/></Tool>
-    <Tool label="Turn the sound {if music.is_muted { "on" } else { "off" }}" on.press={music.toggle()}>
+    <Tool
+      label="Turn the sound {if music.is_muted { "on" } else { "off" }}"
+      on.press={music.toggle()}
+    >
       <Icon name={if music.is_muted { icons.volume_x } else { icons.volume_2 }}/>
     </Tool>
-    <Tool label="How to play" on.press={@shows_help = true}><Icon name={icons.circle_question_mark}/></Tool>
+    <Tool label="How to play" on.press={@shows_help = true}>
+      <Icon name={icons.circle_question_mark}/>
+    </Tool>
   </div>
   if @shows_help { <Help on.close={@shows_help = false}/> }
   if @shows_album { <Album on.close={@shows_album = false}/> }
 }
 
 view Tool(label: Str, on.press, children: view()) {
-  <button class="ghost icon" aria-label={label} data-tip={label} on.click={on.press()}>children()</button>
+  <button class="ghost icon" aria-label={label} data-tip={label} on.click={on.press()}>
+    children()
+  </button>
 }

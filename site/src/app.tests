@@ -65,3 +65,9 @@ test "the keys do what the help says, but not while a dialog is open" {
   tab.press("m")
   expect tab.is_visible("Turn the sound on")
 }
+
+test "words that rhyme share a color, and fillers are white" {
+  tab = open_tab("/")
+  expect [0, 1, 2].map(tone => tab.count(css(".tile.tone-{tone}"))) == [4, 4, 2]
+  expect tab.texts(css(".tile.tone-2")) == ["pie 3", "magpie 6"]
+}

@@ -1,7 +1,7 @@
 // Capital letters as a child would chalk them, so that the page needs no font of its own.
 
 // Each is drawn in a box that's 8 wide and 10 high.
-table strokes(letter: Char) -> Str {
+pub table strokes(letter: Char) -> Str {
   'A'  => "M0.3 10 4.1 0 7.7 9.9 M1.4 6.7 6.8 6.4"
   'B'  => "M1.2 10 1 0.2 C7.6 -0.6 7.6 4.4 2.6 4.7 9 4.4 8.8 10.6 1.2 9.9"
   'C'  => "M7.3 1.4 C4.4 -1.5 0.3 0.9 0.5 5.2 0.7 9.6 4.8 11.2 7.6 8.4"

@@ -31,3 +31,14 @@ test "the coach says when no word can reach the next letter" {
   pick(tab, "salty")
   expect remark_of(tab) == "S… Now knock out A."
 }
+
+test "once a job has been spelled, its hints lead to the gold star" {
+  tab = open_tab("/")
+  pick(tab, "greedy in your cherry")
+  tab.click("Hint")
+  expect remark_of(tab) == "Psst! Try “pie”."
+  pick(tab, "pie")
+  tab.click("Take back")
+  tab.click("Hint")
+  expect remark_of(tab) == "Psst! Take back 1 word, and try another way."
+}

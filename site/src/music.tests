@@ -57,3 +57,12 @@ test "with the sound off the count goes on in silence, even after a reload" {
   pick(tab, "pie")
   expect sung() == "pie"
 }
+
+test "removing the word that's being sung goes on to the next, from its first letter" {
+  tab = open_tab("/")
+  pick_quickly(tab, "magpie bee")
+  wait(760ms)
+  tab.click("Remove magpie")
+  wait(3s)
+  expect sung() == "magbee"
+}

@@ -56,3 +56,10 @@ test "removing a word that the count hasn't reached doesn't disturb it" {
   round.take_back()
   expect round.heard_beats().size == 1
 }
+
+test "moving a word counts again from the first word that changed" {
+  var round = teatime("magpie your in")
+  round.skip_ahead()
+  round.move("in", 1)
+  expect round.heard_beats().size == 6
+}

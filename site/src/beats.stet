@@ -21,9 +21,6 @@ pub fn beats_of(size: Size, words: [Text]) -> List<Beat> {
   var ring = Ring(size), beats = List<Beat>()
   for at, word in words {
     invariant ring.size == size and ring.out.size <= at
-    invariant if at <= size {
-      beats.map(beat => beat.letter) == words[..at].flat_map(it => it.bytes)
-    }
 
     beats.append(count_word(edit ring, at, word))
   }

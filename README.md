@@ -12,7 +12,7 @@ It's written in Stet, whose pages are experimental. It has been tried only in Ch
 ## How to play
 
 - **Choose a job, and pick words** from the tray. The number beside a letter is how many steps it is from the arrow. A longer word goes round again.
-- **Change your mind.** Take a word back, remove any word, or drag them into another order. The count starts again from the first change. Hint goes on from your own chant.
+- **Change your mind.** Take a word back, remove any word, or drag them into another order. The count starts again from the first change. If that spells a job partway through, the chant ends there, and the later words go back to the tray. Hint goes on from your own chant.
 - **End on a rhyme** for a gold star: the last word has to rhyme with an earlier one. Words that count as rhymes share a color.
 - **There are twelve circles,** each with two named jobs and a mystery job that has only a clue. Your chants are saved in this browser, in a book that can sing them again.
 - **Make a circle** for any two or three jobs of 3 to 10 letters, and send its link to a friend. A circle holds up to 18 letters.

@@ -54,3 +54,10 @@ pub fn Chant.move(edit self, word: Text, to: Size) {
   moved = @words.remove(from)
   @words.insert(min(to, @words.size), moved)
 }
+
+// Keeps the first `count` words, and puts the rest back in the tray.
+pub fn Chant.truncate(edit self, count: Size) {
+  claim @tray == old @tray and @words == (old @words)[..min(count, old @words.size)]
+
+  @words.truncate(count)
+}

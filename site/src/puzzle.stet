@@ -76,3 +76,22 @@ pub fn spelled(letters: [Char], words: [Text]) -> Text {
 pub fn letters_of(text: Str) -> List<Char> { text.chars.list() }
 
 pub fn Puzzle.job_named(self, name: Str) -> Job? { @jobs.first_where(job => job.name == name) }
+
+pub fn Puzzle.spells_job(self, words: [Text]) -> Bool {
+  claim result == any job in @jobs { job.name == spelled(@letters, words) }
+
+  @job_named(spelled(@letters, words)) is not none
+}
+
+// How many of these words are sung: all of them, unless a job is spelled on the way.
+pub fn Puzzle.words_to_end(self, words: [Text]) -> Size {
+  claim result <= words.size
+  claim result == words.size or @spells_job(words[..result])
+  claim every count in 0..result { not @spells_job(words[..count]) }
+
+  for count in 0..words.size {
+    if @spells_job(words[..count]) { return count }
+  }
+
+  words.size
+}

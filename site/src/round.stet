@@ -15,6 +15,8 @@ pub type Round {
   claim @chant.tray == @circle.puzzle.tray
   // Every word has a letter left to knock out.
   claim @chant.words.size <= @circle.puzzle.letters.size
+  // A chant is over as soon as it spells a job, so no word follows one.
+  claim every count in 0..@chant.words.size { not @circle.puzzle.spells_job(@chant.words[..count]) }
 
 pub fn Round.new(take circle: Circle) -> Round {
   chant = Chant(circle.puzzle.tray)
@@ -24,7 +26,7 @@ pub fn Round.new(take circle: Circle) -> Round {
 
 pub fn Round.spelling(self) -> Text { spelled(@circle.puzzle.letters, @chant.words) }
 
-pub fn Round.is_won(self) -> Bool { @circle.puzzle.job_named(@spelling()) is not none }
+pub fn Round.is_won(self) -> Bool { @circle.puzzle.spells_job(@chant.words) }
 
 // The job that the chant gets furthest into. Of several, it's the one that the player asked for.
 pub fn Round.goal(self) -> Job {
@@ -62,15 +64,15 @@ pub fn Round.add(edit self, word: Text) {
 }
 
 pub fn Round.remove(edit self, word: Text) {
-  before = copy @chant.words
-  @chant.remove(word)
-  @recount_changes(before)
+  var chant = copy @chant
+  chant.remove(word)
+  @change_to(chant)
 }
 
 pub fn Round.move(edit self, word: Text, to: Size) {
-  before = copy @chant.words
-  @chant.move(word, to)
-  @recount_changes(before)
+  var chant = copy @chant
+  chant.move(word, to)
+  @change_to(chant)
 }
 
 pub fn Round.take_back(edit self) {
@@ -78,14 +80,16 @@ pub fn Round.take_back(edit self) {
   @remove(last)
 }
 
-pub fn Round.clear(edit self) {
-  before = replace(edit @chant, Chant(@circle.puzzle.tray))
-  @recount_changes(before.words)
-}
+pub fn Round.clear(edit self) { @change_to(Chant(@circle.puzzle.tray)) }
 
-// The count goes back to the first word that's different, unless it hasn't got that far yet.
-fn Round.recount_changes(edit self, before: [Text]) {
-  @heard = min(@heard, shared_beats(before, @chant.words))
+// If the new chant spells a job partway through, it ends there. The count goes back to the first
+// word that's different, unless it hasn't got that far yet.
+fn Round.change_to(edit self, take chant: Chant) {
+  proved require chant.tray == @chant.tray and chant.words.size <= @chant.words.size
+
+  chant.truncate(@circle.puzzle.words_to_end(chant.words))
+  @heard = min(@heard, shared_beats(@chant.words, chant.words))
+  @chant = chant
   @is_encore = false
 }
 

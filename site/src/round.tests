@@ -63,3 +63,9 @@ test "moving a word counts again from the first word that changed" {
   round.move("in", 1)
   expect round.heard_beats().size == 6
 }
+
+test "an edit that spells a job partway through ends the chant there" {
+  var round = teatime("magpie bee in your cherry pie tea")
+  if each(true, false) { round.remove("bee") } else { round.move("bee", 5) }
+  expect round.is_won() and round.chant.words == words_in("magpie in your cherry pie")
+}

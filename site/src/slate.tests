@@ -1,5 +1,5 @@
 import test_tabs { css, open_tab, wait }
-import ./player { Ear, chant_of, pick, stage_of, tile }
+import ./player { Ear, chant_of, pick, remark_of, stage_of, tile }
 import ./speaker { Speaker }
 
 with test_tabs, Speaker = Ear {}
@@ -31,4 +31,16 @@ test "the keys move a word too, unless Escape interrupts them" {
   tab.press("right")
   tab.press(last_key)
   expect chant_of(tab) == expected
+}
+
+test "removing a word can finish a job, and the words after it go back to the tray" {
+  tab = open_tab("/")
+  pick(tab, "magpie bee in your cherry pie tea")
+  tab.click("Remove bee")
+  expect chant_of(tab) == "magpie in your cherry pie" and tab.count(css(".fortune")) == 0
+  wait(10s)
+  expect stage_of(tab).ends_with("Fallen: PILOT.") and remark_of(tab) == "You'll be a PILOT!"
+  expect tab.texts(css(".won")) == ["★"]
+  tab.click("Take back")
+  expect tab.is_enabled(tile("tea"))
 }

@@ -9,6 +9,7 @@ import ./music
 import ./progress
 import ./puzzle { fallen, ring_after }
 import ./round { Round }
+import ./speaker { Speaker }
 import ./tune
 
 // Each beat sounds this long after it's due, so a timer can be that late without its being heard.
@@ -88,6 +89,9 @@ pub fn sing_or_skip() {
 
 task count_aloud {
   run while @is_counting
+
+  // The page's own handlers don't hear a drag, or a click that closes a dialog.
+  Speaker.wake()
 
   var due = Clock.monotonic()
   loop {

@@ -2,44 +2,7 @@
 // Plays a chant on the built site, in Chromium and in real time, and listens to what reaches Web
 // Audio. The page tests stop short of that, at the Speaker port.
 import assert from "node:assert/strict";
-import { spawn } from "node:child_process";
-import { once } from "node:events";
-import { existsSync, mkdtempSync, readFileSync, rmSync } from "node:fs";
-import { createServer } from "node:http";
-import { tmpdir } from "node:os";
-import { extname, join } from "node:path";
-import { setTimeout as sleep } from "node:timers/promises";
-
-const words = ["magpie", "in", "your", "cherry", "pie"];
-
-// The site is served from a folder, since it's meant to work in one.
-async function serveSite() {
-  const types = { ".html": "text/html", ".js": "text/javascript", ".png": "image/png" };
-  const server = createServer((request, response) => {
-    const path = new URL(request.url, "http://localhost").pathname;
-    const file = join(process.env.SITE, path.slice("/game/".length) || "index.html");
-    if (!path.startsWith("/game/") || !existsSync(file)) return response.writeHead(404).end();
-    response.writeHead(200, { "content-type": types[extname(file)] ?? "text/plain" });
-    response.end(readFileSync(file));
-  });
-  await once(server.listen(0, "127.0.0.1").unref(), "listening");
-  return `http://127.0.0.1:${server.address().port}/game/`;
-}
-
-// Returns a function that sends a DevTools command, and waits for its result.
-function connect(browser) {
-  const waiting = [];
-  let unread = "";
-  browser.stdio[4].on("data", (data) => {
-    const messages = (unread + data).split("\0");
-    unread = messages.pop();
-    for (const message of messages.map((text) => JSON.parse(text))) waiting[message.id]?.(message.result);
-  });
-  return (method, params, sessionId) => new Promise((resolve) => {
-    const id = waiting.push(resolve) - 1;
-    browser.stdio[3].write(JSON.stringify({ id, method, params, sessionId }) + "\0");
-  });
-}
+import { withBrowser } from "./support/browser.mjs";
 
 // This runs in the page.
 function eavesdrop() {
@@ -58,40 +21,27 @@ function eavesdrop() {
   };
 }
 
-async function listen(send, url) {
-  const { targetId } = await send("Target.createTarget", { url });
-  const { sessionId } = await send("Target.attachToTarget", { targetId, flatten: true });
-  const run = async (expression) =>
-    (await send("Runtime.evaluate", { expression, userGesture: true, returnByValue: true }, sessionId))?.result.value;
-  const waitFor = async (selector) => {
-    while (!(await run(`!!document.querySelector("${selector}")`))) await sleep(200);
-  };
-
-  await waitFor(".tile");
-  await run(`(${eavesdrop})()`);
-  for (const word of words) await run(`document.querySelector("[aria-label^='${word},']").click()`);
-  await waitFor(".won");
-  assert.equal(await run("audio.state"), "running");
-  await run(`document.querySelector("[role=tab]:nth-child(2)").click()`);
-  assert.equal(await run("location.href"), `${url}?circle=2`);
-  return run("heard");
-}
-
-const profile = mkdtempSync(join(tmpdir(), "chant-"));
-const browser = spawn(
-  process.env.CHROME_PATH ?? "chromium",
-  ["--headless", "--no-sandbox", "--mute-audio", "--remote-debugging-pipe", `--user-data-dir=${profile}`],
-  { stdio: ["ignore", "ignore", "ignore", "pipe", "pipe"], timeout: 120_000 },
-);
-const send = connect(browser);
-try {
-  const heard = await listen(send, await serveSite());
-  const gaps = heard.slice(1).map((sound, i) => Math.round((sound.when - heard[i].when) * 1000));
-  console.log(`Milliseconds between sounds: ${gaps.join(" ")}`);
-  assert.equal(heard.length, words.join("").length + 1, "a beat for each letter, and the fanfare");
+async function everyLetterIsHeard(page) {
+  await page.pick("magpie in your cherry pie");
+  await page.waitUntil(`document.querySelector(".won")`);
+  assert.equal(await page.run("audio.state"), "running");
+  await page.click("[role=tab]:nth-child(2)");
+  assert.equal(await page.run("location.href"), `${page.url}?circle=2`);
+  const heard = await page.run("heard");
+  assert.equal(heard.length, 21 + 1, "a beat for each letter, and the fanfare");
   assert.ok(heard.every((sound) => sound.isAudible));
-} finally {
-  send("Browser.close");
-  await once(browser, "exit");
-  rmSync(profile, { recursive: true, force: true, maxRetries: 10 });
 }
+
+// A phone suspends a page's sound during a call, and leaves it to the page to resume.
+async function aKeyEndsASuspension(page) {
+  await page.pick("bee");
+  await page.waitUntil("heard.length === 3");
+  await page.run("audio.suspend()");
+  await page.send("Input.dispatchKeyEvent", { type: "keyDown", key: "h", code: "KeyH", text: "h" });
+  await page.waitUntil(`audio.state === "running"`);
+}
+
+await withBrowser(async (open) => {
+  await everyLetterIsHeard(await open(eavesdrop));
+  await aKeyEndsASuspension(await open(eavesdrop));
+});

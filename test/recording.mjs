@@ -1,0 +1,103 @@
+#!/usr/bin/env node
+// Records what the built site sends to the loudspeaker, and finds the rhythm and the tune in the
+// wave itself. The browser's clock is simulated, so a slow machine makes the same recording.
+import assert from "node:assert/strict";
+import { withBrowser } from "./support/browser.mjs";
+
+// This isn't the synthesizer's rate, just as a real device's needn't be.
+const samplesPerMs = 44.1;
+
+// For "magpie in your cherry pie", worked out by hand: each beat's time from the first pick, in
+// milliseconds, and its note, in semitones above the G at 392 Hz.
+const beatTimes = [
+  320, 460, 740, 880, 1160, 1300,
+  1580, 1720,
+  2000, 2140, 2420, 2560,
+  2840, 2980, 3260, 3400, 3680, 3820,
+  4240, 4520, 4660,
+];
+const tune = [7, 7, 4, 7, 9, 0, 2, 7, 4, 7, 9, 4, 9, 7, 4, 4, 2, 7, 7, 9, 0];
+const fanfareTime = 5070;
+
+// This runs in the page. Web Audio mixes into a tape, and each timer is `lateness()` ms late.
+function installRecorder() {
+  window.AudioContext = class extends OfflineAudioContext {
+    #opened = performance.now();
+    constructor() {
+      super(1, 8 * 44_100, 44_100);
+      window.tape = this;
+    }
+    get currentTime() { return (performance.now() - this.#opened) / 1000; }
+    get state() { return "running"; }
+  };
+
+  const onTime = setTimeout;
+  window.lateness = () => 0;
+  window.setTimeout = (work, delay = 0, ...rest) => onTime(work, delay + lateness(), ...rest);
+}
+
+async function record(open, lateness) {
+  const page = await open(installRecorder);
+  await page.send("Emulation.setVirtualTimePolicy", { policy: "pause" });
+  await page.run(`lateness = ${lateness}`);
+  await page.pick("magpie in your cherry pie");
+  await page.send("Emulation.setVirtualTimePolicy", { policy: "advance", budget: 9000 });
+  await page.waitUntil("tape.currentTime > 8.9");
+  await page.send("Emulation.setVirtualTimePolicy", { policy: "advance" });
+  return page.run("tape.startRendering().then((sound) => [...sound.getChannelData(0)])");
+}
+
+const excerpt = (wave, from, to) => wave.slice(from * samplesPerMs, to * samplesPerMs);
+const peak = (wave) => wave.reduce((most, sample) => Math.max(most, Math.abs(sample)), 0);
+
+// The milliseconds at which the wave gets loud, having been quiet.
+function onsets(wave) {
+  const found = [];
+  let wasQuiet = true;
+  for (let ms = 5; ms < wave.length / samplesPerMs; ms++) {
+    const level = peak(excerpt(wave, ms - 5, ms));
+    if (wasQuiet && level > 0.07) found.push(ms);
+    wasQuiet = level < 0.035 || (wasQuiet && level <= 0.07);
+  }
+  return found;
+}
+
+// The note that's held in the middle of a beat, by the shortest shift at which the wave repeats.
+function noteAt(wave, onset) {
+  const held = excerpt(wave, onset + 50, onset + 90);
+  const dot = (shift) => held.slice(0, 1200).reduce((sum, sample, i) => sum + sample * held[i + shift], 0);
+  const likeness = Array.from({ length: 500 }, (_, shift) => dot(shift));
+  const best = Math.max(...likeness.slice(20));
+  const period = likeness.findIndex((it, shift) => shift >= 20 && it > 0.9 * best && it >= likeness[shift + 1]);
+  const hertz = (samplesPerMs * 1000) / period;
+  return Math.floor(12 * Math.log2(hertz / 392) + 0.5);
+}
+
+// A voice takes up to 10 ms to swell.
+function assertHeardAt(heard, due) {
+  const lags = due.map((time, i) => heard[i] - time);
+  assert.ok(lags.every((lag) => 0 <= lag && lag <= 10), `heard at ${heard}, but due at ${due}`);
+}
+
+function assertSungInTime(wave) {
+  const heard = onsets(wave);
+  assertHeardAt(heard, beatTimes);
+  assert.deepEqual(beatTimes.map((time) => noteAt(wave, time)), tune);
+  assert.ok(beatTimes.every((time) => peak(excerpt(wave, time, time + 40)) > 0.15), "every beat is loud enough");
+  assert.ok(peak(wave) < 1, "sounds that overlap don't clip");
+  return heard;
+}
+
+await withBrowser(async (open) => {
+  const heard = assertSungInTime(await record(open, () => 0));
+  assertHeardAt(heard.slice(beatTimes.length), [fanfareTime]);
+
+  // Timers that are a little late can't be heard.
+  assertSungInTime(await record(open, () => ((window.isLate = !window.isLate) ? 35 : 0)));
+
+  // After a hold-up in the second word, the missed beats come one at a time, and none is lost.
+  const wave = await record(open, () => (1.2 < window.tape?.currentTime && tape.currentTime < 1.3 ? 1500 : 0));
+  const resumed = onsets(wave).slice(0, beatTimes.length);
+  assert.ok(resumed[6] > 3000, "the count was held up");
+  assert.deepEqual(resumed.map((time) => noteAt(wave, time)), tune);
+});

@@ -41,7 +41,30 @@ async function aKeyEndsASuspension(page) {
   await page.waitUntil(`audio.state === "running"`);
 }
 
+// The audio clock stands still meanwhile, so anything sent would sound all at once afterward.
+async function noBeatsPileUpInASuspension(page) {
+  await page.pick("magpie in your cherry pie");
+  await page.waitUntil("heard.length > 0");
+  const earlier = await page.run("audio.suspend().then(() => heard.length)");
+  await page.waitUntil(`document.querySelector(".won")`);
+  assert.equal(await page.run("heard.length"), earlier);
+  await page.click(".sing");
+  await page.waitUntil(`heard.length === ${earlier} + 21 + 1`);
+}
+
+// Wireless headphones can take longer to start than the first beat does.
+async function noBeatIsLostToASlowStart(page) {
+  await page.pick("bee");
+  await page.waitUntil("heard.length === 3");
+  await page.run("audio.suspend()");
+  await page.run("audio.resume = () => new Promise(() => {})");
+  await page.click(".sing");
+  await page.waitUntil("heard.length === 3 + 3");
+}
+
 await withBrowser(async (open) => {
   await everyLetterIsHeard(await open(eavesdrop));
   await aKeyEndsASuspension(await open(eavesdrop));
+  await noBeatsPileUpInASuspension(await open(eavesdrop));
+  await noBeatIsLostToASlowStart(await open(eavesdrop));
 });

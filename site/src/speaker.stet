@@ -32,6 +32,11 @@ action wake_audio() {
 
 fn schedule(sound: Sound, delay: Duration) {
   context = @audio else return
+
+  // A suspended context's clock stands still, so what it's sent would all sound at once when it
+  // resumed. One that's just waking is worth waiting for.
+  if context.state != :running and not wake_audio.running { return }
+
   start = context.current_time + F64(max(0, delay.ms())) / 1000.0
   samples = render(sound)
   buffer = context.create_buffer(1, samples.size, sample_rate)

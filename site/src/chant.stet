@@ -13,8 +13,13 @@ pub fn Chant.new(take tray: List<Text>) -> Chant {
   Chant { tray, words: [] }
 }
 
-// This is none if a word is repeated, or isn't in the tray.
+// Whether these are all words from the tray, and none is repeated.
+pub spec fn is_chant(tray: [Text], words: [Text]) -> Bool {
+  every at, word in words { tray.has(word) and not words[..at].has(word) }
+}
+
 pub fn Chant.of(take tray: List<Text>, words: [Text]) -> Chant? {
+  claim (result is not none) == is_chant(tray, words)
   claim if result is some(chant) { chant.tray == tray and chant.words == words }
 
   var chant = Chant(tray)
@@ -41,6 +46,7 @@ pub fn Chant.add(edit self, word: Text) -> Bool {
 pub fn Chant.remove(edit self, word: Text) {
   claim @tray == old @tray and not @words.has(word)
   claim every other in old @words { other == word or @words.has(other) }
+  claim @words == (old @words).filter(other => other != word)
 
   at = @words.find(word) else return
   _ = @words.remove(at)
@@ -49,10 +55,19 @@ pub fn Chant.remove(edit self, word: Text) {
 // Moves a word so that `to` others come before it, or to the end if there aren't that many.
 pub fn Chant.move(edit self, word: Text, to: Size) {
   claim @tray == old @tray and @words.size == old @words.size
+  claim is_permutation(@words, old @words)
+  claim if old @words.has(word) { @words[min(to, @words.size - 1)] == word }
+
+  // The other words keep their order.
+  claim @words.filter(other => other != word) == (old @words).filter(other => other != word)
 
   from = @words.find(word) else return
   moved = @words.remove(from)
+  spec others = @words
+  prove others == (old @words).filter(other => other != word)
+  prove others.filter(other => other != word) == others
   @words.insert(min(to, @words.size), moved)
+  prove @words.filter(other => other != word) == others.filter(other => other != word)
 }
 
 // Keeps the first `count` words, and puts the rest back in the tray.

@@ -35,19 +35,34 @@ fn index_rhymes() -> Map<Text, Rhyme> {
 // A word that has no rhyme is a filler.
 pub fn rhyme_of(word: Str) -> Rhyme? { rhymes_by_word.get(word) }
 
+// The last word rhymes with an earlier one.
+pub spec fn has_rhyming_end(words: [Text]) -> Bool {
+  words.size > 0
+    and rhyme_of(words[words.size - 1]) is some(ending)
+    and any word in words[..words.size - 1] { rhyme_of(word) == ending }
+}
+
 // Where the second line begins, if the last word rhymes with an earlier one. Of several such words,
 // the one nearest the middle ends the first line.
 fn line_break(words: [Text]) -> Int? {
+  claim (result is not none) == has_rhyming_end(words)
+
   ending = try rhyme_of(try words.last())
   var breaks = List<Int>()
   for at in 1..words.size {
+    invariant breaks.is_empty() == every word in words[..at - 1] { rhyme_of(word) != ending }
+
     if rhyme_of(words[at - 1]) == ending { breaks.push(at) }
   }
 
   breaks.min_by(at => (2 * at - words.size).abs())
 }
 
-pub fn ends_on_rhyme(words: [Text]) -> Bool { line_break(words) is not none }
+pub fn ends_on_rhyme(words: [Text]) -> Bool {
+  claim result == has_rhyming_end(words)
+
+  line_break(words) is not none
+}
 
 // A chant that ends on a rhyme is a couplet, and any other is one line.
 pub fn verse(words: [Text]) -> List<Text> {

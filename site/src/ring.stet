@@ -1,4 +1,7 @@
 // The counting-out rule. A ring knows only places, which are numbered clockwise from 0 at the top.
+import ./rule
+
+part proofs/ring
 
 // `out` has the places that have been knocked out, in the order that they fell.
 pub type Ring { pub readonly size: Size, pub readonly out: List<Int> }
@@ -12,6 +15,8 @@ pub fn Ring.new(size: Size) -> Ring { Ring { size, out: [] } }
 
 // Counting begins at the top, and afterward resumes just after the last place that fell.
 pub fn Ring.start(self) -> Int {
+  claim result == if @out.last() is some(last) { (last + 1) % @size } else { 0 }
+
   last = @out.last() else return 0
   @after(last)
 }
@@ -27,6 +32,8 @@ spec fn Ring.is_standing(self, place: Int) -> Bool { 0 <= place < @size and not 
 spec fn Ring.steps(self, from: Int, to: Int) -> Int {
   if from <= to { to - from } else { to + @size - from }
 }
+
+pub spec fn Ring.line(self) -> [Int] { rule.in_line(@size, @out) }
 
 // Whether `place` is the first standing one that's met on going clockwise from `from`.
 spec fn Ring.is_first_from(self, from: Int, place: Int) -> Bool {
@@ -60,9 +67,19 @@ pub fn Ring.count(self, length: Size) -> List<Int> {
   // A letter that's out is never counted.
   claim every place in result { @is_standing(place) }
 
+  claim every i, place in result { place == rule.counted(@line(), i) }
+
+  proof line_has_the_standing(self)
+  proof line_starts_first(self)
   var counted = List<Int>(), from = @start()
-  for _ in 0..length {
+  for step in 0..length {
+    invariant counted.size == step
+    invariant every i, place in counted { place == rule.counted(@line(), i) }
+    invariant @line().size == 0 or @is_first_from(from, rule.counted(@line(), step))
+
     place = @first_from(from) else return []
+    proof first_is_unique(self, from, place, rule.counted(@line(), step))
+    proof line_goes_round(self, step)
     counted.push(place)
     from = @after(place)
   }
@@ -83,13 +100,12 @@ pub fn Ring.count_out(edit self, length: Size) -> List<Int> {
   counted
 }
 
-proof fn has_room(ring: Ring) {
-  claim if (every place in 0..ring.size { ring.out.has(place) }) { ring.out.size >= ring.size }
-
-  if (every place in 0..ring.size { ring.out.has(place) }) {
-    pigeonhole(range_list(0, ring.size), place => place, ring.out)
-  }
-}
-
 // The places that are still in, in the order that the next word will count them.
-pub fn Ring.standing(self) -> List<Int> { @count(@size - @out.size) }
+pub fn Ring.standing(self) -> List<Int> {
+  claim result == @line()
+  claim result.size == @size - @out.size
+
+  proof line_has_the_standing(self)
+  proof line_size(self)
+  @count(@size - @out.size)
+}

@@ -94,7 +94,14 @@ pub fn Ring.count_out(edit self, length: Size) -> List<Int> {
   claim if old @out.size < @size { result.size == length }
   claim if result.last() is some(last) { @out == old @out + [last] } else { @out == old @out }
 
+  claim if length > 0 and not (old self).line().is_empty() {
+    @out == old @out + [rule.counted((old self).line(), length - 1)]
+  } else {
+    @out == old @out
+  }
+
   proof has_room(self)
+  proof line_has_the_standing(self)
   counted = @count(length)
   if counted.last() is some(last) { @out.push(last) }
   counted

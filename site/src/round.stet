@@ -16,7 +16,7 @@ pub type Round {
   // Every word has a letter left to knock out.
   claim @chant.words.size <= @circle.puzzle.letters.size
   // A chant is over as soon as it spells a job, so no word follows one.
-  claim every count in 0..@chant.words.size { not @circle.puzzle.spells_job(@chant.words[..count]) }
+  claim every count in 0..@chant.words.size { not @circle.puzzle.is_job(@chant.words[..count]) }
 
 pub fn Round.new(take circle: Circle) -> Round {
   chant = Chant(circle.puzzle.tray)

@@ -14,3 +14,19 @@ pub spec fn counted(line: [Int], before: Int) -> Int {
 
   line[before % line.size]
 }
+
+// The places that these words knock out, in order. Each takes the one that its last letter counts.
+pub spec fn knocked_out(size: Int, words: [Text]) -> [Int] {
+  claim result.size <= words.size
+  claim every place in result { 0 <= place < size }
+
+  word = words.last() else return []
+  out = knocked_out(size, words[..words.size - 1])
+  line = in_line(size, out)
+  if line.is_empty() or word.is_empty() { out } else { out + [counted(line, word.size - 1)] }
+}
+
+// Whether the letters that these words knock out of a circle, read in order, are this text.
+pub spec fn spells(letters: [Char], words: [Text], text: [u8]) -> Bool {
+  utf8_chars(text) == knocked_out(letters.size, words).map(place => Int(letters[place]))
+}

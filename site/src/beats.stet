@@ -1,6 +1,7 @@
 // A chant, taken apart into one beat for each letter that it counts. The picture and the sound both
 // follow this list, so they can't disagree.
-import ./ring { Ring }
+import ./ring { Ring, line_size }
+import ./rule
 
 pub data Beat {
   word: Size,    // Which of the chant's words this is in.
@@ -12,17 +13,53 @@ pub data Beat {
 
 pub fn Beat.knocks_out(self) -> Bool { @after == 0 }
 
+pub spec fn letters_in(words: [Text]) -> Int { words.sum(word => word.size) }
+
+// Whether this is the beat that comes after `earlier` others, when these words are sung.
+pub spec fn Beat.is_sung_at(self, earlier: Int, size: Int, words: [Text]) -> Bool {
+  if @word >= words.size { return false }
+  line = rule.in_line(size, rule.knocked_out(size, words[..@word]))
+  earlier == letters_in(words[..@word]) + @before
+    and @before + 1 + @after == words[@word].size
+    and @letter == words[@word][@before]
+    and line.size > 0
+    and @place == rule.counted(line, @before)
+}
+
+pub spec fn knocked_out_by(beats: [Beat]) -> [Int] {
+  beats.filter(beat => beat.knocks_out()).map(beat => beat.place)
+}
+
 pub fn beats_of(size: Size, words: [Text]) -> List<Beat> {
   // While there's a letter left to count, the beats spell out the chant, with none lost or added.
   claim if words.size <= size {
     result.map(beat => beat.letter) == words.flat_map(word => word.bytes)
   }
 
+  claim if words.size <= size { result.size == letters_in(words) }
+  claim every at, beat in result { beat.is_sung_at(at, size, words) }
+
+  // A word's last beat, and no other, knocks out a place, and those are the places that it spells
+  // by.
+  claim every beat in result {
+    beat.word < words.size and beat.knocks_out() == (beat.before == words[beat.word].size - 1)
+  }
+
+  claim knocked_out_by(result) == rule.knocked_out(size, words)
+
   var ring = Ring(size), beats = List<Beat>()
   for at, word in words {
     invariant ring.size == size and ring.out.size <= at
+    invariant ring.out == rule.knocked_out(size, words[..at])
+    invariant knocked_out_by(beats) == ring.out
+    invariant ring.out.size >= size or beats.size == letters_in(words[..at])
+    invariant every i, beat in beats { beat.is_sung_at(i, size, words) }
 
-    beats.append(count_word(edit ring, at, word))
+    prove words[..at + 1][..at] == words[..at]
+    prove ring.line().size == size - ring.out.size by { line_size(ring) }
+    sung = count_word(edit ring, at, word)
+    prove every i, beat in sung { beat.is_sung_at(beats.size + i, size, words) }
+    beats.append(sung)
   }
 
   beats
@@ -31,17 +68,51 @@ pub fn beats_of(size: Size, words: [Text]) -> List<Beat> {
 fn count_word(edit ring: Ring, at: Size, word: Str) -> List<Beat> {
   claim result.map(beat => beat.place) == (old ring).count(word.size)
   claim if old ring.out.size < ring.size { result.map(beat => beat.letter) == word.bytes }
+  claim ring.out == old ring.out + knocked_out_by(result)
+  claim if old ring.out.size >= ring.size { result.is_empty() }
+  claim every i, beat in result {
+    beat.word == at
+      and beat.before == i
+      and beat.after == word.size - 1 - i
+      and beat.letter == word[i]
+  }
 
+  proof line_size(ring)
   places = ring.count_out(word.size)
-  List.filled_by(places.size, i => {
+  beats = List.filled_by(places.size, i => {
     Beat { word: at, letter: word[i], before: i, after: word.size - 1 - i, place: places[i] }
   })
+
+  proof only_the_last_knocks_out(beats)
+  beats
+}
+
+proof fn only_the_last_knocks_out(beats: [Beat]) {
+  require every i, beat in beats { beat.knocks_out() == (i == beats.size - 1) }
+  claim knocked_out_by(beats) == if beats.last() is some(last) { [last.place] } else { [] }
+
+  if beats.last() is some(last) {
+    prove beats == beats[..beats.size - 1] + [last]
+    filter_none(beats[..beats.size - 1], beat => beat.knocks_out())
+  }
+}
+
+// How many words two chants begin with alike.
+pub spec fn shared_words(a: [Text], b: [Text]) -> Int {
+  claim 0 <= result <= min(a.size, b.size) and a[..result] == b[..result]
+  claim result == min(a.size, b.size) or a[result] != b[result]
+
+  if a.is_empty() or b.is_empty() or a[0] != b[0] { 0 } else { 1 + shared_words(a[1..], b[1..]) }
 }
 
 // How many beats two chants share before they part ways. Only what follows has to be counted again.
 pub fn shared_beats(a: [Text], b: [Text]) -> Size {
+  claim result == letters_in(a[..shared_words(a, b)])
+
   var shared: Size = 0
   for at in 0..min(a.size, b.size) {
+    invariant at <= shared_words(a, b) and shared == letters_in(a[..at])
+
     if a[at] != b[at] { break }
     shared += a[at].size
   }

@@ -67,6 +67,8 @@ pub fn Ring.count(self, length: Size) -> List<Int> {
   // A letter that's out is never counted.
   claim every place in result { @is_standing(place) }
 
+  // It goes along the rule's line, and round again.
+  claim result.size == if @line().is_empty() { 0 } else { length }
   claim every i, place in result { place == rule.counted(@line(), i) }
 
   proof line_has_the_standing(self)

@@ -28,7 +28,7 @@ proof fn line_is_clockwise(ring: Ring) {
   }
 }
 
-proof fn line_size(ring: Ring) {
+pub proof fn line_size(ring: Ring) {
   claim ring.line().size == ring.size - ring.out.size
 
   line_has_the_standing(ring)

@@ -119,3 +119,34 @@ pub fn shared_beats(a: [Text], b: [Text]) -> Size {
 
   shared
 }
+
+// So an edit never leaves a beat marked as heard that isn't just the one that was heard.
+pub proof fn shared_beats_are_alike(
+  size: Size,
+  a: [Text],
+  b: [Text],
+  at: Int,
+  one: Beat,
+  other: Beat,
+) {
+  require at < letters_in(a[..shared_words(a, b)])
+  require one.is_sung_at(at, size, a) and other.is_sung_at(at, size, b)
+  claim one == other
+
+  spec shared = shared_words(a, b)
+  prove letters_in(a[..shared]) == letters_in(b[..shared])
+  if one.word >= shared { letters_grow(a, shared, one.word) }
+  if other.word >= shared { letters_grow(b, shared, other.word) }
+  prove a[..one.word] == b[..one.word] and a[one.word] == b[one.word]
+  prove a[..other.word] == b[..other.word] and a[other.word] == b[other.word]
+  prove letters_in(a[..one.word + 1]) == letters_in(a[..one.word]) + a[one.word].size
+  prove letters_in(a[..other.word + 1]) == letters_in(a[..other.word]) + a[other.word].size
+  if one.word < other.word { letters_grow(a, one.word + 1, other.word) }
+  if other.word < one.word { letters_grow(a, other.word + 1, one.word) }
+  prove one.word == other.word
+}
+
+proof fn letters_grow(words: [Text], fewer: Int, more: Int) {
+  require 0 <= fewer <= more <= words.size
+  claim letters_in(words[..fewer]) <= letters_in(words[..more])
+}

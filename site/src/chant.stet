@@ -52,11 +52,19 @@ pub fn Chant.remove(edit self, word: Text) {
   _ = @words.remove(at)
 }
 
+pub spec fn with_moved(words: [Text], word: Text, to: Int) -> [Text] {
+  require to >= 0
+
+  others = words.filter(other => other != word)
+  at = min(to, others.size)
+  if words.has(word) { others[..at] + [word] + others[at..] } else { words }
+}
+
 // Moves a word so that `to` others come before it, or to the end if there aren't that many.
 pub fn Chant.move(edit self, word: Text, to: Size) {
   claim @tray == old @tray and @words.size == old @words.size
   claim is_permutation(@words, old @words)
-  claim if old @words.has(word) { @words[min(to, @words.size - 1)] == word }
+  claim @words == with_moved(old @words, word, to)
 
   // The other words keep their order.
   claim @words.filter(other => other != word) == (old @words).filter(other => other != word)

@@ -1,7 +1,7 @@
 // One go at a circle: the chant so far, the job that it's aiming for, and how many of its beats
 // have been heard.
-import ./beats { Beat, beats_of, shared_beats }
-import ./chant { Chant }
+import ./beats { Beat, beats_of, letters_in, shared_beats, shared_words }
+import ./chant { Chant, with_moved }
 import ./circles { Circle }
 import ./puzzle { Job, spelled }
 
@@ -17,8 +17,11 @@ pub type Round {
   claim @chant.words.size <= @circle.puzzle.letters.size
   // A chant is over as soon as it spells a job, so no word follows one.
   claim every count in 0..@chant.words.size { not @circle.puzzle.is_job(@chant.words[..count]) }
+  claim @heard <= letters_in(@chant.words)
 
 pub fn Round.new(take circle: Circle) -> Round {
+  claim result.circle == circle and result.chant.words.is_empty()
+
   chant = Chant(circle.puzzle.tray)
   wanted = copy circle.puzzle.jobs[0].name
   Round { circle, chant, wanted }
@@ -26,7 +29,11 @@ pub fn Round.new(take circle: Circle) -> Round {
 
 pub fn Round.spelling(self) -> Text { spelled(@circle.puzzle.letters, @chant.words) }
 
-pub fn Round.is_won(self) -> Bool { @circle.puzzle.spells_job(@chant.words) }
+pub fn Round.is_won(self) -> Bool {
+  claim result == @circle.puzzle.is_job(@chant.words)
+
+  @circle.puzzle.spells_job(@chant.words)
+}
 
 // The job that the chant gets furthest into. Of several, it's the one that the player asked for.
 pub fn Round.goal(self) -> Job {
@@ -50,6 +57,8 @@ fn shared_letters(a: Str, b: Str) -> Size {
 // Aims for a job. The chant is rubbed out if it's finished, or was aimed elsewhere and can't lead
 // here.
 pub fn Round.want(edit self, job: Str) {
+  claim (@keeps_chant_of(old self) and @heard == old @heard) or @is_edit_of(old self, [])
+
   leads_elsewhere = job != @goal().name and not job.starts_with(@spelling())
   if leads_elsewhere or @is_won() { @clear() }
   @wanted = job
@@ -60,32 +69,58 @@ pub fn Round.has_room(self) -> Bool {
 }
 
 pub fn Round.add(edit self, word: Text) {
+  spec words = old @chant.words
+  spec is_over = words.size == old @circle.puzzle.letters.size or (old @circle.puzzle).is_job(words)
+  claim @chant.words
+    == if is_over or words.has(word) or not @chant.tray.has(word) { words } else { words + [word] }
+  claim identical(@circle, old @circle) and @heard == old @heard
+
   if @has_room() { _ = @chant.add(word) }
 }
 
 pub fn Round.remove(edit self, word: Text) {
+  claim @is_edit_of(old self, (old @chant.words).filter(other => other != word))
+
   var chant = copy @chant
   chant.remove(word)
   @change_to(chant)
 }
 
 pub fn Round.move(edit self, word: Text, to: Size) {
+  claim @is_edit_of(old self, with_moved(old @chant.words, word, to))
+
   var chant = copy @chant
   chant.move(word, to)
   @change_to(chant)
 }
 
 pub fn Round.take_back(edit self) {
+  claim @chant.words == (old @chant.words)[..max(0, old @chant.words.size - 1)]
+  claim @is_edit_of(old self, @chant.words)
+
   last = copy (@chant.words.last() else return)
   @remove(last)
 }
 
-pub fn Round.clear(edit self) { @change_to(Chant(@circle.puzzle.tray)) }
+pub fn Round.clear(edit self) {
+  claim @is_edit_of(old self, [])
 
-// If the new chant spells a job partway through, it ends there. The count goes back to the first
-// word that's different, unless it hasn't got that far yet.
+  @change_to(Chant(@circle.puzzle.tray))
+}
+
+// The chant is now `words`, or as many of them as spell a job. What was heard of the words before
+// the first change stays heard, and every beat from there on has still to be heard.
+pub spec fn Round.is_edit_of(self, earlier: Round, words: [Text]) -> Bool {
+  unchanged = @chant.words[..shared_words(earlier.chant.words, @chant.words)]
+  identical(@circle, earlier.circle)
+    and @chant.words.is_prefix_of(words)
+    and (@chant.words == words or @circle.puzzle.is_job(@chant.words))
+    and @heard == min(earlier.heard, letters_in(unchanged))
+}
+
 fn Round.change_to(edit self, take chant: Chant) {
   proved require chant.tray == @chant.tray and chant.words.size <= @chant.words.size
+  claim @is_edit_of(old self, old chant.words)
 
   chant.truncate(@circle.puzzle.words_to_end(chant.words))
   @heard = min(@heard, shared_beats(@chant.words, chant.words))
@@ -93,23 +128,46 @@ fn Round.change_to(edit self, take chant: Chant) {
   @is_encore = false
 }
 
+spec fn Round.sings(self, beat: Beat, at: Int) -> Bool {
+  beat.is_sung_at(at, @circle.puzzle.letters.size, @chant.words)
+}
+
 fn Round.beats(self) -> List<Beat> { beats_of(@circle.puzzle.letters.size, @chant.words) }
 
 pub fn Round.heard_beats(self) -> List<Beat> {
+  claim result.size == @heard and every at, beat in result { @sings(beat, at) }
+
   var beats = @beats()
   beats.truncate(@heard)
   beats
 }
 
-pub fn Round.next_beat(self) -> Beat? { @beats().get(@heard) }
+pub fn Round.next_beat(self) -> Beat? {
+  claim if result is some(beat) { @sings(beat, @heard) }
+  claim (result is none) == (@heard == letters_in(@chant.words))
+
+  @beats().get(@heard)
+}
 
 pub fn Round.hear_beat(edit self) {
+  claim @heard == min(old @heard + 1, letters_in(@chant.words)) and @keeps_chant_of(old self)
+
   if @next_beat() is not none { @heard += 1 }
 }
 
 pub fn Round.rewind(edit self) {
+  claim @heard == 0 and @keeps_chant_of(old self)
+
   @heard = 0
   @is_encore = @is_won()
 }
 
-pub fn Round.skip_ahead(edit self) { @heard = @beats().size }
+pub fn Round.skip_ahead(edit self) {
+  claim @heard == letters_in(@chant.words) and @keeps_chant_of(old self)
+
+  @heard = @beats().size
+}
+
+spec fn Round.keeps_chant_of(self, earlier: Round) -> Bool {
+  identical(@circle, earlier.circle) and identical(@chant, earlier.chant)
+}

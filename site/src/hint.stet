@@ -2,6 +2,7 @@
 import ./puzzle { Job, ring_after }
 import ./rhyme { ends_on_rhyme }
 import ./round { Round }
+import ./rule
 
 pub type Hint = add(word: Text) | take_back(count: Size)
 
@@ -59,8 +60,20 @@ fn search(
   none
 }
 
+spec fn fells_next(letters: [Char], job: Job, start: [Text], word: Text) -> Bool {
+  out = rule.knocked_out(letters.size, start + [word])
+  start.size < job.name.size
+    and out.last() is some(place)
+    and Int(letters[place]) == Int(job.name[start.size])
+}
+
 // The unused words that would knock out the job's next letter.
 fn next_words(letters: [Char], job: Job, start: [Text]) -> List<Text> {
+  claim every word in result { job.known.tray.has(word) and not start.has(word) }
+  claim every word in job.known.tray {
+    word.is_empty() or start.has(word) or result.has(word) == fells_next(letters, job, start, word)
+  }
+
   standing = ring_after(letters.size, start).standing()
   wanted = Char(job.name[start.size])
   job.known.tray.filter(word => {

@@ -11,6 +11,8 @@ import ./hopscotch { Hopscotch }
 import ./jobs { Jobs }
 import ./keys
 import ./maker { Maker }
+import ./music
+import ./round { Round }
 import ./slate { Slate }
 import ./speaker { Speaker, WebAudio }
 import ./stage { Stage }
@@ -18,6 +20,13 @@ import ./tools { Tools }
 import ./tray { Tray }
 
 with Speaker = WebAudio {}
+
+// Nothing is played but the beats and the fanfare.
+claim never uses Speaker.play except [music.sing, music.celebrate]
+
+// No beat is counted without being sung, and none is sung without being counted.
+claim never uses Round.hear_beat except [game.count_beat]
+claim never uses music.sing except [game.count_beat]
 
 const config = site.Config { base: "./" }
 

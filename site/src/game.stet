@@ -1,6 +1,7 @@
 // The game's state, and all that changes it.
 import router
 import widgets/toasts
+import ./beats { Beat }
 import ./book { Fortune }
 import ./circles { Circle, playground }
 import ./hint { Hint, hint_for }
@@ -105,9 +106,16 @@ task count_aloud {
 
     // The chant may have been changed meanwhile.
     if @round.next_beat() != beat { continue }
-    music.sing(@round, beat, due + leeway - Clock.monotonic())
-    @round.hear_beat()
+    count_beat(beat, due + leeway - Clock.monotonic())
   }
+}
+
+pub fn count_beat(beat: Beat, delay: Duration) {
+  claim music.sing.calls.size == 1 and Round.hear_beat.calls.size == 1
+  claim before music.sing(_, sung, _) { sung == beat }
+
+  music.sing(@round, beat, delay)
+  @round.hear_beat()
 }
 
 task celebrate {

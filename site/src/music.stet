@@ -13,6 +13,11 @@ pub live is_muted = @muted.value
 pub fn toggle() { @muted.set(not @is_muted) }
 
 pub fn sing(round: Round, beat: Beat, delay: Duration) {
+  claim Speaker.play.calls.size <= 1
+  claim before Speaker.play(sound, wait) {
+    sound is :beat(note) and note.letter == beat.letter and wait == delay
+  }
+
   if not @is_muted { Speaker.play(:beat(note_for(round, beat)), delay) }
 }
 

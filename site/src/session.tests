@@ -1,0 +1,119 @@
+// Plays at random, and after each step compares what's shown and sung with a plain model.
+import random { Rng }
+import test_tabs { BrowserTab, css, open_tab, wait }
+import ./circles { playground }
+import ./player { Ear, chant_of, stage_of, tile }
+import ./speaker { Speaker }
+
+with test_tabs, Speaker = Ear {}
+
+// The second circle is the smallest, so words go round it, and chants use it up.
+const puzzle = playground[1].puzzle
+
+// This counts with a queue of letters, and shares no code with the game.
+data Model { words: List<Text> = [], heard: Int = 0 }
+
+// The letters that are left after some words, in counting order, and those that have fallen.
+fn count(words: [Text]) -> (List<Char>, Text) {
+  var queue = copy puzzle.letters, fallen = ""
+  for word in words {
+    for _ in 1..word.size {
+      front = queue.remove(0)
+      queue.push(front)
+    }
+
+    fallen.push_char(queue.remove(0))
+  }
+
+  (queue, fallen)
+}
+
+fn Model.letters(self) -> Text { @words.join("") }
+
+fn Model.is_won(self) -> Bool { ["VET", "CHEF", "THIEF"].has(count(@words).1) }
+
+fn Model.can_add(self, word: Text) -> Bool {
+  not @words.has(word) and not @is_won() and @words.size < puzzle.letters.size
+}
+
+fn Model.add(edit self, word: Text) {
+  if @can_add(word) { @words.push(word) }
+}
+
+fn Model.remove(edit self, at: Int) {
+  later = copy @words[at + 1..]
+  @words.truncate(at)
+  @heard = min(@heard, @letters().size)
+  for word in later { @add(word) }
+}
+
+fn Model.stage(self) -> Text {
+  var sung = copy @words
+  while sung.join("").size > @heard { _ = sung.pop() }
+  (standing, fallen) = count(sung)
+  order = if standing.is_empty() { "none" } else { standing.map(letter => "{letter}").join(" ") }
+  "In counting order: {order}. Fallen: {if fallen.is_empty() { "none" } else { fallen }}."
+}
+
+type Step = pick | known_chant | remove | rub_out | sing_or_skip | pause
+
+const odds: List<Step> = [
+  :pick, :pick, :pick, :pick, :known_chant, :remove, :remove, :rub_out, :sing_or_skip, :pause,
+  :pause, :pause,
+]
+
+fn take_step(tab: BrowserTab, edit model: Model, edit rng: Rng) {
+  match odds[rng.below(odds.size)] {
+    :pick => pick(tab, edit model, puzzle.tray[rng.below(puzzle.tray.size)])
+    :known_chant => for word in puzzle.jobs[rng.below(3)].known.words {
+      pick(tab, edit model, word)
+    }
+    :remove => if not model.words.is_empty() {
+      at = rng.below(model.words.size)
+      tab.click("Remove {model.words[at]}")
+      model.remove(at)
+    }
+    :rub_out => if not model.words.is_empty() {
+      tab.click("Rub out")
+      model = Model {}
+    }
+    :sing_or_skip => {
+      tab.press("s")
+      model.heard = if model.heard < model.letters().size { model.letters().size } else { 0 }
+    }
+    :pause => listen(edit model, 140ms * rng.below(30))
+  }
+}
+
+fn pick(tab: BrowserTab, edit model: Model, word: Text) {
+  if model.can_add(word) { tab.click(tile(word)) }
+  model.add(word)
+}
+
+// Each beat that's played has to be the chant's next letter.
+fn listen(edit model: Model, time: Duration) {
+  earlier = Speaker.play.calls.size
+  wait(time)
+  for call in Speaker.play.calls[earlier..] {
+    :beat(note) = call.args.sound else continue
+    expect model.letters().bytes.get(model.heard) == note.letter
+    model.heard += 1
+  }
+}
+
+// This runs in Chromium, where a few long sessions cost far less than many generated ones.
+test "the circle shows just what has been sung, whenever the chant is changed" {
+  set_time_limit(120s)
+  tab = open_tab("/?circle=2")
+  var model = Model {}, rng = random.new(each(0..4))
+  for _ in 0..50 {
+    take_step(tab, edit model, edit rng)
+    expect chant_of(tab) == model.words.join(" ") and stage_of(tab) == model.stage()
+    if model.heard == model.letters().size {
+      expect tab.is_visible(css(".fortune")) == model.is_won()
+    }
+  }
+
+  listen(edit model, 15s)
+  expect model.heard == model.letters().size and stage_of(tab) == model.stage()
+}

@@ -4,6 +4,7 @@ import ./beats { Beat, beats_of, letters_in, shared_beats, shared_words }
 import ./chant { Chant, with_moved }
 import ./circles { Circle }
 import ./puzzle { Job, spelled }
+import ./rule
 
 pub type Round {
   pub readonly circle: Circle,
@@ -27,7 +28,11 @@ pub fn Round.new(take circle: Circle) -> Round {
   Round { circle, chant, wanted }
 }
 
-pub fn Round.spelling(self) -> Text { spelled(@circle.puzzle.letters, @chant.words) }
+pub fn Round.spelling(self) -> Text {
+  claim rule.spells(@circle.puzzle.letters, @chant.words, result)
+
+  spelled(@circle.puzzle.letters, @chant.words)
+}
 
 pub fn Round.is_won(self) -> Bool {
   claim result == @circle.puzzle.is_job(@chant.words)
@@ -37,7 +42,20 @@ pub fn Round.is_won(self) -> Bool {
 
 // The job that the chant gets furthest into. Of several, it's the one that the player asked for.
 pub fn Round.goal(self) -> Job {
+  claim @circle.puzzle.jobs.has(result)
+
+  // So the fortune that's told, and written in the book, is the job that was spelled.
+  claim if @circle.puzzle.is_job(@chant.words) {
+    rule.spells(@circle.puzzle.letters, @chant.words, result.name)
+  }
+
   spelling = @spelling()
+  prove every job in @circle.puzzle.jobs {
+    (job.name == spelling) == rule.spells(@circle.puzzle.letters, @chant.words, job.name)
+  } by {
+    utf8_back(spelling, job.name)
+  }
+
   @circle.puzzle.jobs.min_by(job => (-shared_letters(job.name, spelling), job.name != @wanted))
     else panic("a puzzle has jobs")
 }
@@ -46,6 +64,9 @@ pub fn Round.goal(self) -> Job {
 pub fn Round.words_on_track(self) -> Size { shared_letters(@goal().name, @spelling()) }
 
 fn shared_letters(a: Str, b: Str) -> Size {
+  claim result <= min(a.size, b.size) and a.bytes[..result] == b.bytes[..result]
+  claim result == min(a.size, b.size) or a[result] != b[result]
+
   shorter = min(a.size, b.size)
   for at in 0..shorter {
     if a[at] != b[at] { return at }

@@ -27,3 +27,13 @@ test "every circle has three jobs, each with a prophecy and a rhyming chant that
     }
   }
 }
+
+// The count goes by a word's size in bytes, so an accent or an apostrophe would add beats.
+test "every word and every circle is plain letters" {
+  for circle in playground {
+    expect circle.puzzle.letters.all(letter => letter is 'A'..='Z')
+    expect circle.puzzle.tray.all(word => is_plain(word))
+  }
+}
+
+pub fn is_plain(word: Str) -> Bool { word.size > 0 and word.bytes.all(c => c is 'a'..='z') }

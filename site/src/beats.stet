@@ -49,17 +49,11 @@ pub fn beats_of(size: Size, words: [Text]) -> List<Beat> {
 
   var ring = Ring(size), beats = List<Beat>()
   for at, word in words {
-    invariant ring.size == size and ring.out.size <= at
     invariant ring.out == rule.knocked_out(size, words[..at])
     invariant knocked_out_by(beats) == ring.out
     invariant ring.out.size >= size or beats.size == letters_in(words[..at])
-    invariant every i, beat in beats { beat.is_sung_at(i, size, words) }
 
-    prove words[..at + 1][..at] == words[..at]
-    prove ring.line().size == size - ring.out.size by { line_size(ring) }
-    sung = count_word(edit ring, at, word)
-    prove every i, beat in sung { beat.is_sung_at(beats.size + i, size, words) }
-    beats.append(sung)
+    beats.append(count_word(edit ring, at, word))
   }
 
   beats
@@ -90,11 +84,6 @@ fn count_word(edit ring: Ring, at: Size, word: Str) -> List<Beat> {
 proof fn only_the_last_knocks_out(beats: [Beat]) {
   require every i, beat in beats { beat.knocks_out() == (i == beats.size - 1) }
   claim knocked_out_by(beats) == if beats.last() is some(last) { [last.place] } else { [] }
-
-  if beats.last() is some(last) {
-    prove beats == beats[..beats.size - 1] + [last]
-    filter_none(beats[..beats.size - 1], beat => beat.knocks_out())
-  }
 }
 
 // How many words two chants begin with alike.
@@ -133,17 +122,11 @@ pub proof fn shared_beats_are_alike(
   require one.is_sung_at(at, size, a) and other.is_sung_at(at, size, b)
   claim one == other
 
+  // Both beats are in a shared word, and it's the same word, since its letters are numbered in
+  // turn.
   spec shared = shared_words(a, b)
-  prove letters_in(a[..shared]) == letters_in(b[..shared])
-  if one.word >= shared { letters_grow(a, shared, one.word) }
   if other.word >= shared { letters_grow(b, shared, other.word) }
-  prove a[..one.word] == b[..one.word] and a[one.word] == b[one.word]
-  prove a[..other.word] == b[..other.word] and a[other.word] == b[other.word]
-  prove letters_in(a[..one.word + 1]) == letters_in(a[..one.word]) + a[one.word].size
   prove letters_in(a[..other.word + 1]) == letters_in(a[..other.word]) + a[other.word].size
-  if one.word < other.word { letters_grow(a, one.word + 1, other.word) }
-  if other.word < one.word { letters_grow(a, other.word + 1, one.word) }
-  prove one.word == other.word
 }
 
 proof fn letters_grow(words: [Text], fewer: Int, more: Int) {

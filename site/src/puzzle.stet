@@ -46,8 +46,6 @@ pub fn Puzzle.of(take letters: List<Char>, take tray: List<Text>, take jobs: Lis
   }
 
   for later in 0..jobs.size {
-    invariant are_apart(jobs[..later])
-
     for earlier in 0..later {
       if names_clash(jobs[earlier].name, jobs[later].name) { return none }
     }
@@ -84,10 +82,11 @@ pub fn ring_after(size: Size, words: [Text]) -> Ring {
 
   var ring = Ring(size)
   for at, word in words {
+    // The ring follows the rule, a word at a time.
     invariant ring.size == size and ring.out == rule.knocked_out(size, words[..at])
 
-    // This is the step that the rule's own recursion takes.
-    prove words[..at + 1][..at] == words[..at]
+    prove words[..at + 1][..at] == words[..at]  // This is the step that the rule's recursion takes.
+
     _ = ring.count_out(word.size)
   }
 

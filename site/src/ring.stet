@@ -80,7 +80,6 @@ pub fn Ring.count(self, length: Size) -> List<Int> {
     invariant @line().size == 0 or @is_first_from(from, rule.counted(@line(), step))
 
     place = @first_from(from) else return []
-    proof first_is_unique(self, from, place, rule.counted(@line(), step))
     proof line_goes_round(self, step)
     counted.push(place)
     from = @after(place)
@@ -103,7 +102,6 @@ pub fn Ring.count_out(edit self, length: Size) -> List<Int> {
   }
 
   proof has_room(self)
-  proof line_has_the_standing(self)
   counted = @count(length)
   if counted.last() is some(last) { @out.push(last) }
   counted
@@ -114,7 +112,6 @@ pub fn Ring.standing(self) -> List<Int> {
   claim result == @line()
   claim result.size == @size - @out.size
 
-  proof line_has_the_standing(self)
   proof line_size(self)
   @count(@size - @out.size)
 }

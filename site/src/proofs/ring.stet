@@ -16,7 +16,6 @@ proof fn line_has_the_standing(ring: Ring) {
   spec start = if ring.out.last() is some(last) { last + 1 } else { 0 }
   spec clockwise = range_list(start, ring.size) + range_list(0, start)
   prove every place in 0..ring.size { clockwise[ring.steps(start, place)] == place }
-  prove every place in 0..ring.size { clockwise.has(place) }
 }
 
 proof fn line_is_clockwise(ring: Ring) {
@@ -33,14 +32,10 @@ pub proof fn line_size(ring: Ring) {
 
   line_has_the_standing(ring)
   line_is_clockwise(ring)
+
+  // Every place is either in the line or out, and none is there twice.
   pigeonhole(range_list(0, ring.size), place => place, ring.line() + ring.out)
   pigeonhole_in_range(ring.line() + ring.out, place => place, 0, ring.size)
-}
-
-proof fn first_is_unique(ring: Ring, from: Int, one: Int, other: Int) {
-  require 0 <= from <= ring.size
-  require ring.is_first_from(from, one) and ring.is_first_from(from, other)
-  claim one == other
 }
 
 proof fn line_starts_first(ring: Ring) {

@@ -28,10 +28,10 @@ rule.stet says how counting works in a few lines that share nothing with the cod
 | Counting skips letters that are out, and resumes just after the last one removed | A word counts the standing letters clockwise, from just after the last that fell or from the top. The last one counted falls, and none falls twice. The list of standing letters that's numbered on the page is exactly those, in counting order (ring.stet). A whole chant knocks out, and spells, just what the rule says (puzzle.stet) | Drawing the letters and their numbers, and that the circle shows just the words that have been sung so far |
 | Each tray word is used at most once | A chant never has a word twice, or one from outside its circle's tray, however it's edited. An unused tray word is accepted until a job is spelled or the letters run out. Removing or moving a word keeps the other words in order, and loses none, except as the next row says (chant.stet, round.stet) | That the buttons and dragging make the edit that was meant |
 | A chant is over as soon as it spells a job | No word ever follows a job, whatever the edit, and an edit cuts a chant short only at a job. A finished chant's goal is the job that it spelled (round.stet) | Showing the fortune, and which job an unfinished chant is taken to aim for |
-| Every counted letter gets one audible beat | A chant has exactly one beat for each of its letters, in order, on the place that the rule counts. A word's last beat, and no other, knocks out a place, and those are the places that the chant spells by (beats.stet). After an edit, what was heard before the first changed word stays heard, and everything from there on is due again (round.stet). Apart from Skip, the count moves on only by handing one beat to the music, and nothing is played but beats and the fanfare (app.stet, game.stet, music.stet) | That the page keeps counting, and that the music plays each beat it's handed, unless the sound is off. Everything about the sound itself, as described below |
+| Every counted letter gets one audible beat | A chant has exactly one beat for each of its letters, in order, on the place that the rule counts. A word's last beat, and no other, knocks out a place, and those are the places that the chant spells by (beats.stet). After an edit, what was heard before the first changed word stays heard, and everything from there on is due again (round.stet). Apart from Skip, the count moves on only by handing one beat to the music, which plays it at most once (app.stet, game.stet, music.stet) | That the page keeps counting, and that the music plays each beat it's handed, unless the sound is off. Everything about the sound itself, as described below |
 | Each circle has a known chant for at least two different jobs | No circle can exist without them. They're checked each time one is made, which is during the build for the twelve. That check counts by the rule, and refuses only fewer than two jobs, a chant that isn't from the tray or doesn't spell its job, or a job that's the start of another (puzzle.stet) | That the circle maker finds a circle for the jobs it accepts, and that every known chant rhymes |
 | The book never loses a job or a gold star | Writing a chant keeps it, unless that would cost that job its star. It changes no other job's chant, in any circle, so long as no job's name has a slash (book.stet). A chant earns a star just when its last word rhymes with an earlier one (rhyme.stet) | Looking up which words rhyme, that jobs are plain letters, and saving the book, even from two tabs at once |
-| A hint goes on from your own chant | The words that its search tries, and whose absence makes a dead end, are exactly the unused ones that would knock out the next letter (hint.stet) | The search itself, following a known chant, and that hints lead to a job |
+| A hint goes on from your own chant | The list of ways on from a chant has exactly the unused words that would knock out the next letter (hint.stet) | The search through those lists, spotting a dead end, following a known chant, and that hints lead to a job |
 
 The proofs count a word's bytes, and tests check that every word is plain letters. A proof says nothing about a call that panics, and the claims in app.stet, game.stet and music.stet also rest on Stet's experimental model of a page.
 

@@ -24,7 +24,8 @@ with Speaker = WebAudio {}
 // Nothing is played but the beats and the fanfare.
 claim never uses Speaker.play except [music.sing, music.celebrate]
 
-// No beat is counted without being sung, and none is sung without being counted.
+// Apart from Skip, no beat is counted without being sung, and none is sung without being counted.
+claim never uses Round.skip_ahead except [game.sing_or_skip]
 claim never uses Round.hear_beat except [game.count_beat]
 claim never uses music.sing except [game.count_beat]
 

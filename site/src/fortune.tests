@@ -43,6 +43,23 @@ test "a rhyme turns a tick into a star, which outlasts a worse chant and a reloa
   expect tab.texts(css(".won")) == ["★"]
 }
 
+type Leaving = other_job | other_circle | rub_out | reload
+
+test "a chant that spells a job is kept, even if the player doesn't wait for the count" {
+  tab = open_tab("/")
+  pick_quickly(tab, "bee in your cherry tea")
+  wait(1s)
+  match Leaving.all[each(0..Leaving.all.size)] {
+    :other_job => tab.click("PILOT")
+    :other_circle => tab.click(css("[role=tab]:nth-child(2)"))
+    :rub_out => tab.click("Rub out")
+    :reload => tab.reload()
+  }
+
+  tab.click("My chant book")
+  expect tab.texts(css(".album blockquote p")) == ["Bee,", "In your cherry tea!"]
+}
+
 test "two tabs that win at the same time keep both jobs" {
   (first, second) = (open_tab("/"), open_tab("/"))
   pick_quickly(first, "greedy in your cherry pie")

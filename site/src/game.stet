@@ -39,6 +39,9 @@ pub live shows_fortune = @is_foretold or @round.is_encore
 pub live jobs_left =
   @circle.puzzle.jobs.map(job => job.name).filter(job => fortune_for(job) is none)
 
+// No job is ever spelled on the slate and missing from the book, so nothing done next can lose it.
+tested claim not @round.is_won() or progress.book.find(@circle.id, @goal) is not none
+
 pub fn fortune_for(job: Str) -> Fortune? { progress.book.find(@circle.id, job) }
 
 pub fn is_hidden(job: Str) -> Bool { @circle.mystery == job and fortune_for(job) is none }

@@ -60,6 +60,15 @@ test "a chant that spells a job is kept, even if the player doesn't wait for the
   expect tab.texts(css(".album blockquote p")) == ["Bee,", "In your cherry tea!"]
 }
 
+test "nothing gives a win away until its last beat" {
+  tab = open_tab("/")
+  pick_quickly(tab, "greedy flea cherry settee")
+  wait(4s)
+  expect tab.count(css(".won, .pip.spelled")) == 0 and not tab.screen().contains("POET")
+  wait(1s)
+  expect tab.count(css(".won, .pip.spelled")) == 2 and tab.screen().contains("POET")
+}
+
 test "two tabs that win at the same time keep both jobs" {
   (first, second) = (open_tab("/"), open_tab("/"))
   pick_quickly(first, "greedy in your cherry pie")

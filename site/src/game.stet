@@ -2,13 +2,14 @@
 import router
 import widgets/toasts
 import ./beats { Beat }
-import ./book { Fortune }
+import ./book { Book, Fortune }
 import ./circles { Circle, playground }
 import ./hint { Hint, hint_for }
 import ./homemade { circle_from_id }
 import ./music
 import ./progress
 import ./puzzle { fallen, ring_after }
+import ./rhyme { ends_on_rhyme }
 import ./round { Round }
 import ./speaker { Speaker }
 import ./tune
@@ -39,10 +40,14 @@ pub live shows_fortune = @is_foretold or @round.is_encore
 pub live jobs_left =
   @circle.puzzle.jobs.map(job => job.name).filter(job => fortune_for(job) is none)
 
+// A win is saved at once, but isn't shown until it has been counted out.
+var book_before_win: Book? = none
+pub live shown_book = @book_before_win else progress.book
+
 // No job is ever spelled on the slate and missing from the book, so nothing done next can lose it.
 tested claim not @round.is_won() or progress.book.find(@circle.id, @goal) is not none
 
-pub fn fortune_for(job: Str) -> Fortune? { progress.book.find(@circle.id, job) }
+pub fn fortune_for(job: Str) -> Fortune? { @shown_book.find(@circle.id, job) }
 
 pub fn is_hidden(job: Str) -> Bool { @circle.mystery == job and fortune_for(job) is none }
 
@@ -121,10 +126,18 @@ pub fn count_beat(beat: Beat, delay: Duration) {
   @round.hear_beat()
 }
 
+task keep_win {
+  run while @round.is_won()
+  restart on @circle.id, @words
+
+  @book_before_win = progress.book
+  on_exit(() => { @book_before_win = none })
+  progress.record(Fortune { circle: @circle.id, job: @goal, words: @words })
+  await until @shows_fortune
+}
+
 task celebrate {
   run while @is_foretold
 
-  fortune = Fortune { circle: @circle.id, job: @goal, words: @words }
-  progress.record(fortune)
-  music.celebrate(fortune.has_star())
+  music.celebrate(ends_on_rhyme(@words))
 }

@@ -57,9 +57,12 @@ async function noBeatIsLostToASlowStart(page) {
   await page.pick("bee");
   await page.waitUntil("heard.length === 3");
   await page.run("audio.suspend()");
-  await page.run("audio.resume = () => new Promise(() => {})");
+  await page.run(`audio.resume = () =>
+    new Promise((go) => setTimeout(go, 1500)).then(() => AudioContext.prototype.resume.call(audio))`);
   await page.click(".sing");
   await page.waitUntil("heard.length === 3 + 3");
+  const times = await page.run("heard.slice(3).map((sound) => sound.when)");
+  assert.ok(times[0] < times[1] && times[1] < times[2], `the beats come one at a time, not at ${times}`);
 }
 
 await withBrowser(async (open) => {

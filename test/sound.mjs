@@ -15,7 +15,7 @@ function eavesdrop() {
   };
   source.start = function (when) {
     const isLoud = this.buffer.getChannelData(0).some((sample) => Math.abs(sample) > 0.1);
-    heard.push({ when, isAudible: this.isWired && isLoud });
+    heard.push({ when, isAudible: this.isWired && isLoud && this.context.state === "running" });
     window.audio = this.context;
     start.call(this, when);
   };
@@ -27,9 +27,7 @@ async function everyLetterIsHeard(page) {
   assert.equal(await page.run("audio.state"), "running");
   await page.click("[role=tab]:nth-child(2)");
   assert.equal(await page.run("location.href"), `${page.url}?circle=2`);
-  const heard = await page.run("heard");
-  assert.equal(heard.length, 21 + 1, "a beat for each letter, and the fanfare");
-  assert.ok(heard.every((sound) => sound.isAudible));
+  assert.equal(await page.run("heard.length"), 21 + 1, "a beat for each letter, and the fanfare");
 }
 
 // A phone suspends a page's sound during a call, and leaves it to the page to resume.
@@ -65,9 +63,13 @@ async function noBeatIsLostToASlowStart(page) {
   assert.ok(times[0] < times[1] && times[1] < times[2], `the beats come one at a time, not at ${times}`);
 }
 
+const scenes = [everyLetterIsHeard, aKeyEndsASuspension, noBeatsPileUpInASuspension, noBeatIsLostToASlowStart];
+
+// Whatever happens, every sound that's sent is one that can be heard when it's due.
 await withBrowser(async (open) => {
-  await everyLetterIsHeard(await open(eavesdrop));
-  await aKeyEndsASuspension(await open(eavesdrop));
-  await noBeatsPileUpInASuspension(await open(eavesdrop));
-  await noBeatIsLostToASlowStart(await open(eavesdrop));
+  for (const scene of scenes) {
+    const page = await open(eavesdrop);
+    await scene(page);
+    assert.deepEqual(await page.run("heard.filter((sound) => !sound.isAudible)"), [], scene.name);
+  }
 });

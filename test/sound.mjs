@@ -63,7 +63,22 @@ async function noBeatIsLostToASlowStart(page) {
   assert.ok(times[0] < times[1] && times[1] < times[2], `the beats come one at a time, not at ${times}`);
 }
 
-const scenes = [everyLetterIsHeard, aKeyEndsASuspension, noBeatsPileUpInASuspension, noBeatIsLostToASlowStart];
+async function theCountGoesOnIfTheSoundNeverStarts(page) {
+  await page.pick("bee");
+  await page.waitUntil("heard.length === 3");
+  await page.run("audio.suspend()");
+  await page.run("audio.resume = () => new Promise(() => {})");
+  await page.pick("in");
+  await page.waitUntil(`document.querySelector(".stage").ariaLabel.endsWith("Fallen: BA.")`);
+}
+
+const scenes = [
+  everyLetterIsHeard,
+  aKeyEndsASuspension,
+  noBeatsPileUpInASuspension,
+  noBeatIsLostToASlowStart,
+  theCountGoesOnIfTheSoundNeverStarts,
+];
 
 // Whatever happens, every sound that's sent is one that can be heard when it's due.
 await withBrowser(async (open) => {

@@ -11,7 +11,6 @@ import ./progress
 import ./puzzle { fallen, ring_after }
 import ./rhyme { ends_on_rhyme }
 import ./round { Round }
-import ./speaker { Speaker }
 import ./tune
 
 // Each beat sounds this long after it's due, so a timer can be that late without its being heard.
@@ -100,7 +99,7 @@ task count_aloud {
   run while @is_counting
 
   // The page's own handlers don't hear a drag, or a click that closes a dialog.
-  Speaker.wake()
+  await music.wake_speaker()
 
   var due = Clock.monotonic()
   loop {

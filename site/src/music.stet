@@ -7,10 +7,20 @@ import ./speaker { Speaker }
 import ./synth { Note, Outcome }
 import ./tune
 
+const longest_waking = 3s
+
 live muted = storage.slot("muted", false)
 pub live is_muted = @muted.value
 
 pub fn toggle() { @muted.set(not @is_muted) }
+
+// Wireless headphones are slow to start, and worth waiting for. During a call the sound may never
+// start, so the wait has a limit.
+pub fn wake_speaker() {
+  Speaker.wake()
+  deadline = Clock.monotonic() + longest_waking
+  while not @is_muted and Speaker.is_waking() and Clock.monotonic() < deadline { await sleep(20ms) }
+}
 
 pub fn sing(round: Round, beat: Beat, delay: Duration) {
   claim Speaker.play.calls.size <= 1

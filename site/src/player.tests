@@ -9,6 +9,7 @@ pub data Ear {}
 
 pub Ear is Speaker {
   fn wake(self) {}
+  fn is_waking(self) -> Bool { false }
   fn play(self, _sound: Sound, _delay: Duration) {}
 }
 

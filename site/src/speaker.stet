@@ -5,6 +5,7 @@ import ./synth { Sound, render, sample_rate }
 pub port Speaker {
   // A browser allows sound only once this has been called during a click or a key press.
   wake()
+  is_waking() -> Bool
   play(sound: Sound, delay: Duration)
 }
 
@@ -12,6 +13,7 @@ pub data WebAudio {}
 
 pub WebAudio is Speaker {
   fn wake(self) { wake_audio() }
+  fn is_waking(self) -> Bool { wake_audio.running }
   fn play(self, sound: Sound, delay: Duration) { schedule(sound, delay) }
 }
 
@@ -34,8 +36,8 @@ fn schedule(sound: Sound, delay: Duration) {
   context = @audio else return
 
   // A suspended context's clock stands still, so what it's sent would all sound at once when it
-  // resumed. One that's just waking is worth waiting for.
-  if context.state != :running and not wake_audio.running { return }
+  // resumed.
+  if context.state != :running { return }
 
   start = context.current_time + F64(max(0, delay.ms())) / 1000.0
   samples = render(sound)

@@ -2,6 +2,7 @@
 import test_tabs { css, open_tab, wait }
 import ./player { Ear, pick, pick_quickly, stage_of }
 import ./speaker { Speaker }
+import ./synth { Sound }
 
 with test_tabs, Speaker = Ear {}
 
@@ -70,6 +71,24 @@ test "a click or a key wakes the speaker in the middle of a count" {
   earlier = Speaker.wake.calls.size
   if each(true, false) { tab.press("h") } else { tab.click(css("h1")) }
   expect Speaker.wake.calls.size == earlier + 1
+}
+
+data SlowEar {}
+
+SlowEar is Speaker {
+  fn wake(self) {}
+  fn is_waking(self) -> Bool { true }
+  fn play(self, _sound: Sound, _delay: Duration) {}
+}
+
+test "a count waits up to 3 s for the speaker, unless the sound is off" with Speaker = SlowEar {} {
+  tab = open_tab("/")
+  pick_quickly(tab, "bee your")
+  expect listen(5000) == bee_your.map(due => 3000 + due)
+  tab.click("Turn the sound off")
+  tab.click("Sing it")
+  wait(1700ms)
+  expect stage_of(tab).ends_with("Fallen: BE.")
 }
 
 type Way = key | tile | sing_it | remove | drag | drop_by_key | book

@@ -36,11 +36,18 @@ function installRecorder() {
   window.setTimeout = (work, delay = 0, ...rest) => onTime(work, delay + lateness(), ...rest);
 }
 
-async function record(open, lateness) {
+const muteButton = "[aria-label^='Turn the sound']";
+const singButton = ".sing";
+
+// Each press is a time in milliseconds, and the button to click then.
+async function record(open, { lateness = () => 0, presses = [] } = {}) {
   const page = await open(installRecorder);
   await page.send("Emulation.setVirtualTimePolicy", { policy: "pause" });
   await page.run(`lateness = ${lateness}`);
   await page.pick("magpie in your cherry pie");
+  await page.run(`for (const [time, button] of ${JSON.stringify(presses)}) {
+    setTimeout(() => document.querySelector(button).click(), time);
+  }`);
   await page.send("Emulation.setVirtualTimePolicy", { policy: "advance", budget: 9000 });
   await page.waitUntil("tape.currentTime > 8.9");
   await page.send("Emulation.setVirtualTimePolicy", { policy: "advance" });
@@ -89,15 +96,24 @@ function assertSungInTime(wave) {
 }
 
 await withBrowser(async (open) => {
-  const heard = assertSungInTime(await record(open, () => 0));
+  const heard = assertSungInTime(await record(open));
   assertHeardAt(heard.slice(beatTimes.length), [fanfareTime]);
 
   // Timers that are a little late can't be heard.
-  assertSungInTime(await record(open, () => ((window.isLate = !window.isLate) ? 35 : 0)));
+  assertSungInTime(await record(open, { lateness: () => ((window.isLate = !window.isLate) ? 35 : 0) }));
 
   // After a hold-up in the second word, the missed beats come one at a time, and none is lost.
-  const wave = await record(open, () => (1.2 < window.tape?.currentTime && tape.currentTime < 1.3 ? 1500 : 0));
+  const holdUp = () => (1.2 < window.tape?.currentTime && tape.currentTime < 1.3 ? 1500 : 0);
+  const wave = await record(open, { lateness: holdUp });
   const resumed = onsets(wave).slice(0, beatTimes.length);
   assert.ok(resumed[6] > 3000, "the count was held up");
   assert.deepEqual(resumed.map((time) => noteAt(wave, time)), tune);
+
+  const muted = await record(open, { presses: [[fanfareTime + 100, muteButton]] });
+  assert.ok(peak(excerpt(muted, fanfareTime, fanfareTime + 100)) > 0.1, "the fanfare began");
+  assert.ok(peak(excerpt(muted, fanfareTime + 200, 8000)) < 0.001, "turning the sound off stops the fanfare");
+
+  // A key that's held down sings and skips over and over, and each skip ends in a fanfare.
+  const held = Array.from({ length: 61 }, (_, i) => [500 + 33 * i, singButton]);
+  assert.ok(peak(await record(open, { presses: held })) < 0.85, "fanfares don't pile up");
 });

@@ -95,6 +95,28 @@ function assertSungInTime(wave) {
   return heard;
 }
 
+// Presses in bursts, some as fast as a key repeats, with pauses for the sound to get going.
+function randomPresses(seed) {
+  const below = (limit) => (seed = (seed * 48_271) % 2_147_483_647) % limit;
+  const presses = [];
+  for (let time = 300; time < 7000; time += below(1200)) {
+    const button = below(3) === 0 ? muteButton : singButton;
+    const gap = 30 + below(200);
+    for (let left = 1 + below(12); left > 0; left--) presses.push([(time += gap), button]);
+  }
+  return presses;
+}
+
+// Whatever is pressed, the page is silent while the sound is off, and is never too loud.
+function assertObeys(wave, presses) {
+  const toggles = presses.filter(([, button]) => button === muteButton).map(([time]) => time);
+  for (let i = 0; i < toggles.length; i += 2) {
+    const [off, on = 8000] = toggles.slice(i);
+    assert.ok(peak(excerpt(wave, off + 80, on)) < 0.001, `it's silent from ${off} to ${on} ms`);
+  }
+  assert.ok(peak(wave) < 0.85, "it never comes near to clipping");
+}
+
 await withBrowser(async (open) => {
   const heard = assertSungInTime(await record(open));
   assertHeardAt(heard.slice(beatTimes.length), [fanfareTime]);
@@ -116,4 +138,9 @@ await withBrowser(async (open) => {
   // A key that's held down sings and skips over and over, and each skip ends in a fanfare.
   const held = Array.from({ length: 61 }, (_, i) => [500 + 33 * i, singButton]);
   assert.ok(peak(await record(open, { presses: held })) < 0.85, "fanfares don't pile up");
+
+  for (let seed = 1; seed <= 8; seed++) {
+    const presses = randomPresses(seed);
+    assertObeys(await record(open, { presses }), presses);
+  }
 });

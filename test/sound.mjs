@@ -7,13 +7,12 @@ import { withBrowser } from "./support/browser.mjs";
 // This runs in the page.
 function eavesdrop() {
   window.heard = [];
-  const source = AudioBufferSourceNode.prototype;
-  const { connect, start } = source;
-  source.connect = function (node) {
-    this.isWired = node === this.context.destination;
+  const { connect, start } = AudioBufferSourceNode.prototype;
+  AudioNode.prototype.connect = function (node) {
+    this.isWired = node === this.context.destination || node.isWired === true;
     return connect.call(this, node);
   };
-  source.start = function (when) {
+  AudioBufferSourceNode.prototype.start = function (when) {
     const isLoud = this.buffer.getChannelData(0).some((sample) => Math.abs(sample) > 0.1);
     heard.push({ when, isAudible: this.isWired && isLoud && this.context.state === "running" });
     window.audio = this.context;

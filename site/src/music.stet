@@ -14,6 +14,13 @@ pub live is_muted = @muted.value
 
 pub fn toggle() { @muted.set(not @is_muted) }
 
+// This is a task, since another tab can turn the sound off too.
+task fall_silent {
+  run while @is_muted
+
+  Speaker.hush()
+}
+
 // Wireless headphones are slow to start, and worth waiting for. During a call the sound may never
 // start, so the wait has a limit.
 pub fn wake_speaker() {

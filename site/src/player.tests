@@ -11,6 +11,7 @@ pub Ear is Speaker {
   fn wake(self) {}
   fn is_waking(self) -> Bool { false }
   fn play(self, _sound: Sound, _delay: Duration) {}
+  fn hush(self) {}
 }
 
 pub fn tile(word: Str) -> Text { "{word}, {word.size.with_noun("letter", "letters")}" }

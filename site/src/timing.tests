@@ -79,6 +79,7 @@ SlowEar is Speaker {
   fn wake(self) {}
   fn is_waking(self) -> Bool { true }
   fn play(self, _sound: Sound, _delay: Duration) {}
+  fn hush(self) {}
 }
 
 test "a count waits up to 3 s for the speaker, unless the sound is off" with Speaker = SlowEar {} {

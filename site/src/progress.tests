@@ -1,0 +1,71 @@
+// What a player has made is still there when they come back to it.
+import test_tabs { css, open_tab, wait }
+import ./player { Ear, chant_of, pick, pick_quickly, remark_of, stage_of }
+import ./speaker { Speaker }
+
+with test_tabs, Speaker = Ear {}
+
+test "an unfinished chant outlasts a reload, or a look at the next circle" {
+  tab = open_tab("/")
+  tab.click("Mystery job")
+  pick(tab, "greedy")
+  if each(true, false) {
+    tab.reload()
+  } else {
+    tab.press_in(css("[role=tab]:first-child"), "right")
+    expect chant_of(tab) == ""
+    tab.press("left")
+  }
+
+  expect chant_of(tab) == "greedy" and stage_of(tab).ends_with("Fallen: P.")
+  expect remark_of(tab).starts_with("Your clue")
+}
+
+test "a count that was left halfway goes on from its next beat" {
+  tab = open_tab("/")
+  pick_quickly(tab, "magpie in")
+  wait(760ms)
+  tab.click(css("[role=tab]:nth-child(2)"))
+  tab.click(css("[role=tab]:first-child"))
+  wait(5s)
+  expect stage_of(tab).ends_with("Fallen: PI.") and Speaker.play.calls.size == 8
+}
+
+test "the book asks before it sings over an unfinished chant, even one in another circle" {
+  tab = open_tab("/")
+  pick(tab, "bee in your cherry tea")
+  tab.click("Now try PILOT")
+  pick(tab, "magpie in")
+  if each(true, false) { tab.click(css("[role=tab]:nth-child(2)")) }
+  tab.click("My chant book")
+  tab.click("Sing BAKER")
+  expect tab.is_visible("Rub out your unfinished chant?")
+  (answer, words) = each(("Keep it", "magpie in"), ("Rub out and sing", "bee in your cherry tea"))
+  tab.click(answer)
+  if answer == "Keep it" { tab.click("Close") }
+  tab.click(css("[role=tab]:first-child"))
+  expect chant_of(tab) == words
+}
+
+test "Back returns to a homemade circle" {
+  tab = open_tab("/")
+  tab.click("Make a circle")
+  tab.click("Surprise me")
+  tab.click("Chalk it")
+  made = stage_of(tab)
+  tab.click(css("[role=tab]:nth-child(2)"))
+  tab.click(css("[role=tab]:nth-child(3)"))
+  tab.back()
+  expect stage_of(tab) == made
+  tab.forward()
+  expect tab.texts(css(".title")) == ["The Duck Pond"]
+}
+
+test "the jobs that were typed outlast the form's being closed" {
+  tab = open_tab("/")
+  tab.click("Make a circle")
+  tab.type("Job 1", "ogre")
+  tab.press("escape")
+  tab.click("Make a circle")
+  expect tab.value("Job 1") == "ogre"
+}

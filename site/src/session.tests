@@ -55,11 +55,11 @@ fn Model.stage(self) -> Text {
   "In counting order: {order}. Fallen: {if fallen.is_empty() { "none" } else { fallen }}."
 }
 
-type Step = pick | known_chant | remove | rub_out | sing_or_skip | pause
+type Step = pick | known_chant | remove | rub_out | sing_or_skip | pause | leave
 
 const odds: List<Step> = [
   :pick, :pick, :pick, :pick, :known_chant, :remove, :remove, :rub_out, :sing_or_skip, :pause,
-  :pause, :pause,
+  :pause, :pause, :leave,
 ]
 
 fn take_step(tab: BrowserTab, edit model: Model, edit rng: Rng) {
@@ -82,7 +82,18 @@ fn take_step(tab: BrowserTab, edit model: Model, edit rng: Rng) {
       model.heard = if model.heard < model.letters().size { model.letters().size } else { 0 }
     }
     :pause => listen(edit model, 140ms * rng.below(30))
+    :leave => {
+      leave_and_return(tab, edit rng)
+      if model.is_won() { model = Model {} }  // A finished chant has gone into the book.
+    }
   }
+}
+
+fn leave_and_return(tab: BrowserTab, edit rng: Rng) {
+  is_hop = rng.below(2) == 0
+  if is_hop { tab.click(css("[role=tab]:nth-child({3 + rng.below(10)})")) }
+  if not is_hop or rng.below(2) == 0 { tab.reload() }
+  if is_hop { tab.click(css("[role=tab]:nth-child(2)")) }
 }
 
 fn pick(tab: BrowserTab, edit model: Model, word: Text) {
@@ -106,7 +117,7 @@ test "the circle shows just what has been sung, whenever the chant is changed" {
   set_time_limit(120s)
   tab = open_tab("/?circle=2")
   var model = Model {}, rng = random.new(each(0..4))
-  for _ in 0..50 {
+  for _ in 0..55 {
     take_step(tab, edit model, edit rng)
     expect chant_of(tab) == model.words.join(" ") and stage_of(tab) == model.stage()
     if model.heard == model.letters().size {

@@ -48,6 +48,7 @@ button.ghost { border-color: transparent; }
 
 dialog { border: 2px solid rgb(255 255 255 / 0.5); border-radius: var(--wobbly); background: var(--asphalt); color: var(--chalk); }
 dialog h2 { margin: 0; font-size: 1.5rem; }
+[role="alertdialog"] h2 { margin-block-end: 1rem; }
 
 @media (prefers-reduced-motion: reduce) {
   * { animation: none !important; transition: none !important; }

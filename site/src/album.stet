@@ -30,9 +30,12 @@ pub view Album(on.close) {
 }
 
 view Leaf(fortune: Fortune, on.sing) {
-  fn sing() {
+  action sing() {
+    skip if running
+
+    if progress.draft_for(fortune.circle) is not none and not await may_rub_out() { return }
     game.replay(fortune)
-    on.sing()
+    await on.sing()
   }
 
   <article class="paper">
@@ -49,4 +52,13 @@ view Leaf(fortune: Fortune, on.sing) {
     </header>
     <Verse words={fortune.words}/>
   </article>
+}
+
+fn may_rub_out() -> Bool {
+  await dialog.confirm(
+    "Rub out your unfinished chant?",
+    detail: "You've begun another chant in that circle, and this one would take its place.",
+    accept: "Rub out and sing",
+    decline: "Keep it",
+  )
 }

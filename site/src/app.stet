@@ -1,5 +1,6 @@
 // What Will I Be: rig a skipping chant, so that the letters it counts out spell the job you want.
 import site
+import widgets/dialog
 import widgets/tabs
 import widgets/toasts
 import widgets/tooltips
@@ -26,6 +27,7 @@ claim never uses Speaker.play except [music.sing, music.celebrate]
 
 // Apart from Skip, no beat is counted without being sung, and none is sung without being counted.
 claim never uses Round.skip_ahead except [game.sing_or_skip]
+claim never uses Round.resume except [game.round_for]
 claim never uses Round.hear_beat except [game.count_beat]
 claim never uses music.sing except [game.count_beat]
 
@@ -50,6 +52,7 @@ view Page() {
     </header>
     <main><tabs.Panel id="circles" class="panel"><Board key={game.circle.id}/></tabs.Panel></main>
     <Maker/>
+    <dialog.ConfirmDialog/>
     <toasts.ToastList/>
     <tooltips.Tooltips/>
   </div>

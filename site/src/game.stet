@@ -16,7 +16,7 @@ import ./tune
 // Each beat sounds this long after it's due, so a timer can be that late without its being heard.
 const leeway = 40ms
 
-pub var round = Round(first_circle())
+pub var round = round_for(first_circle())
 pub var advice: Hint? = none
 
 pub live circle = @round.circle
@@ -52,20 +52,46 @@ pub fn is_hidden(job: Str) -> Bool { @circle.mystery == job and fortune_for(job)
 
 // The page opens on the circle that its address names, or else the furthest that has had a win.
 fn first_circle() -> Circle {
-  if router.query("circle") is some(id) and circle_from_id(id) is some(named) { return named }
+  if named_circle() is some(named) { return named }
   playground.last_where(it => progress.book.has_circle(it.id)) else playground[0]
 }
 
+fn named_circle() -> Circle? { circle_from_id(try router.query("circle")) }
+
+fn round_for(next: Circle) -> Round {
+  if progress.draft_for(next.id) is some(draft) { Round.resume(next, draft) } else { Round(next) }
+}
+
+task keep_draft {
+  restart on @circle.id, @round.draft()
+
+  progress.set_draft(@circle.id, @round.draft())
+}
+
 task explain_broken_link {
-  if router.query("circle") is some(id) and circle_from_id(id) is none {
+  if router.query("circle") is not none and named_circle() is none {
     toasts.show("That link doesn't lead to a circle, so here's another.", kind: :warning)
   }
 }
 
 pub fn open(next: Circle) {
   if next.id == @circle.id { return }
-  @round = Round(next)
-  router.replace("?circle={next.id}")
+
+  // A homemade circle has no square, so Back is the way to return to it.
+  if @square is none {
+    router.step("?circle={next.id}")
+  } else {
+    router.replace("?circle={next.id}")
+  }
+
+  @round = round_for(next)
+}
+
+task follow_back_and_forward {
+  restart on router.url
+
+  if router.arrival != :back_forward { return }
+  if named_circle() is some(named) and named.id != @circle.id { @round = round_for(named) }
 }
 
 pub fn replay(fortune: Fortune) {

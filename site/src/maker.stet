@@ -11,6 +11,9 @@ const examples: List<Text> = ["dragon", "wizard", "optional"]
 
 var is_open = false
 
+// The jobs outlast the form, which Escape or a stray click can close.
+var typed = List.filled(most_jobs, Text(""))
+
 pub fn open() { @is_open = true }
 
 pub view Maker() {
@@ -22,16 +25,15 @@ pub view Maker() {
 }
 
 view JobsForm() {
-  var jobs = List.filled(most_jobs, Text(""))
   var problem: Problem? = none
 
   fn surprise() {
-    @jobs = surprise_jobs(Random.below(seeds))
+    @typed = surprise_jobs(Random.below(seeds))
     @problem = none
   }
 
   fn submit() {
-    circle = make_circle(@jobs, Random.below(seeds)) catch refusal {
+    circle = make_circle(@typed, Random.below(seeds)) catch refusal {
       @problem = refusal
       return
     }
@@ -48,7 +50,7 @@ view JobsForm() {
     for at in 0..most_jobs {
       <label>
         "Job {at + 1}"
-        <input value={edit @jobs[at]} placeholder={examples[at]} autocomplete="off"/>
+        <input value={edit @typed[at]} placeholder={examples[at]} autocomplete="off"/>
       </label>
     }
     <p class="problem" role="alert">{@problem?.advice else ""}</p>

@@ -31,6 +31,16 @@ test "a count that was left halfway goes on from its next beat" {
   expect stage_of(tab).ends_with("Fallen: PI.") and Speaker.play.calls.size == 8
 }
 
+test "two tabs that count at once keep both chants, and an idle tab erases neither" {
+  (first, second, idle) = (open_tab("/?circle=1"), open_tab("/?circle=2"), open_tab("/?circle=1"))
+  pick_quickly(first, "magpie in")
+  pick(second, "baboon and")
+  idle.click(css("[role=tab]:nth-child(2)"))
+  expect chant_of(idle) == "baboon and"
+  idle.click(css("[role=tab]:first-child"))
+  expect chant_of(idle) == "magpie in"
+}
+
 test "the book asks before it sings over an unfinished chant, even one in another circle" {
   tab = open_tab("/")
   pick(tab, "bee in your cherry tea")

@@ -1,5 +1,6 @@
 // One go at a circle: the chant so far, the job that it's aiming for, and how many of its beats
 // have been heard.
+import json { Json }
 import ./beats { Beat, beats_of, letters_in, shared_beats, shared_words }
 import ./chant { Chant, with_moved }
 import ./circles { Circle }
@@ -26,6 +27,37 @@ pub fn Round.new(take circle: Circle) -> Round {
   chant = Chant(circle.puzzle.tray)
   wanted = copy circle.puzzle.jobs[0].name
   Round { circle, chant, wanted }
+}
+
+// An unfinished round, as it's saved.
+pub data Draft { words: List<Text>, wanted: Text, heard: Size }
+
+Draft is Json
+
+pub fn Round.draft(self) -> Draft? {
+  claim (result is none) == (@chant.words.is_empty() or @circle.puzzle.is_job(@chant.words))
+  claim if result is some(it) {
+    it.words == @chant.words and it.wanted == @wanted and it.heard == @heard
+  }
+
+  if @chant.words.is_empty() or @is_won() { return none }
+  Draft { words: @chant.words, wanted: @wanted, heard: @heard }
+}
+
+// A saved draft may have been edited by hand, so its words are added by the usual rules.
+pub fn Round.resume(take circle: Circle, draft: Draft) -> Round {
+  claim result.circle == circle and result.wanted == draft.wanted
+
+  // No beat is taken as heard that wasn't.
+  spec kept = result.chant.words[..shared_words(result.chant.words, draft.words)]
+  claim result.heard == min(draft.heard, letters_in(kept))
+
+  var round = Round(circle)
+  for word in draft.words { round.add(word) }
+
+  round.wanted = draft.wanted
+  round.heard = min(draft.heard, shared_beats(round.chant.words, draft.words))
+  round
 }
 
 pub fn Round.spelling(self) -> Text {

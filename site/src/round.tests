@@ -69,3 +69,13 @@ test "an edit that spells a job partway through ends the chant there" {
   if each(true, false) { round.remove("bee") } else { round.move("bee", 5) }
   expect round.is_won() and round.chant.words == words_in("magpie in your cherry pie")
 }
+
+test "a draft gives back its round, and a damaged one gives a round that keeps the rules" {
+  var round = teatime("magpie in")
+  round.want("PILOT")
+  round.hear_beat()
+  expect Round.resume(playground[0], round.draft() else panic("it's unfinished")) == round
+  damaged = Draft { words: words_in("bee bee zebra in"), wanted: "KING", heard: 99 }
+  resumed = Round.resume(playground[0], damaged)
+  expect resumed.chant.words == words_in("bee in") and resumed.heard_beats().size == 3
+}

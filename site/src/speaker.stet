@@ -7,6 +7,7 @@ pub port Speaker {
   wake()
   is_waking() -> Bool
   play(sound: Sound, delay: Duration)
+
   // Stops every sound that's playing or due.
   hush()
 }

@@ -100,7 +100,11 @@ test "every way of starting a count wakes the speaker" {
   pick(tab, "bee in your cherry tea")
   tab.click("Take back")
   way = Way.all[each(0..Way.all.size)]
-  if way == :book { tab.click("My chant book") }
+  if way == :book {
+    tab.click("My chant book")
+    tab.click("Sing BAKER")
+  }
+
   if way == :drop_by_key {
     tab.press_in(css(".sung li:first-child > button"), "space")
     tab.press("right")
@@ -114,7 +118,7 @@ test "every way of starting a count wakes the speaker" {
     :remove => tab.click("Remove in")
     :drag => tab.drag(css(".word .text", text: "your"), css(".word .text", text: "bee"))
     :drop_by_key => tab.press("space")
-    :book => tab.click("Sing BAKER")
+    :book => tab.click("Rub out and sing")
   }
 
   expect tab.is_visible("Skip") and Speaker.wake.calls.size > earlier

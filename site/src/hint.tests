@@ -1,4 +1,5 @@
 import ./circles { playground }
+import ./homemade { make_circle }
 import ./round { teatime }
 
 expect hint_for(teatime(""), false) == :add("magpie")
@@ -51,4 +52,12 @@ test "hints lead to a job from any chant" (
   follow_hints(edit round, needs_rhyme)
   expect round.is_won()
   expect ends_on_rhyme(round.chant.words) or not needs_rhyme
+}
+
+test "a hint doesn't take back a word that leads to a rhyming chant" {
+  circle = make_circle(["bookkeeper", "beekeeper", "zookeeper"], 1)
+  var round = Round(circle)
+  round.want("BEEKEEPER")
+  round.add("marmalade")  // It goes on: gingerbread with on bippity prune gooseberry and moon.
+  expect hint_for(round, true) is some(:add(_))
 }

@@ -61,3 +61,35 @@ test "a hint doesn't take back a word that leads to a rhyming chant" {
   round.add("marmalade")  // It goes on: gingerbread with on bippity prune gooseberry and moon.
   expect hint_for(round, true) is some(:add(_))
 }
+
+// This tries every chant, with no limit.
+fn can_finish(round: Round, start: [Text], needs_rhyme: Bool) -> Bool {
+  job = round.goal()
+  if start.size == job.name.size { return ends_on_rhyme(start) or not needs_rhyme }
+  next_words(round.circle.puzzle.letters, job, start)
+    .any(word => can_finish(round, start + [word], needs_rhyme))
+}
+
+// Real jobs that are long and repeat their letters, so that they have the most chants to search.
+const long_jobs: List<List<Text>> = [
+  ["astronomer", "astronaut", "assistant"],
+  ["bookkeeper", "beekeeper", "zookeeper"],
+]
+
+test "a hint adds a word just when the chant can be finished, and picks one that finishes it" {
+  set_time_limit(120s)
+  var empty = Round(make_circle(long_jobs[each(0..2)], each(0..5)))
+  job = copy empty.circle.puzzle.jobs[each(0..3)]
+  empty.want(job.name)
+  for first in next_words(empty.circle.puzzle.letters, job, []) {
+    var round = copy empty
+    round.add(first)
+    for needs_rhyme in [false, true] {
+      if hint_for(round, needs_rhyme) is some(:add(word)) {
+        expect can_finish(round, [first, word], needs_rhyme)
+      } else {
+        expect not can_finish(round, [first], needs_rhyme)
+      }
+    }
+  }
+}

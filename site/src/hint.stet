@@ -1,13 +1,14 @@
 // Finds a way on from the player's own chant, which needn't be the way that the known chant goes.
 import ./puzzle { Job, ring_after }
-import ./rhyme { ends_on_rhyme }
+import ./rhyme { Rhyme, ends_on_rhyme, rhyme_of }
 import ./round { Round }
 import ./rule
 
 pub type Hint = add(word: Text) | take_back(count: Size)
 
-// A job such as AAAAAAAB has billions of chants to try, so a search gives up after this many.
-const most_tries = 400
+// A job such as AAAAAAAB has billions of chants to try, so a search gives up after this many. Real
+// jobs need a few hundred, and BOOKKEEPER has been seen to need 3,500.
+const most_tries = 5000
 
 // A rhyming chant is preferred. With `needs_rhyme`, one is worth taking words back for.
 pub fn hint_for(round: Round, needs_rhyme: Bool) -> Hint? {
@@ -53,7 +54,10 @@ fn search(
     return start
   }
 
+  // Words of the same length and rhyme are alike to the search, so it tries only one of them.
+  var tried = Set<(Int, Rhyme?)>()
   for word in next_words(letters, job, start) {
+    if not tried.add((word.size, if needs_rhyme { rhyme_of(word) } else { none })) { continue }
     if search(letters, job, start + [word], needs_rhyme, edit tries) is some(whole) { return whole }
   }
 

@@ -28,3 +28,5 @@ test "a tray is shelved by rhyme and length, and a word with no partner is a fil
 
 // These pairs share a tray, so a player who ends on one of them has earned a star.
 expect ends_on_rhyme(words_in("flew through")) and ends_on_rhyme(words_in("fat sat"))
+expect ends_on_rhyme(words_in("big rocking on the jingly upon"))
+expect ends_on_rhyme(words_in("apple and pineapple"))

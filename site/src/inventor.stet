@@ -5,7 +5,12 @@ import ./puzzle { Puzzle }
 import ./rhyme { Rhyme, words_in }
 import ./ring { Ring }
 
-// No two of these rhyme, and none rhymes with a word in rhyme.stet.
+// The rhymes that end a couplet's lines. Adding one would change the circle that an old link opens.
+const line_ends: List<Rhyme> = [
+  :ee, :oo, :eye, :ay, :oh, :oon, :at, :ing, :ake, :ail, :ight, :air, :og, :op,
+]
+
+// None of these has one of those rhymes.
 const fillers = words_in(
   "a ip in on up and the one big eeny with over pink silly apple under little wibble orange"
     + " hickory bippity pudding higgledy dumpling marmalade pineapple peppermint gooseberry"
@@ -47,7 +52,7 @@ fn attempt(jobs: [Text], needed: [Char], edit rng: Rng) -> Puzzle? {
   unplaced = needed + rng.sample(needed, (most_letters - needed.size).clamp(0, decoys))
   var sketch = Sketch { places: List.filled(unplaced.size, none), unplaced }
   var chants = List<(Text, List<Text>)>()
-  for at, rhyme in rng.sample(Rhyme.all, jobs.size) {
+  for at, rhyme in rng.sample(line_ends, jobs.size) {
     chants.push((copy jobs[at], try sketch.write_chant(jobs[at], rhyme, edit rng)))
   }
 

@@ -1,9 +1,10 @@
 import ./circles { is_plain, playground }
 import ./rhyme { ends_on_rhyme, rhyme_of }
 
-test "the fillers are plain letters, all different, and rhyme with nothing" {
+test "the fillers are plain letters, all different, and have no rhyme that ends a line" {
   for word in fillers {
-    expect is_plain(word) and fillers.count(other => other == word) == 1 and rhyme_of(word) is none
+    expect is_plain(word) and fillers.count(other => other == word) == 1
+    expect line_ends.all(rhyme => rhyme_of(word) != rhyme)
   }
 }
 

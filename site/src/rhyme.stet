@@ -15,6 +15,8 @@ pub table Rhyme | sound: Str | spelled: Str {
   air           | "air"      | "air bear pear hare chair stair square eclair funfair armchair underwear everywhere"
   og            | "og"       | "dog log fog bog frog clog bulldog hedgehog sheepdog"
   op            | "op"       | "mop top pop shop treetop gumdrop lollipop raindrop"
+  on            | "on"       | "on upon"
+  apple         | "apple"    | "apple pineapple"
 }
 
 pub fn Rhyme.words(self) -> List<Text> { words_in(@spelled) }

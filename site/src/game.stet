@@ -1,7 +1,6 @@
 // The game's state, and all that changes it.
 import router
 import widgets/toasts
-import ./beats { Beat }
 import ./book { Book, Fortune }
 import ./circles { Circle, playground }
 import ./hint { Hint, hint_for }
@@ -139,14 +138,15 @@ task count_aloud {
 
     // The chant may have been changed meanwhile.
     if @round.next_beat() != beat { continue }
-    count_beat(beat, due + leeway - Clock.monotonic())
+    count_beat(due + leeway - Clock.monotonic())
   }
 }
 
-pub fn count_beat(beat: Beat, delay: Duration) {
+pub fn count_beat(delay: Duration) {
   claim music.sing.calls.size == 1 and Round.hear_beat.calls.size == 1
-  claim before music.sing(_, sung, _) { sung == beat }
+  claim before music.sing(_, sung, _) { sung == (old @round).next_beat() }
 
+  beat = @round.next_beat() else panic("there's a beat to count")
   music.sing(@round, beat, delay)
   @round.hear_beat()
 }

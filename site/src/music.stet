@@ -30,7 +30,7 @@ pub fn wake_speaker() {
 }
 
 pub fn sing(round: Round, beat: Beat, delay: Duration) {
-  claim Speaker.play.calls.size <= 1
+  claim Speaker.play.calls.size == if old @is_muted { 0 } else { 1 }
   claim before Speaker.play(sound, wait) {
     sound is :beat(note) and note.letter == beat.letter and wait == delay
   }
@@ -39,6 +39,9 @@ pub fn sing(round: Round, beat: Beat, delay: Duration) {
 }
 
 pub fn celebrate(has_star: Bool) {
+  claim Speaker.play.calls.size == if old @is_muted { 0 } else { 1 }
+  claim before Speaker.play(sound, _) { sound == :fanfare(has_star) }
+
   if not @is_muted { Speaker.play(:fanfare(has_star), 450ms) }
 }
 

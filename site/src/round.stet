@@ -3,7 +3,7 @@
 import json { Json }
 import ./beats { Beat, beats_of, letters_in, shared_beats, shared_words }
 import ./chant { Chant, with_moved }
-import ./circles { Circle }
+import ./circles { Circle, playground }
 import ./puzzle { Job, spelled }
 import ./rule
 
@@ -28,6 +28,9 @@ pub fn Round.new(take circle: Circle) -> Round {
   wanted = copy circle.puzzle.jobs[0].name
   Round { circle, chant, wanted }
 }
+
+// A claim about the page's round needs to know that there is such a thing.
+pub spec fn first_round() -> Round { Round(playground[0]) }
 
 // An unfinished round, as it's saved.
 pub data Draft { words: List<Text>, wanted: Text, heard: Size }
@@ -111,6 +114,16 @@ fn shared_letters(a: Str, b: Str) -> Size {
 // here.
 pub fn Round.want(edit self, job: Str) {
   claim (@keeps_chant_of(old self) and @heard == old @heard) or @is_edit_of(old self, [])
+  claim @wanted == job
+
+  // An unfinished chant is kept if it's on the way to this job, or was aimed at it already.
+  spec earlier = old self
+  claim if not earlier.is_won()
+      and (job.starts_with(earlier.spelling()) or job == earlier.goal().name) {
+    @keeps_chant_of(earlier)
+  } else {
+    @chant.words.is_empty()
+  }
 
   leads_elsewhere = job != @goal().name and not job.starts_with(@spelling())
   if leads_elsewhere or @is_won() { @clear() }

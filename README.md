@@ -9,13 +9,23 @@ It's written in Stet, whose pages are experimental. It has been tried only in Ch
     stet test --thorough --scripts  # runs the tests, some of them in Chromium
     stet release                    # writes the site to site/dist, to serve from any folder
 
+## Questions for the owner
+
+The spec says that every counted letter gets one audible beat. The first two bend that.
+
+- **Should Skip stay?** It knocks the remaining letters out with no beats. Without it, a long chant has to be heard out, for ten seconds or more.
+- **Should the count stop while the browser withholds the sound,** as in a phone call, or after a reload in the middle of a count? It now waits up to three seconds before it starts, and otherwise goes on in silence. Stopping would lose no beat, but would stall the game wherever there's no sound.
+- **Should the book keep every winning chant?** It keeps one for each job: the newest, unless that would cost a star.
+- **Should choosing another job ask first?** It rubs out an unfinished chant that can't lead there, with no undo.
+
 ## How to play
 
 - **Choose a job, and pick words** from the tray. The number beside a letter is how many steps it is from the arrow. A longer word goes round again.
 - **Change your mind.** Take a word back, remove any word, or drag them into another order. The count starts again from the first change. If that spells a job partway through, the chant ends there, and the later words go back to the tray. Hint goes on from your own chant.
 - **End on a rhyme** for a gold star: the last word has to rhyme with an earlier one. Words that count as rhymes share a color.
-- **There are twelve circles,** each with two named jobs and a mystery job that has only a clue. Your chants are saved in this browser, in a book that can sing them again.
-- **Make a circle** for any two or three jobs of 3 to 10 letters, and send its link to a friend. A circle holds up to 18 letters.
+- **There are twelve circles,** each with two named jobs and a mystery job that has only a clue. A chant that spells one is saved at once, in a book in this browser that can sing it again.
+- **Come back later.** Each circle keeps its unfinished chant, and the book asks before it sings over one. If two tabs work on the same circle, the later change is kept.
+- **Make a circle** for any two or three jobs of 3 to 10 letters, and send its link to a friend. A circle holds up to 18 letters. If you leave it, the browser's Back button returns to it.
 
 Backspace takes a word back, S sings or skips, H gives a hint, and M turns the sound off or on.
 
@@ -26,12 +36,13 @@ rule.stet says how counting works in a few lines that share nothing with the cod
 | Rule | Proved | Only tested |
 |-|-|-|
 | Counting skips letters that are out, and resumes just after the last one removed | A word counts the standing letters clockwise, from just after the last that fell or from the top. The last one counted falls, and none falls twice. The list of standing letters that's numbered on the page is exactly those, in counting order (ring.stet). A whole chant knocks out, and spells, just what the rule says (puzzle.stet) | Drawing the letters and their numbers, and that the circle shows just the words that have been sung so far |
-| Each tray word is used at most once | A chant never has a word twice, or one from outside its circle's tray, however it's edited. An unused tray word is accepted until a job is spelled or the letters run out. Removing or moving a word keeps the other words in order, and loses none, except as the next row says (chant.stet, round.stet) | That the buttons and dragging make the edit that was meant |
+| Each tray word is used at most once | A chant never has a word twice, or one from outside its circle's tray, however it's edited. An unused tray word is accepted until a job is spelled or the letters run out. Removing or moving a word keeps the other words in order, and loses none, except as the next row says. Choosing a job keeps an unfinished chant that's on the way to it (chant.stet, round.stet) | That the buttons and dragging make the edit that was meant |
 | A chant is over as soon as it spells a job | No word ever follows a job, whatever the edit, and an edit cuts a chant short only at a job. A finished chant's goal is the job that it spelled (round.stet) | Showing the fortune, and which job an unfinished chant is taken to aim for |
-| Every counted letter gets one audible beat | A chant has exactly one beat for each of its letters, in order, on the place that the rule counts. A word's last beat, and no other, knocks out a place, and those are the places that the chant spells by (beats.stet). After an edit, what was heard before the first changed word stays heard, and everything from there on is due again (round.stet). Apart from Skip, the count moves on only by handing one beat to the music, which plays it at most once (app.stet, game.stet, music.stet) | That the page keeps counting, and that the music plays each beat it's handed, unless the sound is off. Everything about the sound itself, as described below |
+| Every counted letter gets one audible beat | A chant has exactly one beat for each of its letters, in order, on the place that the rule counts. A word's last beat, and no other, knocks out a place, and those are the places that the chant spells by (beats.stet). After an edit, what was heard before the first changed word stays heard, and everything from there on is due again (round.stet). Apart from Skip, the count moves on only by handing the chant's next beat to the music, which sends it to the speaker exactly once, or not at all if the sound is off (app.stet, game.stet, music.stet) | That the page keeps counting, and all that the speaker does with a beat, as described below |
 | Each circle has a known chant for at least two different jobs | No circle can exist without them. They're checked each time one is made, which is during the build for the twelve. That check counts by the rule, and refuses only fewer than two jobs, a chant that isn't from the tray or doesn't spell its job, or a job that's the start of another (puzzle.stet) | That the circle maker finds a circle for the jobs it accepts, and that every known chant rhymes |
-| The book never loses a job or a gold star | Writing a chant keeps it, unless that would cost that job its star. It changes no other job's chant, in any circle, so long as no job's name has a slash (book.stet). A chant earns a star just when its last word rhymes with an earlier one (rhyme.stet) | Looking up which words rhyme, that jobs are plain letters, and saving the book, even from two tabs at once |
-| A hint goes on from your own chant | The list of ways on from a chant has exactly the unused words that would knock out the next letter (hint.stet) | The search through those lists, spotting a dead end, following a known chant, and that hints lead to a job |
+| The book never loses a job or a gold star | Writing a chant keeps it, unless that would cost that job its star. It changes no other job's chant, in any circle, so long as no job's name has a slash (book.stet). A chant earns a star just when its last word rhymes with an earlier one (rhyme.stet) | Looking up which words rhyme, that jobs are plain letters, that a job is written as soon as it's spelled, and saving the book, even from two tabs at once |
+| An unfinished chant is there when you come back | A draft has the chant's words, the job that's wanted and how many beats were heard. Resuming one never takes more beats as heard than it says, and gives a chant that keeps the rules above, even if it's damaged (round.stet) | That resuming gives back all of a draft's words, and that drafts are saved and loaded |
+| A hint goes on from your own chant | The list of ways on from a chant has exactly the unused words that would knock out the next letter (hint.stet) | The search through those lists, which gives up after 5,000 tries and then has you take a word back. Also spotting a dead end, following a known chant, and that hints lead to a job |
 
 The proofs count a word's bytes, and tests check that every word is plain letters. A proof says nothing about a call that panics, and the claims in app.stet, game.stet and music.stet also rest on Stet's experimental model of a page.
 
@@ -39,8 +50,8 @@ The sound is tested at each stage on its way to the loudspeaker, though nobody h
 
 - **The synthesizer's samples** are in tune, loud enough and unclipped (synth.tests).
 - **The page** sends each beat once and on time, and every way of starting a count wakes the speaker (music.tests, timing.tests). session.tests plays at random, and compares what's shown and sung with a plain model.
-- **A recording** of the built site's Web Audio has one chant's rhythm, to within 10 ms, and its tune, even when timers are late. After a long hold-up the missed beats come one at a time (test/recording.mjs).
-- **Real Web Audio** gets every beat. If the browser suspends the sound, as a phone does for a call, the count goes on in silence until a click or a key wakes it, and the missed beats aren't played (test/sound.mjs).
+- **A recording** of the built site's Web Audio has one chant's rhythm, to within 10 ms, and its tune, even when timers are late. After a long hold-up the missed beats come one at a time. Under random presses it never clips, and is silent while the sound is off. A fanfare gives way to the next sound (test/recording.mjs).
+- **Real Web Audio** gets every beat, one at a time, even if it's slow to wake. If the browser suspends the sound, as a phone does for a call, the count goes on in silence until a click or a key wakes it, and the missed beats aren't played (test/sound.mjs).
 
 ## The code
 
@@ -55,6 +66,6 @@ It's all in site/src, where x.tests and x.css go with x.stet.
 | State | game, progress, keys |
 | Views | app, stage, skippers, chalk, jobs, coach, tray, slate, fortune, hopscotch, tools, album, maker, help |
 
-A homemade circle's link holds only its jobs and a seed. So changing the words in rhyme.stet or inventor.stet changes the circle that an old link opens, and a test in homemade.tests pins one such circle.
+A homemade circle's link holds only its jobs and a seed. So changing inventor.stet's fillers or its list of rhymes, or those rhymes' words in rhyme.stet, changes the circle that an old link opens, and a test in homemade.tests pins one such circle.
 
 The page uses Stet's look, icons, sortable, tabs, dialog, toasts, tooltips and shortcuts. It leaves out extra/undo, since Take back removes the chant's last word and needs no history.

@@ -18,7 +18,7 @@ pub view Album(on.close) {
     </header>
     <p class="tally">
       if @fortunes.is_empty() {
-        "It's empty so far. Every chant that spells a job is kept here."
+        "It's empty so far. A chant is kept here for each job that you spell."
       } else {
         "{@fortunes.size.with_noun("chant", "chants")} and {@stars.with_noun("gold star", "gold stars")}"
       }

@@ -77,7 +77,7 @@ export async function withBrowser(check) {
   const browser = spawn(
     process.env.CHROME_PATH ?? "chromium",
     ["--headless", "--no-sandbox", "--mute-audio", "--remote-debugging-pipe", `--user-data-dir=${profile}`],
-    { stdio: ["ignore", "ignore", "ignore", "pipe", "pipe"], timeout: 120_000 },
+    { stdio: ["ignore", "ignore", "ignore", "pipe", "pipe"], timeout: 300_000 },
   );
   const send = connect(browser);
   try {

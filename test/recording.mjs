@@ -48,9 +48,10 @@ async function record(open, { lateness = () => 0, presses = [] } = {}) {
   await page.run(`for (const [time, button] of ${JSON.stringify(presses)}) {
     setTimeout(() => document.querySelector(button).click(), time);
   }`);
-  await page.send("Emulation.setVirtualTimePolicy", { policy: "advance", budget: 9000 });
-  await page.waitUntil("tape.currentTime > 8.9");
+
+  // There's no `budget`, since the clock stops when one runs out, and the tape then never renders.
   await page.send("Emulation.setVirtualTimePolicy", { policy: "advance" });
+  await page.waitUntil("tape.currentTime > 8.9");
   return page.run("tape.startRendering().then((sound) => [...sound.getChannelData(0)])");
 }
 

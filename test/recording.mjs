@@ -52,7 +52,11 @@ async function record(open, { lateness = () => 0, presses = [] } = {}) {
   // There's no `budget`, since the clock stops when one runs out, and the tape then never renders.
   await page.send("Emulation.setVirtualTimePolicy", { policy: "advance" });
   await page.waitUntil("tape.currentTime > 8.9");
-  return page.run("tape.startRendering().then((sound) => [...sound.getChannelData(0)])");
+  const wave = await page.run("tape.startRendering().then((sound) => [...sound.getChannelData(0)])");
+
+  // A page that's left open spins its simulated clock, and takes up a core.
+  await page.close();
+  return wave;
 }
 
 const excerpt = (wave, from, to) => wave.slice(from * samplesPerMs, to * samplesPerMs);

@@ -85,5 +85,6 @@ await withBrowser(async (open) => {
     const page = await open(eavesdrop);
     await scene(page);
     assert.deepEqual(await page.run("heard.filter((sound) => !sound.isAudible)"), [], scene.name);
+    await page.close();
   }
 });

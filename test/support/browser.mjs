@@ -67,7 +67,8 @@ async function openPage(sendToBrowser, url, prepare) {
   await send("Page.addScriptToEvaluateOnNewDocument", { source: `(${prepare})()` });
   await send("Page.navigate", { url });
   await waitUntil(`document.querySelector(".tile")`);
-  return { url, send, run, waitUntil, click, pick };
+  const close = () => sendToBrowser("Target.disposeBrowserContext", { browserContextId });
+  return { url, send, run, waitUntil, click, pick, close };
 }
 
 // Calls `check` with a function that opens the site, and closes the browser afterward.

@@ -21,8 +21,9 @@ async function serveSite() {
   return `http://127.0.0.1:${server.address().port}/game/`;
 }
 
-// Returns a function that sends a DevTools command, and waits for its result.
-function connect(browser) {
+// Returns a function that sends a DevTools command, and waits for its result. If the browser exits
+// first, as it does when its time is up, the error names the command.
+function connect(browser, exited) {
   const waiting = [];
   let unread = "";
   browser.stdio[4].on("data", (data) => {
@@ -30,8 +31,9 @@ function connect(browser) {
     unread = messages.pop();
     for (const message of messages.map((text) => JSON.parse(text))) waiting[message.id]?.(message.result);
   });
-  return (method, params, sessionId) => new Promise((resolve) => {
+  return (method, params, sessionId) => new Promise((resolve, reject) => {
     const id = waiting.push(resolve) - 1;
+    exited.then(() => reject(new Error(`The browser exited without answering ${method} ${JSON.stringify(params)}`)));
     browser.stdio[3].write(JSON.stringify({ id, method, params, sessionId }) + "\0");
   });
 }
@@ -80,12 +82,13 @@ export async function withBrowser(check) {
     ["--headless", "--no-sandbox", "--mute-audio", "--remote-debugging-pipe", `--user-data-dir=${profile}`],
     { stdio: ["ignore", "ignore", "ignore", "pipe", "pipe"], timeout: 300_000 },
   );
-  const send = connect(browser);
+  const exited = once(browser, "exit");
+  const send = connect(browser, exited);
   try {
     await check((prepare) => openPage(send, url, prepare));
   } finally {
-    send("Browser.close");
-    await once(browser, "exit");
+    send("Browser.close").catch(() => {});
+    await exited;
     rmSync(profile, { recursive: true, force: true, maxRetries: 10 });
   }
 }

@@ -9,19 +9,25 @@ It's written in Stet, whose pages are experimental. It has been tried only in Ch
     stet test --thorough --scripts  # runs the tests, some of them in Chromium
     stet release                    # writes the site to site/dist, to serve from any folder
 
-## Questions for the owner
+## The owner's rules
 
-The spec says that every counted letter gets one audible beat. The first two bend that.
+These must always hold:
 
-- **Should Skip stay?** It knocks the remaining letters out with no beats. Without it, a long chant has to be heard out, for ten seconds or more.
-- **Should the count stop while the browser withholds the sound,** as in a phone call, or after a reload in the middle of a count? It now waits up to three seconds before it starts, and otherwise goes on in silence. Stopping would lose no beat, but would stall the game wherever there's no sound.
-- **Should the book keep every winning chant?** It keeps one for each job: the newest, unless that would cost a star.
-- **Should choosing another job ask first?** It rubs out an unfinished chant that can't lead there, with no undo.
+- Choosing a job never changes an unfinished chant, so it needn't ask first.
+- The goal changes only when the player chooses a job or spells one.
+- An unfinished chant comes back whole, with its goal, in any circle.
+
+These settle what the spec leaves open:
+
+- Skip knocks the remaining letters out with no beats. Like mute, it's the player's own choice not to hear them.
+- While the browser withholds the sound, as in a phone call, the count goes on in silence, and the missed beats aren't played afterward. A count waits up to three seconds for the sound before it starts.
+- The book keeps one chant for each job: the newest, unless that would cost a star.
+- When an edit spells a job partway, the chant ends there, and the later words go back to the tray.
 
 ## How to play
 
 - **Choose a job, and pick words** from the tray. The number beside a letter is how many steps it is from the arrow. A longer word goes round again.
-- **Change your mind.** Take a word back, remove any word, or drag them into another order. The count starts again from the first change. If that spells a job partway through, the chant ends there, and the later words go back to the tray. Hint goes on from your own chant.
+- **Change your mind.** Take a word back, remove any word, or drag them into another order. The count starts again from the first change. Hint goes on from your own chant.
 - **End on a rhyme** for a gold star: the last word has to rhyme with an earlier one. Words that count as rhymes share a color.
 - **There are twelve circles,** each with two named jobs and a mystery job that has only a clue. A chant that spells one is saved at once, in a book in this browser that can sing it again.
 - **Come back later.** Each circle keeps its unfinished chant, and the book asks before it sings over one. If two tabs work on the same circle, the later change is kept.

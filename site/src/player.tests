@@ -29,3 +29,4 @@ pub fn pick_quickly(tab: BrowserTab, words: Str) {
 pub fn chant_of(tab: BrowserTab) -> Text { tab.texts(css(".word .text")).join(" ") }
 pub fn remark_of(tab: BrowserTab) -> Text { tab.texts(css(".coach")).join("") }
 pub fn stage_of(tab: BrowserTab) -> Text { tab.name_of(css(".stage")) }
+pub fn goal_of(tab: BrowserTab) -> Text { tab.texts(css(".job[aria-pressed=true] .name")).join("") }

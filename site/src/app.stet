@@ -31,6 +31,9 @@ claim never uses Round.resume except [game.round_for]
 claim never uses Round.hear_beat except [game.count_beat]
 claim never uses music.sing except [game.count_beat]
 
+// Only the player chooses a goal.
+claim never uses Round.want except [game.want, game.round_for]
+
 const config = site.Config { base: "./" }
 
 fn hear_key(key: KeyEvent) {

@@ -23,6 +23,7 @@ pub type Round {
 
 pub fn Round.new(take circle: Circle) -> Round {
   claim result.circle == circle and result.chant.words.is_empty()
+  claim result.goal().name == circle.puzzle.jobs[0].name
 
   chant = Chant(circle.puzzle.tray)
   wanted = copy circle.puzzle.jobs[0].name
@@ -139,13 +140,14 @@ pub fn Round.add(edit self, word: Text) {
   spec is_over = words.size == old @circle.puzzle.letters.size or (old @circle.puzzle).is_job(words)
   claim @chant.words
     == if is_over or words.has(word) or not @chant.tray.has(word) { words } else { words + [word] }
-  claim identical(@circle, old @circle) and @heard == old @heard
+  claim identical(@circle, old @circle) and @heard == old @heard and @keeps_goal_of(old self)
 
   if @has_room() { _ = @chant.add(word) }
 }
 
 pub fn Round.remove(edit self, word: Text) {
   claim @is_edit_of(old self, (old @chant.words).filter(other => other != word))
+  claim @keeps_goal_of(old self)
 
   var chant = copy @chant
   chant.remove(word)
@@ -153,7 +155,7 @@ pub fn Round.remove(edit self, word: Text) {
 }
 
 pub fn Round.move(edit self, word: Text, to: Size) {
-  claim @is_edit_of(old self, with_moved(old @chant.words, word, to))
+  claim @is_edit_of(old self, with_moved(old @chant.words, word, to)) and @keeps_goal_of(old self)
 
   var chant = copy @chant
   chant.move(word, to)
@@ -162,14 +164,14 @@ pub fn Round.move(edit self, word: Text, to: Size) {
 
 pub fn Round.take_back(edit self) {
   claim @chant.words == (old @chant.words)[..max(0, old @chant.words.size - 1)]
-  claim @is_edit_of(old self, @chant.words)
+  claim @is_edit_of(old self, @chant.words) and @keeps_goal_of(old self)
 
   last = copy (@chant.words.last() else return)
   @remove(last)
 }
 
 pub fn Round.clear(edit self) {
-  claim @is_edit_of(old self, [])
+  claim @is_edit_of(old self, []) and @keeps_goal_of(old self)
 
   @change_to(Chant(@circle.puzzle.tray))
 }
@@ -186,7 +188,7 @@ pub spec fn Round.is_edit_of(self, earlier: Round, words: [Text]) -> Bool {
 
 fn Round.change_to(edit self, take chant: Chant) {
   proved require chant.tray == @chant.tray and chant.words.size <= @chant.words.size
-  claim @is_edit_of(old self, old chant.words)
+  claim @is_edit_of(old self, old chant.words) and @keeps_goal_of(old self)
 
   chant.truncate(@circle.puzzle.words_to_end(chant.words))
   @heard = min(@heard, shared_beats(@chant.words, chant.words))
@@ -217,23 +219,31 @@ pub fn Round.next_beat(self) -> Beat? {
 
 pub fn Round.hear_beat(edit self) {
   claim @heard == min(old @heard + 1, letters_in(@chant.words)) and @keeps_chant_of(old self)
+  claim @keeps_goal_of(old self)
 
   if @next_beat() is not none { @heard += 1 }
 }
 
 pub fn Round.rewind(edit self) {
-  claim @heard == 0 and @keeps_chant_of(old self)
+  claim @heard == 0 and @keeps_chant_of(old self) and @keeps_goal_of(old self)
 
   @heard = 0
   @is_encore = @is_won()
 }
 
 pub fn Round.skip_ahead(edit self) {
-  claim @heard == letters_in(@chant.words) and @keeps_chant_of(old self)
+  claim @heard == letters_in(@chant.words)
+    and @keeps_chant_of(old self)
+    and @keeps_goal_of(old self)
 
   @heard = @beats().size
 }
 
 spec fn Round.keeps_chant_of(self, earlier: Round) -> Bool {
   identical(@circle, earlier.circle) and identical(@chant, earlier.chant)
+}
+
+// The goal is what it was, unless the chant spells a job, which `goal` claims is then the goal.
+spec fn Round.keeps_goal_of(self, earlier: Round) -> Bool {
+  @goal().name == earlier.goal().name or @circle.puzzle.is_job(@chant.words)
 }

@@ -25,7 +25,7 @@ pub fn follow_hints(edit round: Round, needs_rhyme: Bool) {
   }
 }
 
-test "hints lead to a job from any chant" (
+test "hints lead to the goal from any chant" (
   circle: u8,
   job: u8,
   picks: List<u8>,
@@ -49,8 +49,9 @@ test "hints lead to a job from any chant" (
   }
 
   if round.is_won() { round.take_back() }
+  goal = copy round.goal().name
   follow_hints(edit round, needs_rhyme)
-  expect round.is_won()
+  expect round.spelling() == goal
   expect ends_on_rhyme(round.chant.words) or not needs_rhyme
 }
 

@@ -29,6 +29,7 @@ test "a chant that doesn't rhyme gets the plain fanfare" {
 
 test "the tune and the rope follow the words, and a wrong letter droops" {
   tab = open_tab("/")
+  tab.click("BAKER")
   pick(tab, "bee your")
   expect notes().map(note => note.pitch.name).join(" ") == "sol la doh mi mi re sol"
   expect notes().map(note => note.has_slap) == [true, false, true, false, true, false, true]

@@ -122,12 +122,15 @@ pub fn letters_of(text: Str) -> List<Char> { text.chars.list() }
 
 pub fn Puzzle.job_named(self, name: Str) -> Job? { @jobs.first_where(job => job.name == name) }
 
+pub fn Puzzle.has_job(self, name: Str) -> Bool { @jobs.any(job => job.name == name) }
+
 pub spec fn Puzzle.is_job(self, words: [Text]) -> Bool {
   any job in @jobs { rule.spells(@letters, words, job.name) }
 }
 
-pub fn Puzzle.spells_job(self, words: [Text]) -> Bool {
-  claim result == @is_job(words)
+pub fn Puzzle.job_spelled_by(self, words: [Text]) -> Text? {
+  claim (result is not none) == @is_job(words)
+  claim if result is some(name) { @has_job(name) and rule.spells(@letters, words, name) }
 
   spelling = spelled(@letters, words)
   prove every job in @jobs {
@@ -136,7 +139,13 @@ pub fn Puzzle.spells_job(self, words: [Text]) -> Bool {
     utf8_back(spelling, job.name)
   }
 
-  @job_named(spelling) is not none
+  if @has_job(spelling) { spelling } else { none }
+}
+
+pub fn Puzzle.spells_job(self, words: [Text]) -> Bool {
+  claim result == @is_job(words)
+
+  @job_spelled_by(words) is not none
 }
 
 // How many of these words are sung: all of them, unless a job is spelled on the way.

@@ -20,10 +20,15 @@ pub type Round {
   // A chant is over as soon as it spells a job, so no word follows one.
   claim every count in 0..@chant.words.size { not @circle.puzzle.is_job(@chant.words[..count]) }
   claim @heard <= letters_in(@chant.words)
+  claim @circle.puzzle.has_job(@wanted)
+  // The fortune that's told, and written in the book, is the job that was spelled.
+  claim if @circle.puzzle.is_job(@chant.words) {
+    rule.spells(@circle.puzzle.letters, @chant.words, @wanted)
+  }
 
 pub fn Round.new(take circle: Circle) -> Round {
   claim result.circle == circle and result.chant.words.is_empty()
-  claim result.goal().name == circle.puzzle.jobs[0].name
+  claim result.wanted == circle.puzzle.jobs[0].name
 
   chant = Chant(circle.puzzle.tray)
   wanted = copy circle.puzzle.jobs[0].name
@@ -50,16 +55,19 @@ pub fn Round.draft(self) -> Draft? {
 
 // A saved draft may have been edited by hand, so its words are added by the usual rules.
 pub fn Round.resume(take circle: Circle, draft: Draft) -> Round {
-  claim result.circle == circle and result.wanted == draft.wanted
+  claim result.circle == circle
+  claim if circle.puzzle.has_job(draft.wanted) and not result.is_won() {
+    result.wanted == draft.wanted
+  }
 
   // No beat is taken as heard that wasn't.
   spec kept = result.chant.words[..shared_words(result.chant.words, draft.words)]
   claim result.heard == min(draft.heard, letters_in(kept))
 
   var round = Round(circle)
+  if round.circle.puzzle.has_job(draft.wanted) { round.want(draft.wanted) }
   for word in draft.words { round.add(word) }
 
-  round.wanted = draft.wanted
   round.heard = min(draft.heard, shared_beats(round.chant.words, draft.words))
   round
 }
@@ -76,24 +84,11 @@ pub fn Round.is_won(self) -> Bool {
   @circle.puzzle.spells_job(@chant.words)
 }
 
-// The job that the chant gets furthest into. Of several, it's the one that the player asked for.
+// The job that the player last chose or spelled, or the circle's first until then.
 pub fn Round.goal(self) -> Job {
-  claim @circle.puzzle.jobs.has(result)
+  claim @circle.puzzle.jobs.has(result) and result.name == @wanted
 
-  // So the fortune that's told, and written in the book, is the job that was spelled.
-  claim if @circle.puzzle.is_job(@chant.words) {
-    rule.spells(@circle.puzzle.letters, @chant.words, result.name)
-  }
-
-  spelling = @spelling()
-  prove every job in @circle.puzzle.jobs {
-    (job.name == spelling) == rule.spells(@circle.puzzle.letters, @chant.words, job.name)
-  } by {
-    utf8_back(spelling, job.name)
-  }
-
-  @circle.puzzle.jobs.min_by(job => (-shared_letters(job.name, spelling), job.name != @wanted))
-    else panic("a puzzle has jobs")
+  @circle.puzzle.job_named(@wanted) else panic("the goal is one of the circle's jobs")
 }
 
 // How many of the chant's words knock out the goal's letters, before the first that doesn't.
@@ -114,6 +109,7 @@ fn shared_letters(a: Str, b: Str) -> Size {
 // Aims for a job. The chant is rubbed out if it's finished, or was aimed elsewhere and can't lead
 // here.
 pub fn Round.want(edit self, job: Str) {
+  require @circle.puzzle.has_job(job)
   claim (@keeps_chant_of(old self) and @heard == old @heard) or @is_edit_of(old self, [])
   claim @wanted == job
 
@@ -142,7 +138,9 @@ pub fn Round.add(edit self, word: Text) {
     == if is_over or words.has(word) or not @chant.tray.has(word) { words } else { words + [word] }
   claim identical(@circle, old @circle) and @heard == old @heard and @keeps_goal_of(old self)
 
-  if @has_room() { _ = @chant.add(word) }
+  if not @has_room() { return }
+  _ = @chant.add(word)
+  @wanted = @circle.puzzle.job_spelled_by(@chant.words) else @wanted
 }
 
 pub fn Round.remove(edit self, word: Text) {
@@ -192,6 +190,7 @@ fn Round.change_to(edit self, take chant: Chant) {
 
   chant.truncate(@circle.puzzle.words_to_end(chant.words))
   @heard = min(@heard, shared_beats(@chant.words, chant.words))
+  @wanted = @circle.puzzle.job_spelled_by(chant.words) else @wanted
   @chant = chant
   @is_encore = false
 }
@@ -243,7 +242,7 @@ spec fn Round.keeps_chant_of(self, earlier: Round) -> Bool {
   identical(@circle, earlier.circle) and identical(@chant, earlier.chant)
 }
 
-// The goal is what it was, unless the chant spells a job, which `goal` claims is then the goal.
+// The goal is what it was, unless the chant spells a job, which is then the goal.
 spec fn Round.keeps_goal_of(self, earlier: Round) -> Bool {
-  @goal().name == earlier.goal().name or @circle.puzzle.is_job(@chant.words)
+  @wanted == earlier.wanted or @circle.puzzle.is_job(@chant.words)
 }

@@ -9,11 +9,21 @@ pub fn teatime(words: Str) -> Round {
   round
 }
 
-test "the goal follows the chant, even after it has gone wrong" {
+test "the goal is the first job until another is chosen, wherever the chant goes" {
   expect teatime("").goal().name == "PILOT"
-  expect teatime("bee").goal().name == "BAKER"
-  astray = teatime("bee in tea")
-  expect (astray.spelling(), astray.goal().name, astray.words_on_track()) == ("BAI", "BAKER", 2)
+  var astray = teatime("bee in tea")
+  expect (astray.spelling(), astray.goal().name, astray.words_on_track()) == ("BAI", "PILOT", 0)
+  astray = teatime("")
+  astray.want("BAKER")
+  for word in words_in("bee in tea") { astray.add(word) }
+  expect (astray.goal().name, astray.words_on_track()) == ("BAKER", 2)
+}
+
+test "an edit that spells another job makes that the goal, even once it's undone" {
+  var round = teatime("magpie bee in your cherry tea")
+  if each(true, false) { round.remove("magpie") } else { round.move("magpie", 5) }
+  round.take_back()
+  expect round.goal().name == "BAKER"
 }
 
 test "asking for another job keeps the chant only if it could still lead there" {
@@ -26,7 +36,7 @@ test "asking for another job keeps the chant only if it could still lead there" 
 
 test "asking for the same job again loses nothing" {
   var round = teatime("bee in tea")
-  round.want("BAKER")
+  round.want("PILOT")
   expect round.chant.words.size == 3
 }
 
@@ -78,4 +88,5 @@ test "a draft gives back its round, and a damaged one gives a round that keeps t
   damaged = Draft { words: words_in("bee bee zebra in"), wanted: "KING", heard: 99 }
   resumed = Round.resume(playground[0], damaged)
   expect resumed.chant.words == words_in("bee in") and resumed.heard_beats().size == 3
+  expect resumed.goal().name == "PILOT"
 }

@@ -42,3 +42,21 @@ test "once a job has been spelled, its hints lead to the gold star" {
   tab.click("Hint")
   expect remark_of(tab) == "Psst! Take back 1 word, and try another way."
 }
+
+test "the coach says how many words have to go" {
+  tab = open_tab("/")
+  pick(tab, "in magpie bee your")
+  expect remark_of(tab) == "LIRP doesn't begin PILOT. Take back 4 words."
+  tab.click("Rub out")
+  pick(tab, "magpie in bee")
+  expect remark_of(tab) == "PIR doesn't begin PILOT. Take back 1 word."
+}
+
+test "the coach says when the letters begin another job, and doesn't name a mystery" {
+  tab = open_tab("/?circle=12")
+  pick(tab, "a shiny satellite whizzed into the flew")
+  expect remark_of(tab) == "ASTRONO begins ASTRONOMER, not ASTRONAUT. Take back 1 word."
+  tab.visit("/?circle=1")
+  pick(tab, "magpie flea")
+  expect remark_of(tab) == "PO begins the mystery job, not PILOT. Take back 1 word."
+}

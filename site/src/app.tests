@@ -31,7 +31,7 @@ test "a word that's pressed twice is used once" {
 test "a wrong letter is struck through, and stands up again when its word is taken back" {
   tab = open_tab("/")
   pick(tab, "magpie pie")
-  expect remark_of(tab) == "No job here begins with PK. Take a word back."
+  expect remark_of(tab) == "PK doesn't begin PILOT. Take back 1 word."
   expect tab.attribute(css(".wrong"), "data-letter") == "K"
   tab.click("Take back")
   expect stage_of(tab) == "In counting order: E I K O R L B T A. Fallen: P."

@@ -14,7 +14,7 @@ fn remark() -> Text {
   (fallen, goal) = (game.fallen_letters, game.goal)
   if game.is_foretold { return "You'll be {article_of(goal)} {goal}!" }
   if game.advice is some(hint) { return whisper(hint) }
-  if @is_astray { return "No job here begins with {fallen}. Take a word back." }
+  if @is_astray { return way_back(fallen) }
   if game.is_counting { return "What will I be? Count and see…" }
   if @is_stuck {
     return "{fallen}… but no word that's left can reach the next letter. Go back, and try another way."
@@ -27,6 +27,23 @@ fn remark() -> Text {
   next = Char(goal[fallen.size])
   if fallen.is_empty() { return "{game.circle.tip} Knock out {next} first." }
   "{fallen}… Now knock out {next}."
+}
+
+fn way_back(fallen: Str) -> Text {
+  goal = name_for(game.goal)
+  begun = game.circle.puzzle.jobs.filter(job => job.name.starts_with(fallen))
+  news = if begun.is_empty() {
+    "doesn't begin {goal}"
+  } else {
+    "begins {begun.map(job => name_for(job.name)).join(" and ")}, not {goal}"
+  }
+
+  to_go = game.words.size - game.words_on_track
+  "{fallen} {news}. Take back {to_go.with_noun("word", "words")}."
+}
+
+fn name_for(job: Str) -> Text {
+  if game.is_hidden(job) { "the mystery job" } else { job }
 }
 
 fn whisper(hint: Hint) -> Text {

@@ -92,7 +92,15 @@ pub fn Round.goal(self) -> Job {
 }
 
 // How many of the chant's words knock out the goal's letters, before the first that doesn't.
-pub fn Round.words_on_track(self) -> Size { shared_letters(@goal().name, @spelling()) }
+pub fn Round.words_on_track(self) -> Size {
+  // So the rest are the fewest that can be taken back to leave the start of the goal.
+  spec letters = @spelling().bytes
+  claim every kept in 0..=letters.size {
+    letters[..kept].is_prefix_of(@wanted.bytes) == (kept <= result)
+  }
+
+  shared_letters(@goal().name, @spelling())
+}
 
 fn shared_letters(a: Str, b: Str) -> Size {
   claim result <= min(a.size, b.size) and a.bytes[..result] == b.bytes[..result]

@@ -118,16 +118,13 @@ fn shared_letters(a: Str, b: Str) -> Size {
 // here.
 pub fn Round.want(edit self, job: Str) {
   require @circle.puzzle.has_job(job)
-  claim (@keeps_chant_of(old self) and @heard == old @heard) or @is_edit_of(old self, [])
   claim @wanted == job
 
-  // An unfinished chant is kept if it's on the way to this job, or was aimed at it already.
-  spec earlier = old self
-  claim if not earlier.is_won()
-      and (job.starts_with(earlier.spelling()) or job == earlier.goal().name) {
-    @keeps_chant_of(earlier)
+  // An unfinished chant loses no word, and isn't counted again.
+  claim if (old self).is_won() {
+    @is_edit_of(old self, [])
   } else {
-    @chant.words.is_empty()
+    @keeps_chant_of(old self) and @heard == old @heard
   }
 
   leads_elsewhere = job != @goal().name and not job.starts_with(@spelling())

@@ -2,7 +2,7 @@
 import random { Rng }
 import test_tabs { BrowserTab, css, open_tab, wait }
 import ./circles { playground }
-import ./player { Ear, chant_of, stage_of, tile }
+import ./player { Ear, chant_of, goal_of, remark_of, stage_of, tile }
 import ./speaker { Speaker }
 
 with test_tabs, Speaker = Ear {}
@@ -55,11 +55,11 @@ fn Model.stage(self) -> Text {
   "In counting order: {order}. Fallen: {if fallen.is_empty() { "none" } else { fallen }}."
 }
 
-type Step = pick | known_chant | remove | rub_out | sing_or_skip | pause | leave
+type Step = pick | known_chant | choose | remove | rub_out | sing_or_skip | pause | leave
 
 const odds: List<Step> = [
-  :pick, :pick, :pick, :pick, :known_chant, :remove, :remove, :rub_out, :sing_or_skip, :pause,
-  :pause, :pause, :leave,
+  :pick, :pick, :pick, :pick, :known_chant, :choose, :choose, :remove, :remove, :rub_out,
+  :sing_or_skip, :pause, :pause, :pause, :leave,
 ]
 
 fn take_step(tab: BrowserTab, edit model: Model, edit rng: Rng) {
@@ -67,6 +67,10 @@ fn take_step(tab: BrowserTab, edit model: Model, edit rng: Rng) {
     :pick => pick(tab, edit model, puzzle.tray[rng.below(puzzle.tray.size)])
     :known_chant => for word in puzzle.jobs[rng.below(3)].known.words {
       pick(tab, edit model, word)
+    }
+    :choose => {
+      tab.click(css(".job:nth-child({1 + rng.below(3)})"))
+      if model.is_won() { model = Model {} }
     }
     :remove => if not model.words.is_empty() {
       at = rng.below(model.words.size)
@@ -117,9 +121,10 @@ test "the circle shows just what has been sung, whenever the chant is changed" {
   set_time_limit(120s)
   tab = open_tab("/?circle=2")
   var model = Model {}, rng = random.new(each(0..4))
-  for _ in 0..55 {
+  for _ in 0..64 {
     take_step(tab, edit model, edit rng)
     expect chant_of(tab) == model.words.join(" ") and stage_of(tab) == model.stage()
+    expect remark_of(tab).contains("Rich man, poor man") == (goal_of(tab) == "Mystery job")
     if model.heard == model.letters().size {
       expect tab.is_visible(css(".fortune")) == model.is_won()
     }

@@ -1,4 +1,4 @@
-// A line that says how the chant is going, and what to do next.
+// Says how the chant is going and what to do next, under the clue if the goal is a mystery.
 import ./careers { article_of, prophecy_of }
 import ./game
 import ./hint { Hint, is_dead_end }
@@ -7,10 +7,15 @@ live is_astray = game.fallen_letters.size > game.words_on_track
 live is_stuck = not game.is_counting and is_dead_end(game.round)
 
 pub view Coach() {
-  <p class="coach" class.astray={@is_astray or @is_stuck} role="status">{remark()}</p>
+  <div class="coach" role="status">
+    if game.is_hidden(game.goal) {
+      <p>"Your clue, for {game.goal.size} letters: {prophecy_of(game.goal)}"</p>
+    }
+    if remark() is some(text) { <p class.astray={@is_astray or @is_stuck}>{text}</p> }
+  </div>
 }
 
-fn remark() -> Text {
+fn remark() -> Text? {
   (fallen, goal) = (game.fallen_letters, game.goal)
   if game.is_foretold { return "You'll be {article_of(goal)} {goal}!" }
   if game.advice is some(hint) { return whisper(hint) }
@@ -20,10 +25,8 @@ fn remark() -> Text {
     return "{fallen}… but no word that's left can reach the next letter. Go back, and try another way."
   }
 
-  if game.is_hidden(goal) {
-    return "Your clue, for {goal.size} letters: {prophecy_of(goal)}"
-  }
-
+  // A mystery job's next letter is for the player to work out.
+  if game.is_hidden(goal) { return none }
   next = Char(goal[fallen.size])
   if fallen.is_empty() { return "{game.circle.tip} Knock out {next} first." }
   "{fallen}… Now knock out {next}."

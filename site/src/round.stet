@@ -114,8 +114,7 @@ fn shared_letters(a: Str, b: Str) -> Size {
   shorter
 }
 
-// Aims for a job. The chant is rubbed out if it's finished, or was aimed elsewhere and can't lead
-// here.
+// Aims for a job. A finished chant is rubbed out, since the book has it.
 pub fn Round.want(edit self, job: Str) {
   require @circle.puzzle.has_job(job)
   claim @wanted == job
@@ -127,8 +126,7 @@ pub fn Round.want(edit self, job: Str) {
     @keeps_chant_of(old self) and @heard == old @heard
   }
 
-  leads_elsewhere = job != @goal().name and not job.starts_with(@spelling())
-  if leads_elsewhere or @is_won() { @clear() }
+  if @is_won() { @clear() }
   @wanted = job
 }
 

@@ -13,9 +13,7 @@ test "the goal is the first job until another is chosen, wherever the chant goes
   expect teatime("").goal().name == "PILOT"
   var astray = teatime("bee in tea")
   expect (astray.spelling(), astray.goal().name, astray.words_on_track()) == ("BAI", "PILOT", 0)
-  astray = teatime("")
   astray.want("BAKER")
-  for word in words_in("bee in tea") { astray.add(word) }
   expect (astray.goal().name, astray.words_on_track()) == ("BAKER", 2)
 }
 
@@ -26,12 +24,12 @@ test "an edit that spells another job makes that the goal, even once it's undone
   expect round.goal().name == "BAKER"
 }
 
-test "asking for another job keeps the chant only if it could still lead there" {
+test "asking for another job keeps the chant, whether or not it could lead there" {
   var round = teatime("magpie")
   round.want("POET")
   expect round.goal().name == "POET" and round.chant.words == ["magpie"]
   round.want("BAKER")
-  expect round.goal().name == "BAKER" and round.chant.words.is_empty()
+  expect round.goal().name == "BAKER" and round.chant.words == ["magpie"]
 }
 
 test "asking for the same job again loses nothing" {

@@ -1,6 +1,6 @@
 // What a player has made is still there when they come back to it.
 import test_tabs { css, open_tab, wait }
-import ./player { Ear, chant_of, pick, pick_quickly, remark_of, stage_of }
+import ./player { Ear, chant_of, goal_of, pick, pick_quickly, remark_of, stage_of }
 import ./speaker { Speaker }
 
 with test_tabs, Speaker = Ear {}
@@ -78,4 +78,14 @@ test "the jobs that were typed outlast the form's being closed" {
   tab.press("escape")
   tab.click("Make a circle")
   expect tab.value("Job 1") == "ogre"
+}
+
+test "the goal outlasts a reload, even if there's no chant to come back to" {
+  tab = open_tab("/")
+  tab.click("BAKER")
+  tab.reload()
+  expect goal_of(tab) == "BAKER"
+  pick(tab, "greedy flea cherry settee")
+  tab.reload()
+  expect goal_of(tab) == "POET" and chant_of(tab) == ""
 }

@@ -10,8 +10,10 @@ with test_tabs, Speaker = Ear {}
 // The second circle is the smallest, so words go round it, and chants use it up.
 const puzzle = playground[1].puzzle
 
+const jobs: List<Text> = ["VET", "CHEF", "THIEF"]
+
 // This counts with a queue of letters, and shares no code with the game.
-data Model { words: List<Text> = [], heard: Int = 0 }
+data Model { words: List<Text> = [], heard: Int = 0, goal: Int = 0 }
 
 // The letters that are left after some words, in counting order, and those that have fallen.
 fn count(words: [Text]) -> (List<Char>, Text) {
@@ -30,7 +32,7 @@ fn count(words: [Text]) -> (List<Char>, Text) {
 
 fn Model.letters(self) -> Text { @words.join("") }
 
-fn Model.is_won(self) -> Bool { ["VET", "CHEF", "THIEF"].has(count(@words).1) }
+fn Model.is_won(self) -> Bool { jobs.has(count(@words).1) }
 
 fn Model.can_add(self, word: Text) -> Bool {
   not @words.has(word) and not @is_won() and @words.size < puzzle.letters.size
@@ -38,7 +40,10 @@ fn Model.can_add(self, word: Text) -> Bool {
 
 fn Model.add(edit self, word: Text) {
   if @can_add(word) { @words.push(word) }
+  if jobs.find(count(@words).1) is some(spelled) { @goal = spelled }
 }
+
+fn Model.rub_out(edit self) { self = Model { goal: @goal } }
 
 fn Model.remove(edit self, at: Int) {
   later = copy @words[at + 1..]
@@ -69,8 +74,9 @@ fn take_step(tab: BrowserTab, edit model: Model, edit rng: Rng) {
       pick(tab, edit model, word)
     }
     :choose => {
-      tab.click(css(".job:nth-child({1 + rng.below(3)})"))
-      if model.is_won() { model = Model {} }
+      if model.is_won() { model.rub_out() }
+      model.goal = rng.below(3)
+      tab.click(css(".job:nth-child({model.goal + 1})"))
     }
     :remove => if not model.words.is_empty() {
       at = rng.below(model.words.size)
@@ -79,7 +85,7 @@ fn take_step(tab: BrowserTab, edit model: Model, edit rng: Rng) {
     }
     :rub_out => if not model.words.is_empty() {
       tab.click("Rub out")
-      model = Model {}
+      model.rub_out()
     }
     :sing_or_skip => {
       tab.press("s")
@@ -88,7 +94,7 @@ fn take_step(tab: BrowserTab, edit model: Model, edit rng: Rng) {
     :pause => listen(edit model, 140ms * rng.below(30))
     :leave => {
       leave_and_return(tab, edit rng)
-      if model.is_won() { model = Model {} }  // A finished chant has gone into the book.
+      if model.is_won() { model.rub_out() }  // A finished chant has gone into the book.
     }
   }
 }
@@ -124,6 +130,7 @@ test "the circle shows just what has been sung, whenever the chant is changed" {
   for _ in 0..64 {
     take_step(tab, edit model, edit rng)
     expect chant_of(tab) == model.words.join(" ") and stage_of(tab) == model.stage()
+    expect tab.attribute(css(".job:nth-child({model.goal + 1})"), "aria-pressed") == "true"
     expect remark_of(tab).contains("Rich man, poor man") == (goal_of(tab) == "Mystery job")
     if model.heard == model.letters().size {
       expect tab.is_visible(css(".fortune")) == model.is_won()

@@ -33,7 +33,7 @@ view Leaf(fortune: Fortune, on.sing) {
   action sing() {
     skip if running
 
-    if progress.draft_for(fortune.circle) is not none and not await may_rub_out() { return }
+    if progress.has_unfinished_chant(fortune.circle) and not await may_rub_out() { return }
     game.replay(fortune)
     await on.sing()
   }

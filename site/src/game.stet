@@ -61,10 +61,19 @@ fn round_for(next: Circle) -> Round {
   if progress.draft_for(next.id) is some(draft) { Round.resume(next, draft) } else { Round(next) }
 }
 
-task keep_draft {
-  restart on @circle.id, @round.draft()
+live draft = @round.draft()
 
-  progress.set_draft(@circle.id, @round.draft())
+task keep_draft {
+  restart on @circle.id, @draft.words, @draft.heard
+
+  progress.set_draft(@circle.id, @draft)
+}
+
+// A new goal is saved by itself, so that choosing one can't write over another tab's chant.
+task keep_goal {
+  restart on @goal
+
+  progress.set_goal(@circle.id, @goal)
 }
 
 task explain_broken_link {

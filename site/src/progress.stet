@@ -1,4 +1,4 @@
-// What's saved in this browser: the chant book, and each circle's unfinished chant.
+// What's saved in this browser: the chant book, and each circle's goal and unfinished chant.
 import storage
 import ./book { Book, Fortune }
 import ./round { Draft }
@@ -13,9 +13,19 @@ live drafts = storage.slot("drafts", Map<Text, Draft>(), shows_notice: false)
 
 pub fn draft_for(circle: Str) -> Draft? { @drafts.value.get(circle) }
 
-pub fn set_draft(circle: Str, draft: Draft?) {
-  if draft == draft_for(circle) { return }
+pub fn has_unfinished_chant(circle: Str) -> Bool {
+  draft_for(circle) is some(draft) and not draft.words.is_empty()
+}
+
+pub fn set_draft(circle: Str, draft: Draft) {
+  if draft_for(circle) != draft {
+    @drafts.change(all => { all[circle] = draft })
+  }
+}
+
+pub fn set_goal(circle: Str, job: Text) {
+  if draft_for(circle)?.wanted == job { return }
   @drafts.change(all => {
-    if draft is some(it) { all[circle] = it } else { _ = all.swap_remove(circle) }
+    all.get_or_insert(circle, Draft { words: [], wanted: job, heard: 0 }).wanted = job
   })
 }

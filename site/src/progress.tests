@@ -1,5 +1,5 @@
 // What a player has made is still there when they come back to it.
-import test_tabs { css, open_tab, wait }
+import test_tabs { css, open_blank_tab, open_tab, wait }
 import ./player { Ear, chant_of, goal_of, pick, pick_quickly, remark_of, stage_of }
 import ./speaker { Speaker }
 
@@ -88,4 +88,21 @@ test "the goal outlasts a reload, even if there's no chant to come back to" {
   pick(tab, "greedy flea cherry settee")
   tab.reload()
   expect goal_of(tab) == "POET" and chant_of(tab) == ""
+}
+
+test "choosing a job in one tab keeps the chant that another has begun" {
+  (idle, busy) = (open_tab("/"), open_tab("/"))
+  if each(true, false) { pick(idle, "magpie in your cherry pie") }
+  pick(busy, "bee in")
+  idle.click("BAKER")
+  busy.reload()
+  expect chant_of(busy) == "bee in" and goal_of(busy) == "BAKER"
+}
+
+test "a saved draft opens aimed at the job that was chosen, whichever job its letters begin" {
+  tab = open_blank_tab()
+  tab.store(:local, "drafts", `{"1":{"words":["bee","in"],"wanted":"PILOT","heard":5}}`)
+  tab.visit("/")
+  expect chant_of(tab) == "bee in"
+    and remark_of(tab) == "BA begins BAKER, not PILOT. Take back 2 words."
 }

@@ -38,18 +38,20 @@ pub fn Round.new(take circle: Circle) -> Round {
 // A claim about the page's round needs to know that there is such a thing.
 pub spec fn first_round() -> Round { Round(playground[0]) }
 
-// An unfinished round, as it's saved.
+// A round as it's saved. A finished chant is in the book, so only its goal is kept here.
 pub data Draft { words: List<Text>, wanted: Text, heard: Size }
 
 Draft is Json
 
-pub fn Round.draft(self) -> Draft? {
-  claim (result is none) == (@chant.words.is_empty() or @circle.puzzle.is_job(@chant.words))
-  claim if result is some(it) {
-    it.words == @chant.words and it.wanted == @wanted and it.heard == @heard
+pub fn Round.draft(self) -> Draft {
+  claim result.wanted == @wanted
+  claim if @circle.puzzle.is_job(@chant.words) {
+    result.words.is_empty() and result.heard == 0
+  } else {
+    result.words == @chant.words and result.heard == @heard
   }
 
-  if @chant.words.is_empty() or @is_won() { return none }
+  if @is_won() { return Draft { words: [], wanted: @wanted, heard: 0 } }
   Draft { words: @chant.words, wanted: @wanted, heard: @heard }
 }
 

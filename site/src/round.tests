@@ -82,7 +82,7 @@ test "a draft gives back its round, and a damaged one gives a round that keeps t
   var round = teatime("magpie in")
   round.want("PILOT")
   round.hear_beat()
-  expect Round.resume(playground[0], round.draft() else panic("it's unfinished")) == round
+  expect Round.resume(playground[0], round.draft()) == round
   damaged = Draft { words: words_in("bee bee zebra in"), wanted: "KING", heard: 99 }
   resumed = Round.resume(playground[0], damaged)
   expect resumed.chant.words == words_in("bee in") and resumed.heard_beats().size == 3

@@ -31,6 +31,9 @@ claim never uses Round.resume except [game.round_for]
 claim never uses Round.hear_beat except [game.count_beat]
 claim never uses music.sing except [game.count_beat]
 
+// However a circle is reached, its draft is looked for first.
+claim never uses Round.new except [game.round_for]
+
 // Only the player chooses a goal.
 claim never uses Round.want except [game.want, game.round_for]
 

@@ -1,5 +1,7 @@
 // What a player has made is still there when they come back to it.
 import test_tabs { css, open_blank_tab, open_tab, wait }
+import ./circles { playground }
+import ./homemade { circle_from_id }
 import ./player { Ear, chant_of, goal_of, pick, pick_quickly, remark_of, stage_of }
 import ./speaker { Speaker }
 
@@ -19,6 +21,49 @@ test "an unfinished chant outlasts a reload, or a look at the next circle" {
 
   expect chant_of(tab) == "greedy" and stage_of(tab).ends_with("Fallen: P.")
   expect remark_of(tab).starts_with("Your clue")
+}
+
+test "a long chant comes back whole after a reload" {
+  tab = open_tab("/?circle=12")
+  words = "a shiny satellite whizzed into the silver twinkling"
+  pick(tab, words)
+  tab.reload()
+  expect chant_of(tab) == words and stage_of(tab).ends_with("Fallen: ASTRONAU.")
+}
+
+test "a homemade circle's chant comes back after a reload, or a hop and Back" {
+  tab = open_tab("/?circle=dragon-wizard-42")
+  pick(tab, "knee air")
+  if each(true, false) {
+    tab.reload()
+  } else {
+    tab.click(css("[role=tab]:nth-child(2)"))
+    tab.back()
+  }
+
+  expect chant_of(tab) == "knee air" and stage_of(tab).ends_with("Fallen: DR.")
+}
+
+const homemade_ids: List<Text> = ["dragon-wizard-42", "lumberjack-physicist-7"]
+
+test "in every circle, a chant and its goal outlast a reload, and a hop away and back" {
+  set_time_limit(120s)
+  ids = playground.map(circle => copy circle.id) + homemade_ids
+  id = ids[each(0..ids.size)]
+  puzzle = (circle_from_id(id) else panic("it's a circle")).puzzle
+  known = puzzle.jobs[0].known.words
+  tab = open_tab("/?circle={id}")
+  pick_quickly(tab, known[..known.size - 1].join(" "))
+  tab.click("Skip")
+  tab.click(puzzle.jobs[1].name)
+  left = (chant_of(tab), stage_of(tab), goal_of(tab))
+
+  tab.reload()
+  expect (chant_of(tab), stage_of(tab), goal_of(tab)) == left
+  tab.click(css("[role=tab]:nth-child({if id == "1" { 2 } else { 1 }})"))
+  expect chant_of(tab) == ""
+  if homemade_ids.has(id) { tab.back() } else { tab.click(css("[role=tab]:nth-child({id})")) }
+  expect (chant_of(tab), stage_of(tab), goal_of(tab)) == left
 }
 
 test "a count that was left halfway goes on from its next beat" {

@@ -2,9 +2,9 @@
 // have been heard.
 import json { Json }
 import ./beats { Beat, beats_of, letters_in, shared_beats, shared_words }
-import ./chant { Chant, with_moved }
+import ./chant { Chant, is_chant, with_moved }
 import ./circles { Circle, playground }
-import ./puzzle { Job, spelled }
+import ./puzzle { Job, Puzzle, spelled }
 import ./rule
 
 pub type Round {
@@ -62,6 +62,9 @@ pub fn Round.resume(take circle: Circle, draft: Draft) -> Round {
     result.wanted == draft.wanted
   }
 
+  // Words that could have been picked in this circle all come back.
+  claim if could_pick(circle.puzzle, draft.words) { result.chant.words == draft.words }
+
   // No beat is taken as heard that wasn't.
   spec kept = result.chant.words[..shared_words(result.chant.words, draft.words)]
   claim result.heard == min(draft.heard, letters_in(kept))
@@ -72,6 +75,23 @@ pub fn Round.resume(take circle: Circle, draft: Draft) -> Round {
 
   round.heard = min(draft.heard, shared_beats(round.chant.words, draft.words))
   round
+}
+
+spec fn could_pick(puzzle: Puzzle, words: [Text]) -> Bool {
+  is_chant(puzzle.tray, words)
+    and words.size <= puzzle.letters.size
+    and every count in 0..words.size { not puzzle.is_job(words[..count]) }
+}
+
+// An unfinished chant comes back whole, with its goal, and none of it has to be counted again.
+pub proof fn comes_back_whole(round: Round) {
+  require not round.is_won()
+
+  claim if Round.resume(round.circle, round.draft()) returns resumed {
+    resumed.chant.words == round.chant.words
+      and resumed.wanted == round.wanted
+      and resumed.heard == round.heard
+  }
 }
 
 pub fn Round.spelling(self) -> Text {
@@ -127,6 +147,10 @@ pub fn Round.want(edit self, job: Str) {
   } else {
     @keeps_chant_of(old self) and @heard == old @heard
   }
+
+  // An empty name would be the start of every other, so a chant that's rubbed out spells no job.
+  prove every other in @circle.puzzle.jobs { not other.name.is_empty() }
+  prove not @circle.puzzle.is_job([])
 
   if @is_won() { @clear() }
   @wanted = job

@@ -1,5 +1,5 @@
 // These run in a real browser, with its real Web Audio.
-import test_tabs { css, open_tab, wait }
+import test_tabs { BoundingBox, BrowserTab, css, open_blank_tab, open_tab, wait }
 import ./player { pick }
 
 with test_tabs
@@ -32,4 +32,43 @@ test "nothing that's pressed at random breaks the page" {
   set_time_limit(120s)
   tab = open_tab(each("/?circle=2", "/?circle=dragon-wizard-42"))
   tab.run_random_steps(80)
+}
+
+fn is_inside(inner: BoundingBox, outer: BoundingBox) -> Bool {
+  outer.x <= inner.x
+    and inner.x + inner.width <= outer.x + outer.width
+    and outer.y <= inner.y
+    and inner.y + inner.height <= outer.y + outer.height
+}
+
+fn open_on_phone(circle: Str) -> BrowserTab {
+  tab = open_blank_tab()
+  tab.resize(390, 800)
+  tab.set_reduced_motion(true)
+  tab.visit("/?circle={circle}")
+  tab
+}
+
+const latest_word = ".sung li:last-child .word"
+
+// The heading is among them, since a test's click scrolls the page if it has to.
+fn expect_all_in_sight(tab: BrowserTab) {
+  screen = BoundingBox {
+    x: 0.0,
+    y: 0.0,
+    width: 390.0,
+    height: tab.bounding_box(css(".controls")).y,
+  }
+
+  boxes = tab.bounding_boxes(css("h1, .job, .stage, .coach, .tile, {latest_word}"))
+  expect boxes.filter(box => not is_inside(box, screen)) == []
+  expect boxes.all(box => boxes.count(other => other.overlaps(box)) == 1)
+  expect is_inside(tab.bounding_box(css(latest_word)), tab.bounding_box(css(".lines")))
+}
+
+test "a phone shows the biggest circle, all its words and the end of a long chant together" {
+  tab = open_on_phone("12")
+  pick(tab, "a shiny satellite whizzed into the silver twinkling")
+  expect tab.count(css(".tile")) == 17 and tab.texts(css(latest_word)) == ["twinkling"]
+  expect_all_in_sight(tab)
 }

@@ -1,6 +1,7 @@
 // These run in a real browser, with its real Web Audio.
 import test_tabs { BoundingBox, BrowserTab, css, open_blank_tab, open_tab, wait }
-import ./player { pick }
+import ./circles { playground }
+import ./player { pick, pick_quickly }
 
 with test_tabs
 
@@ -71,4 +72,27 @@ test "a phone shows the biggest circle, all its words and the end of a long chan
   pick(tab, "a shiny satellite whizzed into the silver twinkling")
   expect tab.count(css(".tile")) == 17 and tab.texts(css(latest_word)) == ["twinkling"]
   expect_all_in_sight(tab)
+}
+
+// The mystery job's clue, over a remark about a wrong letter, is the most that the coach says.
+test "a phone shows all that's needed in every circle, and its words stay put and are easy to tap" {
+  set_time_limit(120s)
+  circle = playground[each(0..12)]
+  tab = open_on_phone(circle.id)
+  tiles = tab.bounding_boxes(css(".tile"))
+  expect tiles.all(box => box.width >= 44.0 and box.height >= 36.0)
+  expect tab.bounding_boxes(css(".place circle")).all(box => box.width >= 26.0)
+
+  known = circle.puzzle.jobs[0].known.words
+  for word in known[..known.size - 1] {
+    pick_quickly(tab, word)
+    expect_all_in_sight(tab)
+  }
+
+  tab.click("Skip")
+  tab.click("Mystery job")
+  expect_all_in_sight(tab)
+  tab.reload()
+  expect_all_in_sight(tab)
+  expect tab.bounding_boxes(css(".tile")) == tiles
 }

@@ -26,3 +26,14 @@ h1 { flex: 3 1 8rem; max-width: 21rem; margin: 0; line-height: 0; }
   .desk { gap: 0.6rem; }
   .choosing { min-height: 13rem; }
 }
+
+/* A phone shows everything at once. The jobs stand beside the circle, which has the height that's
+   left over. The padding at the foot is for the slate's buttons. */
+@media (max-width: 34rem) {
+  .playground { display: flex; flex-direction: column; min-height: 100dvh; padding-block: 0.25rem 3.6rem; }
+  main, .panel { display: grid; flex: 1; grid-template-columns: minmax(0, 1fr); }
+  .board { grid-template: "ground wishes" minmax(15.5rem, 1fr) "desk desk" auto / minmax(0, 1fr) 26%; gap: 0.25rem; padding-block-start: 0.2rem; }
+  .wishes { align-self: center; }
+  .ground { position: relative; margin-inline-start: -0.5rem; }
+  .desk { gap: 0.45rem; }
+}

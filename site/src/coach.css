@@ -4,5 +4,5 @@ p { margin: 0; }
 .astray { color: var(--pink); }
 
 @media (max-width: 34rem) {
-  .coach { min-height: 3.5rem; padding: 0 0.6rem; font-size: 0.9rem; line-height: 1.25; text-align: center; }
+  .coach { min-height: 4.5rem; padding: 0 0.6rem; font-size: 0.9rem; line-height: 1.25; text-align: center; }
 }

@@ -16,9 +16,10 @@ header p { margin: 0; color: var(--faint); }
 }
 
 @media (max-width: 34rem) {
-  .jobs > div { gap: 0.4rem; }
-  .job { min-height: 2.8rem; padding: 0; font-size: min(0.8rem, 3.4vw); line-height: 1.1; }
+  .jobs > div { grid-auto-flow: row; gap: 0.75rem; }
+  .job { min-height: 3.25rem; padding: 0; font-size: min(0.8rem, 3.1vw); letter-spacing: 0; line-height: 1.1; }
   .picture { font-size: 1.2rem; }
+  .name { overflow-wrap: anywhere; white-space: normal; }
   header { margin: 0; }
   header:has(:global(button)) { margin-block-end: 0.6rem; }
   header > :is(h2, p) { display: none; }

@@ -1,7 +1,7 @@
 // These run in a real browser, with its real Web Audio.
 import test_tabs { BoundingBox, BrowserTab, css, open_blank_tab, open_tab, wait }
 import ./circles { playground }
-import ./player { pick, pick_quickly }
+import ./player { chant_of, pick, pick_quickly }
 
 with test_tabs
 
@@ -95,4 +95,22 @@ test "a phone shows all that's needed in every circle, and its words stay put an
   tab.reload()
   expect_all_in_sight(tab)
   expect tab.bounding_boxes(css(".tile")) == tiles
+}
+
+test "on a phone, a long chant scrolls back to its first word, and on again when one is picked" {
+  tab = open_on_phone("12")
+  pick(tab, "a shiny satellite whizzed into the silver")
+  tab.scroll_by(css(".lines"), -2000.0, 0.0)
+  wait(1s)
+  expect is_inside(tab.bounding_box(css(".sung li:first-child")), tab.bounding_box(css(".lines")))
+  pick(tab, "twinkling")
+  expect_all_in_sight(tab)
+}
+
+test "on a phone, a word can still be dragged along the chant" {
+  tab = open_on_phone("12")
+  pick(tab, "a shiny satellite whizzed into the")
+  tab.drag(css(".word .text", text: "the"), css(".word .text", text: "into"))
+  expect chant_of(tab) == "a shiny satellite whizzed the into"
+  expect_all_in_sight(tab)
 }

@@ -16,9 +16,15 @@ h2 { margin: 0; }
 .word { display: inline-flex; align-items: center; color: var(--tone); font-size: 1.1rem; font-weight: 700; }
 .now .text { text-decoration: underline wavy; text-underline-offset: 0.2em; }
 
-/* On a phone the buttons stay under the thumb, so that the circle needn't be scrolled away. */
+/* On a phone the buttons stay under the thumb, and the chant is one line that scrolls sideways. The
+   line's box is reversed, which makes the chant's end the place that it's scrolled from. */
 @media (max-width: 34rem) {
-  .slate { padding-block-end: 3rem; }
+  header { margin: 0; }
+  h2 { position: absolute; clip-path: inset(50%); }
+  .lines { display: flex; flex-direction: row-reverse; min-height: 3rem; padding: 0 0.15rem; overflow: auto hidden; scrollbar-width: none; }
+  .lines > * { flex: 1 0 auto; }
+  .lines p { flex-shrink: 1; font-size: 0.9rem; }
+  .sung { flex-wrap: nowrap; }
   .controls { position: fixed; z-index: 2; inset: auto 0 0; padding: 0.4rem 0.5rem; background: #1c212a; }
   .controls button { flex: auto; gap: 0.2rem; padding-inline: 0.2rem; font-size: 0.8rem; }
 }

@@ -5,9 +5,16 @@ import ./game
 import ./tray { tone_of }
 
 pub view Slate() {
+  // On a phone the chant may have been scrolled back from its end, which is at 0.
+  task show_latest_word {
+    restart on game.words.last()
+
+    Window.scroll("lines", 0, 0)
+  }
+
   <section class="slate" aria-label="Your chant">
     <header><h2>"Your chant"</h2><Controls/></header>
-    <div class="lines" tabindex="-1">
+    <div id="lines" class="lines" tabindex="-1">
       if game.words.is_empty() {
         <p>"The words that you pick line up here."</p>
       } else {

@@ -22,3 +22,7 @@
   .stage { max-height: max(18rem, 42dvh); }
   .steps { font-size: 23px; }
 }
+
+@media (max-width: 34rem) {
+  .stage { position: absolute; height: 100%; max-height: none; }
+}

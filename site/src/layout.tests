@@ -114,3 +114,26 @@ test "on a phone, a word can still be dragged along the chant" {
   expect chant_of(tab) == "a shiny satellite whizzed the into"
   expect_all_in_sight(tab)
 }
+
+// The numbers whose boxes come within a ring. A ring is 15% wider while it's being counted.
+fn numbers_touching_rings(tab: BrowserTab) -> List<Text> {
+  (numbers, rings) = (tab.texts(css(".steps")), tab.bounding_boxes(css(".place circle")))
+  var touching = List<Text>()
+  for at, box in tab.bounding_boxes(css(".steps")) {
+    for ring in rings {
+      (x, y) = (ring.x + ring.width / 2.0, ring.y + ring.height / 2.0)
+      (across, down) =
+        (x - x.clamp(box.x, box.x + box.width), y - y.clamp(box.y, box.y + box.height))
+      if (across * across + down * down).sqrt() <= 1.15 * ring.width / 2.0 {
+        touching.push(numbers[at])
+      }
+    }
+  }
+
+  touching
+}
+
+test "no number touches a ring in a circle of eighteen letters, on a phone" {
+  tab = open_on_phone("lumberjack-physicist-7")
+  expect tab.count(css(".steps")) == 18 and numbers_touching_rings(tab) == []
+}

@@ -137,3 +137,19 @@ test "no number touches a ring in a circle of eighteen letters, on a phone" {
   tab = open_on_phone("lumberjack-physicist-7")
   expect tab.count(css(".steps")) == 18 and numbers_touching_rings(tab) == []
 }
+
+// After a word, the numbers of two digits stand at other places.
+test "no number touches a ring, in any circle or at any width" {
+  set_time_limit(120s)
+  ids = playground.map(circle => copy circle.id) + ["lumberjack-physicist-7", "abcdefgh-ijklmno-1"]
+  tab = open_on_phone(ids[each(0..ids.size)])
+  for width in [320, 390, 700, 1280] {
+    tab.resize(width, 800)
+    expect numbers_touching_rings(tab) == []
+  }
+
+  tab.click(css(".shelf:last-child .tile:last-child"))
+  tab.click("Skip")
+  tab.resize(390, 800)
+  expect numbers_touching_rings(tab) == []
+}

@@ -1,7 +1,7 @@
 .stage { display: block; width: 100%; max-height: max(26rem, 100dvh - 10.5rem); }
 
 .start { stroke: var(--chalk); stroke-width: 4; }
-.steps { fill: var(--faint); font-size: 17px; font-weight: 700; text-anchor: middle; dominant-baseline: central; }
+.steps { fill: var(--faint); font-size: 20px; font-weight: 700; text-anchor: middle; dominant-baseline: central; }
 
 .place circle { stroke: currentColor; stroke-width: 3; fill: currentColor; fill-opacity: 0.1; transition: opacity 0.4s, fill-opacity 0.35s; }
 .place.out circle { opacity: 0.3; fill-opacity: 0; stroke-dasharray: 3 10; }
@@ -20,7 +20,7 @@
 
 @media (max-width: 56rem) {
   .stage { max-height: max(18rem, 42dvh); }
-  .steps { font-size: 23px; }
+  .steps { font-size: 26px; }
 }
 
 @media (max-width: 34rem) {

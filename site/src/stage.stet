@@ -6,7 +6,7 @@ import ./ring { Ring }
 import ./skippers { Skippers }
 
 const ring_radius = 208.0
-const number_radius = 162.0
+const number_radius = 148.0  // This leaves room for two digits, at a phone's larger size.
 const line_y = 298.0
 const line_width = 510.0
 const widest_slot = 56.0
@@ -39,7 +39,7 @@ pub view Stage() {
       <StartArrow place={first} size={game.ring.size}/>
     }
     <Numbers ring={game.ring}/>
-    <Skippers/>
+    <g transform="scale(0.88)"><Skippers/></g>
     <Line/>
     for place, letter in @letters key place { <Letter letter={letter} place={place}/> }
   </svg>

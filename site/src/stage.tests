@@ -11,7 +11,7 @@ test "the arrow and the number 1 move to the place after the gap" {
   pick(tab, "magpie")
   expect tab.attribute(css(".start"), "transform") == "rotate(216)"
   first = css(".steps", text: "1")
-  expect tab.attribute(first, "x") == "-95" and tab.attribute(first, "y") == "131"
+  expect tab.attribute(first, "x") == "-87" and tab.attribute(first, "y") == "120"
 }
 
 fn faint_count(tab: BrowserTab, letter: Char) -> Int {

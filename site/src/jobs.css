@@ -17,7 +17,7 @@ header p { margin: 0; color: var(--faint); }
 
 @media (max-width: 34rem) {
   .jobs > div { grid-auto-flow: row; gap: 0.75rem; }
-  .job { min-height: 3.25rem; padding: 0; font-size: min(0.8rem, 3.1vw); letter-spacing: 0; line-height: 1.1; }
+  .job { min-height: 3.25rem; padding: 0; font-size: min(0.8rem, 3vw); letter-spacing: 0; line-height: 1.1; }
   .picture { font-size: 1.2rem; }
   .name { overflow-wrap: anywhere; white-space: normal; }
   header { margin: 0; }

@@ -6,5 +6,5 @@ input::placeholder { font-weight: 400; text-transform: none; }
 .share { gap: 0.35rem; min-height: 2rem; margin-inline-start: auto; padding: 0 0.6rem; font-size: 0.9rem; }
 
 @media (max-width: 34rem) {
-  .share { flex: 1; gap: 0.2rem; padding: 0; font-size: min(0.8rem, 3.1vw); }
+  .share { flex: 1; gap: 0.2rem; padding: 0; font-size: min(0.8rem, 3vw); }
 }

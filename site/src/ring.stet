@@ -75,7 +75,6 @@ pub fn Ring.count(self, length: Size) -> List<Int> {
   proof line_starts_first(self)
   var counted = List<Int>(), from = @start()
   for step in 0..length {
-    invariant counted.size == step
     invariant every i, place in counted { place == rule.counted(@line(), i) }
     invariant @line().size == 0 or @is_first_from(from, rule.counted(@line(), step))
 

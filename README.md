@@ -1,6 +1,6 @@
 # What Will I Be
 
-A playground fortune that you get to rig. Letters stand in a chalk circle, and each word of a skipping chant counts round by its length and knocks one out. Pick words so that the fallen letters spell the job you want. The page synthesizes the singsong, the slap of the rope and the bells itself.
+A playground fortune that you get to rig. Letters stand in a chalk circle, and each word of a skipping chant counts round by its length and knocks one out. Pick words, or write your own, so that the fallen letters spell the job you want. The page synthesizes the singsong, the slap of the rope and the bells itself.
 
 It's written in Stet, whose pages are experimental. It has been tried only in Chromium.
 
@@ -16,20 +16,23 @@ These must always hold:
 - Choosing a job never changes an unfinished chant, so it needn't ask first.
 - The goal changes only when the player chooses a job or spells one.
 - An unfinished chant comes back whole, with its goal, in any circle.
+- Only a chant made wholly of its tray's words earns a tick or a gold star, and the player's own chant never replaces one in the book.
+- No word is in a chant twice, whether picked or typed.
+- Every letter that the player writes is counted by the usual rule and gets one beat, and an apostrophe gets none.
 
 These settle what the spec leaves open:
 
 - Skip knocks the remaining letters out with no beats. Like mute, it's the player's own choice not to hear them.
 - While the browser withholds the sound, as in a phone call, the count goes on in silence, and the missed beats aren't played afterward. A count waits up to three seconds for the sound before it starts.
-- The book keeps one chant for each job: the newest, unless that would cost a star.
-- When an edit spells a job partway, the chant ends there, and the later words go back to the tray.
+- The book keeps up to two chants for each job: the newest tray chant, unless that would cost a star, and the player's newest own chant.
+- When an edit spells a job partway, the chant ends there, and the later words go back to the tray, or are gone if they were the player's own.
 
 ## How to play
 
 - **Choose a job, and pick words** from the tray. The number beside a letter is how many steps it is from the arrow. A longer word goes round again.
 - **Your goal** is the job that you last chose or spelled in that circle, or its first job until then. Choosing one rubs out a finished chant, which the book has. A mystery job's clue stays up while it's the goal, until it has been spelled.
 - **If a letter leaves your goal,** the remark gives the fewest words to take back, and any other job that the letters begin, without naming a mystery.
-- **Change your mind.** Take a word back, remove any word, or drag them into another order. The count starts again from the first change. Hint goes on from your own chant toward your goal. It has you take back more than the fewest words if those left would lead to a dead end.
+- **Change your mind.** Take a word back, remove any word, or drag them into another order. The count starts again from the first change. Hint goes on from your chant toward your goal. It has you take back more than the fewest words if those left would lead to a dead end.
 - **End on a rhyme** for a gold star: the last word has to rhyme with an earlier one. Words that count as rhymes share a color.
 - **There are twelve circles,** each with two named jobs and a mystery job that has only a clue. A chant that spells one is saved at once, in a book in this browser that can sing it again.
 - **Come back later.** Each circle keeps its goal and its unfinished chant, and the book asks before it sings over one. If two tabs work on the same circle, the later change is kept, and choosing a job in one leaves the other's words alone.
@@ -37,7 +40,17 @@ These settle what the spec leaves open:
 
 On a phone of 390 by 800, each of the twelve circles is in sight together with all its words and the end of your chant, which scrolls sideways. A smaller screen, or a big homemade tray, may need scrolling.
 
-Backspace takes a word back, S sings or skips, H gives a hint, and M turns the sound off or on.
+Backspace takes a word back, S sings or skips, H gives a hint, and M turns the sound off or on. None of them does so while you're typing a word.
+
+### Your own words
+
+- **Write a word** in the field under your chant, wherever you could pick a tile. As you type, you're told how many letters it has and which letter it would knock out.
+- **Rewrite a word** by pressing it, even in a finished chant. The count starts again from there, unless the word is just as it was. Cancel or Escape changes nothing.
+- **A word** has 1 to 18 letters from A to Z, and keeps its capitals. It may have one apostrophe, ' or ’, between two letters. Spaces around it are ignored. Anything else is refused with the reason, and stays in the field.
+- **Once each.** Words that differ only in capitals or in the kind of apostrophe are the same, though "well" and "we'll" aren't. Typing a word that's in the tray uses its tile. Any other is your own word, which looks handwritten and is gone when it leaves the chant.
+- **Rhymes can't be told from spelling,** so your word rhymes only if it's one of those in site/src/rhyme.stet, whatever its capitals. "Sky" rhymes with "pie", but "July" doesn't. A known word is sung, colored and set out as a rhyme, and so is a tile that rhymes with it.
+- **A chant with an own word is your own chant.** Spelling a job with it gets the fortune, the plain fanfare and a pencil mark, and names a mystery job. It earns no tick or star, and the job is still left to do. It does count as a win when the page opens on the furthest circle that has had one.
+- **It's never a dead end.** While its letters begin the goal, Hint gives the shortest length that knocks out the next letter, and otherwise the fewest words to take back.
 
 ## The rules, and how they're checked
 
@@ -55,7 +68,7 @@ rule.stet says how counting works in a few lines that share nothing with the cod
 | Each circle has a known chant for at least two different jobs | No circle can exist without them. They're checked each time one is made, which is during the build for the twelve. That check counts by the rule, and refuses only fewer than two jobs, a chant that isn't from the tray or doesn't spell its job, or a job that's the start of another (puzzle.stet) | That the circle maker finds a circle for the jobs it accepts, and that every known chant rhymes |
 | The book never loses a job or a gold star | Writing a chant keeps it, unless that would cost that job its star. It changes no other job's chant, in any circle, so long as no job's name has a slash (book.stet). A chant earns a star just when its last word rhymes with an earlier one (rhyme.stet) | Looking up which words rhyme, that jobs are plain letters, that a job is written as soon as it's spelled, and saving the book, even from two tabs at once |
 | An unfinished chant is there when you come back | Resuming an unfinished chant's draft gives back all its words, its goal and the beats that were heard, in any circle. A damaged draft never has more beats taken as heard than it says, and gives a chant that keeps the rules above (round.stet). Only the function that looks for a draft may start a round (app.stet) | That drafts are saved, and found again after a reload, a hop or Back, in each of the twelve circles and two homemade ones |
-| A hint goes on from your own chant | The list of ways on from a chant has exactly the unused words that would knock out the next letter (hint.stet) | The search through those lists, which gives up after 5,000 tries and then has you take a word back. Also spotting a dead end, following a known chant, and that hints lead to the goal |
+| A hint goes on from the tray chant so far | The list of ways on from a chant has exactly the unused words that would knock out the next letter (hint.stet) | The search through those lists, which gives up after 5,000 tries and then has you take a word back. Also spotting a dead end, following a known chant, and that hints lead to the goal |
 
 The proofs count a word's bytes, and tests check that every word is plain letters. A proof says nothing about a call that panics, and the claims in app.stet, game.stet and music.stet also rest on Stet's experimental model of a page.
 

@@ -1,6 +1,9 @@
 // The counting-out rule, as plainly as it can be said. The code's claims are measured against this,
 // so it never runs, and mustn't share anything with that code.
 
+// A word's letters are those from A to Z, in either case. So an apostrophe isn't one.
+pub spec fn letters(word: [u8]) -> [u8] { word.filter(c => 'A' <= c <= 'Z' or 'a' <= c <= 'z') }
+
 // The places that are still in, clockwise from just after the last that fell, or from the top.
 pub spec fn in_line(size: Int, out: [Int]) -> [Int] {
   start = if out.last() is some(last) { last + 1 } else { 0 }

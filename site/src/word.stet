@@ -1,0 +1,42 @@
+// What may be written as a word, which of its characters are counted, and when two are the same.
+import ./rule
+
+const most_letters = 18
+
+pub table Refusal | advice: Str {
+  blank           | "Type a word first."
+  spaced          | "Write one word at a time, with no space in it."
+  misspelled      | "A word can only have the letters A to Z, and an apostrophe."
+  apostrophes     | "A word can have only one apostrophe."
+  loose_end       | "An apostrophe has to come between two letters."
+  too_long        | "A word can have at most 18 letters."
+}
+
+// The letters that are counted and sung, which leaves out an apostrophe.
+pub fn sung_letters(word: Str) -> List<u8> {
+  claim result == rule.letters(word)
+
+  word.bytes.filter(c => c.is_letter())
+}
+
+pub fn length_of(word: Str) -> Size {
+  claim result == rule.letters(word).size
+
+  word.bytes.count(c => c.is_letter())
+}
+
+// Two words are the same if they're alike in this form.
+pub fn plain_form(word: Str) -> Text { word.replace("’", "'").lower_ascii() }
+
+pub fn fault_in(word: Str) -> Refusal? {
+  claim if result is none { 1 <= rule.letters(word).size <= 18 }
+
+  plain = plain_form(word)
+  if plain.has(' ') { return :spaced }
+  if not plain.bytes.all(c => c.is_letter() or c == '\'') { return :misspelled }
+  if plain.bytes.count(c => c == '\'') > 1 { return :apostrophes }
+  if plain.starts_with("'") or plain.ends_with("'") { return :loose_end }
+  if length_of(word) == 0 { return :blank }
+  if length_of(word) > most_letters { return :too_long }
+  none
+}

@@ -1,0 +1,39 @@
+expect fault_in(each("a", "Granny", "Daddy's", "you’ll", "characteristically")) is none
+expect fault_in(each("abcdefghijklmnopq'r", "a’bcdefghijklmnopqr")) is none
+
+expect fault_in("") == :blank
+expect fault_in("two words") == :spaced
+expect fault_in(each("r2d2", "Zoë", "hop-scotch", "you‘ll", "you`ll", "ın", "a\tb")) == :misspelled
+expect fault_in(each("rock'n'roll", "rock’n'roll", "a''b")) == :apostrophes
+expect fault_in(each("'tis", "’tis", "boys'", "boys’", "'")) == :loose_end
+expect fault_in("abcdefghijklmnopqrs") == :too_long
+
+expect length_of(each("youll", "you'll", "YOU’LL")) == 5
+expect sung_letters("O’Neil") == "ONeil".bytes
+
+expect plain_form("you’ll") == plain_form("YOU'LL")
+expect plain_form("we'll") != plain_form(each("well", "wel'l"))
+
+// This reads the ticket's words a character at a time, and shares nothing with the code.
+fn is_word_by_hand(pieces: [Text]) -> Bool {
+  var apostrophes = 0
+  for at, piece in pieces {
+    if piece == "a" or piece == "Z" { continue }
+    if piece != "'" and piece != "’" { return false }
+    if at == 0 or at == pieces.size - 1 { return false }
+    apostrophes += 1
+  }
+
+  not pieces.is_empty() and apostrophes <= 1
+}
+
+test "every text of up to five characters is a word just when the ticket says so" {
+  alphabet: List<Text> = ["a", "Z", "'", "’", " ", "2", "ë"]
+  for size in 0..=5 {
+    for code in 0..alphabet.size.pow(size) {
+      pieces =
+        List.filled_by(size, at => copy alphabet[code / alphabet.size.pow(at) % alphabet.size])
+      expect (fault_in(pieces.join("")) is none) == is_word_by_hand(pieces)
+    }
+  }
+}

@@ -2,6 +2,7 @@
 // follow this list, so they can't disagree.
 import ./ring { Ring, line_size }
 import ./rule
+import ./word { length_of, sung_letters }
 
 pub data Beat {
   word: Size,    // Which of the chant's words this is in.
@@ -13,15 +14,16 @@ pub data Beat {
 
 pub fn Beat.knocks_out(self) -> Bool { @after == 0 }
 
-pub spec fn letters_in(words: [Text]) -> Int { words.sum(word => word.size) }
+pub spec fn letters_in(words: [Text]) -> Int { words.sum(word => rule.letters_of(word).size) }
 
 // Whether this is the beat that comes after `earlier` others, when these words are sung.
 pub spec fn Beat.is_sung_at(self, earlier: Int, size: Int, words: [Text]) -> Bool {
   if @word >= words.size { return false }
   line = rule.in_line(size, rule.knocked_out(size, words[..@word]))
+  letters = rule.letters_of(words[@word])
   earlier == letters_in(words[..@word]) + @before
-    and @before + 1 + @after == words[@word].size
-    and @letter == words[@word][@before]
+    and @before + 1 + @after == letters.size
+    and @letter == letters[@before]
     and line.size > 0
     and @place == rule.counted(line, @before)
 }
@@ -33,7 +35,7 @@ pub spec fn knocked_out_by(beats: [Beat]) -> [Int] {
 pub fn beats_of(size: Size, words: [Text]) -> List<Beat> {
   // While there's a letter left to count, the beats spell out the chant, with none lost or added.
   claim if words.size <= size {
-    result.map(beat => beat.letter) == words.flat_map(word => word.bytes)
+    result.map(beat => beat.letter) == words.flat_map(word => rule.letters_of(word))
   }
 
   claim if words.size <= size { result.size == letters_in(words) }
@@ -42,7 +44,8 @@ pub fn beats_of(size: Size, words: [Text]) -> List<Beat> {
   // A word's last beat, and no other, knocks out a place, and those are the places that it spells
   // by.
   claim every beat in result {
-    beat.word < words.size and beat.knocks_out() == (beat.before == words[beat.word].size - 1)
+    beat.word < words.size
+      and beat.knocks_out() == (beat.before == rule.letters_of(words[beat.word]).size - 1)
   }
 
   claim knocked_out_by(result) == rule.knocked_out(size, words)
@@ -53,28 +56,28 @@ pub fn beats_of(size: Size, words: [Text]) -> List<Beat> {
     invariant knocked_out_by(beats) == ring.out
     invariant ring.out.size >= size or beats.size == letters_in(words[..at])
 
-    beats.append(count_word(edit ring, at, word))
+    beats.append(count_word(edit ring, at, sung_letters(word)))
   }
 
   beats
 }
 
-fn count_word(edit ring: Ring, at: Size, word: Str) -> List<Beat> {
-  claim result.map(beat => beat.place) == (old ring).count(word.size)
-  claim if old ring.out.size < ring.size { result.map(beat => beat.letter) == word.bytes }
+fn count_word(edit ring: Ring, at: Size, letters: [u8]) -> List<Beat> {
+  claim result.map(beat => beat.place) == (old ring).count(letters.size)
+  claim if old ring.out.size < ring.size { result.map(beat => beat.letter) == letters }
   claim ring.out == old ring.out + knocked_out_by(result)
   claim if old ring.out.size >= ring.size { result.is_empty() }
   claim every i, beat in result {
     beat.word == at
       and beat.before == i
-      and beat.after == word.size - 1 - i
-      and beat.letter == word[i]
+      and beat.after == letters.size - 1 - i
+      and beat.letter == letters[i]
   }
 
   proof line_size(ring)
-  places = ring.count_out(word.size)
+  places = ring.count_out(letters.size)
   beats = List.filled_by(places.size, i => {
-    Beat { word: at, letter: word[i], before: i, after: word.size - 1 - i, place: places[i] }
+    Beat { word: at, letter: letters[i], before: i, after: letters.size - 1 - i, place: places[i] }
   })
 
   proof only_the_last_knocks_out(beats)
@@ -103,7 +106,7 @@ pub fn shared_beats(a: [Text], b: [Text]) -> Size {
     invariant at <= shared_words(a, b) and shared == letters_in(a[..at])
 
     if a[at] != b[at] { break }
-    shared += a[at].size
+    shared += length_of(a[at])
   }
 
   shared
@@ -126,7 +129,8 @@ pub proof fn shared_beats_are_alike(
   // turn.
   spec shared = shared_words(a, b)
   if other.word >= shared { letters_grow(b, shared, other.word) }
-  prove letters_in(a[..other.word + 1]) == letters_in(a[..other.word]) + a[other.word].size
+  prove letters_in(a[..other.word + 1])
+    == letters_in(a[..other.word]) + rule.letters_of(a[other.word]).size
 }
 
 proof fn letters_grow(words: [Text], fewer: Int, more: Int) {

@@ -9,6 +9,13 @@ test "each letter has a beat, and a word's last beat knocks its place out" {
   expect beats.map(beat => beat.knocks_out()) == [false, true, false, false, true, true]
 }
 
+test "an apostrophe gets no beat, and a capital gets one" {
+  beats = beats_of(4, [each("I'd", "I’d"), "Go"])
+  expect beats.map(beat => beat.letter) == "IdGo".bytes
+  expect beats.map(beat => beat.place) == [0, 1, 2, 3]
+  expect beats.map(beat => beat.knocks_out()) == [false, true, false, true]
+}
+
 test "the beats of every known chant knock out its job" {
   for circle in playground {
     letters = circle.puzzle.letters
@@ -22,3 +29,4 @@ test "the beats of every known chant knock out its job" {
 expect shared_beats(words_in("ip dip sky blue"), words_in("ip dip pie blue")) == 5
 expect shared_beats(words_in("ip dip"), words_in("ip")) == 2
 expect shared_beats([], words_in("ip")) == 0
+expect shared_beats(words_in("you’ll dip"), words_in("you’ll ip")) == 5

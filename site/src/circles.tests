@@ -28,7 +28,7 @@ test "every circle has three jobs, each with a prophecy and a rhyming chant that
   }
 }
 
-// The count goes by a word's size in bytes, so an accent or an apostrophe would add beats.
+// A tile's number is its size in bytes, which an accent or an apostrophe would add to.
 test "every word and every circle is plain letters" {
   for circle in playground {
     expect circle.puzzle.letters.all(letter => letter is 'A'..='Z')

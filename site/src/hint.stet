@@ -3,6 +3,7 @@ import ./puzzle { Job, ring_after }
 import ./rhyme { Rhyme, ends_on_rhyme, rhyme_of }
 import ./round { Round }
 import ./rule
+import ./word { length_of }
 
 pub type Hint = add(word: Text) | take_back(count: Size)
 
@@ -75,12 +76,14 @@ spec fn fells_next(letters: [Char], job: Job, start: [Text], word: Text) -> Bool
 fn next_words(letters: [Char], job: Job, start: [Text]) -> List<Text> {
   claim every word in result { job.known.tray.has(word) and not start.has(word) }
   claim every word in job.known.tray {
-    word.is_empty() or start.has(word) or result.has(word) == fells_next(letters, job, start, word)
+    length_of(word) == 0
+      or start.has(word)
+      or result.has(word) == fells_next(letters, job, start, word)
   }
 
   standing = ring_after(letters.size, start).standing()
   wanted = Char(job.name[start.size])
   job.known.tray.filter(word => {
-    not start.has(word) and letters[standing[(word.size - 1) % standing.size]] == wanted
+    not start.has(word) and letters[standing[(length_of(word) - 1) % standing.size]] == wanted
   })
 }

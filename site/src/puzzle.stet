@@ -2,6 +2,7 @@
 import ./chant { Chant }
 import ./ring { Ring }
 import ./rule
+import ./word { length_of }
 
 // `known` is one chant that spells the job. There may be others.
 pub data Job { name: Text, known: Chant }
@@ -87,7 +88,7 @@ pub fn ring_after(size: Size, words: [Text]) -> Ring {
 
     prove words[..at + 1][..at] == words[..at]  // This is the step that the rule's recursion takes.
 
-    _ = ring.count_out(word.size)
+    _ = ring.count_out(length_of(word))
   }
 
   ring

@@ -9,6 +9,7 @@ fn job(name: Str, words: Str) -> Job {
 fn is_accepted(jobs: [Job]) -> Bool { Puzzle.of(letters_of("VETSPY"), tray, jobs) is not none }
 
 expect spelled(letters_of("ABCDE"), words_in("cat a banana")) == "CDB"
+expect spelled(letters_of("ABCDE"), words_in("I’ve a banana's")) == "CDE"
 expect spelled(letters_of("AB"), words_in("to cat too many")) == "BA"
 
 test "a puzzle needs two different jobs that its chants spell" {

@@ -2,7 +2,7 @@
 // so it never runs, and mustn't share anything with that code.
 
 // A word's letters are those from A to Z, in either case. So an apostrophe isn't one.
-pub spec fn letters(word: [u8]) -> [u8] { word.filter(c => 'A' <= c <= 'Z' or 'a' <= c <= 'z') }
+pub spec fn letters_of(word: [u8]) -> [u8] { word.filter(c => 'A' <= c <= 'Z' or 'a' <= c <= 'z') }
 
 // The places that are still in, clockwise from just after the last that fell, or from the top.
 pub spec fn in_line(size: Int, out: [Int]) -> [Int] {
@@ -26,7 +26,8 @@ pub spec fn knocked_out(size: Int, words: [Text]) -> [Int] {
   word = words.last() else return []
   out = knocked_out(size, words[..words.size - 1])
   line = in_line(size, out)
-  if line.is_empty() or word.is_empty() { out } else { out + [counted(line, word.size - 1)] }
+  length = letters_of(word).size
+  if line.is_empty() or length == 0 { out } else { out + [counted(line, length - 1)] }
 }
 
 // Whether the letters that these words knock out of a circle, read in order, are this text.

@@ -2,6 +2,7 @@
 import ./careers { picture_of }
 import ./game
 import ./tune { has_slap }
+import ./word { sung_part }
 
 pub view Skippers() {
   // A new key starts the animation again, so the rope comes down on each slap and can't drift.
@@ -53,8 +54,9 @@ view Caption() {
     <text class="future" y="-62">{picture_of(game.goal)}</text>
   } else if game.next_beat is some(beat) {
     word = game.words[beat.word]
+    sung = sung_part(word, beat.before)
     <text class="lyric" y="-72">
-      <tspan class="done">{word[..beat.before]}</tspan><tspan>{word[beat.before..]}</tspan>
+      <tspan class="done">{sung}</tspan><tspan>{word[sung.size..]}</tspan>
     </text>
   } else if game.words.last() is some(word) {
     <text class="lyric done" y="-72">"{word}…"</text>

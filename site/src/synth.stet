@@ -43,7 +43,7 @@ fn hertz_of(semitones: Int) -> F64 { doh_hertz * 2.0.pow(F64(semitones) / 12.0) 
 
 fn Track.add_beat(edit self, note: Note) {
   hertz = hertz_of(note.pitch.semitones)
-  @add_voices(hertz, vowel_of(note.letter), if note.has_slap { 0.25 } else { 0.125 })
+  @add_voices(hertz, vowel_of(note.letter.lower_ascii()), if note.has_slap { 0.25 } else { 0.125 })
   if note.has_slap { @add_slap(note.letter) }
   match note.outcome {
     :passes => {}
@@ -64,10 +64,10 @@ table Vowel | low: F64 | high: F64 {
 // A letter is sung on the vowel of its name, as B is on "ee".
 table vowel_of(letter: u8) -> Vowel {
   'b' or 'c' or 'd' or 'e' or 'g' or 'p' or 't' or 'v' => :ee
-  'i' or 'I' or 'r' or 'y' => :ah
-  'o' or 'O'               => :oh
-  'q' or 'u' or 'w'        => :oo
-  else                     => :eh
+  'i' or 'r' or 'y' => :ah
+  'o'               => :oh
+  'q' or 'u' or 'w' => :oo
+  else              => :eh
 }
 
 const cycle_size = 512

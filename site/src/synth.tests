@@ -36,6 +36,12 @@ test "a beat is sung at its own pitch" {
   expect strength(samples, hertz) > 3.0 * strength(samples, hertz / 1.06)
 }
 
+test "a capital is sung on the same vowel as its small letter" {
+  capital: u8 = each('G', 'I', 'O', 'W')
+  expect render(:beat(Note { ..plain, letter: capital.lower_ascii() }))
+    == render(:beat(Note { ..plain, letter: capital }))
+}
+
 test "the rope thumps only on a beat that has a slap" {
   slapped = render(:beat(Note { ..plain, has_slap: true }))
   expect strength(slapped[..4000], 120.0) > 20.0 * strength(render(:beat(plain))[..4000], 120.0)

@@ -14,22 +14,33 @@ pub table Refusal | advice: Str {
 
 // The letters that are counted and sung, which leaves out an apostrophe.
 pub fn sung_letters(word: Str) -> List<u8> {
-  claim result == rule.letters(word)
+  claim result == rule.letters_of(word)
 
   word.bytes.filter(c => c.is_letter())
 }
 
 pub fn length_of(word: Str) -> Size {
-  claim result == rule.letters(word).size
+  claim result == rule.letters_of(word).size
 
   word.bytes.count(c => c.is_letter())
+}
+
+// The start of a word as it's written, as far as its first `count` letters.
+pub fn sung_part(word: Str, count: Size) -> Text {
+  var part = ""
+  for character in word.chars {
+    if length_of(part) == count { break }
+    part.push_char(character)
+  }
+
+  part
 }
 
 // Two words are the same if they're alike in this form.
 pub fn plain_form(word: Str) -> Text { word.replace("’", "'").lower_ascii() }
 
 pub fn fault_in(word: Str) -> Refusal? {
-  claim if result is none { 1 <= rule.letters(word).size <= 18 }
+  claim if result is none { 1 <= rule.letters_of(word).size <= 18 }
 
   plain = plain_form(word)
   if plain.has(' ') { return :spaced }

@@ -10,6 +10,7 @@ expect fault_in("abcdefghijklmnopqrs") == :too_long
 
 expect length_of(each("youll", "you'll", "YOU’LL")) == 5
 expect sung_letters("O’Neil") == "ONeil".bytes
+expect [0, 3, 4, 5].map(count => sung_part("you’ll", count)) == ["", "you", "you’l", "you’ll"]
 
 expect plain_form("you’ll") == plain_form("YOU'LL")
 expect plain_form("we'll") != plain_form(each("well", "wel'l"))

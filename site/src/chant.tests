@@ -10,7 +10,25 @@ test "a word can be used once, and again only after it's put back" {
 
 expect Chant.of(tray, ["dip", "ip"])?.words == ["dip", "ip"]
 expect Chant.of(tray, ["dip", "dip"]) is none
-expect Chant.of(tray, ["dip", "green"]) is none
+expect Chant.of(tray, ["dip", each("gr33n", "", "Sky")]) is none
+expect Chant.of(tray, ["I'd", "i’D"]) is none
+
+test "a chant is the player's own just while it has a word from outside the tray" {
+  var chant = Chant(tray)
+  expect chant.add("sky") and not chant.is_own()
+  expect chant.add("Green") and chant.is_own() and chant.own_words() == ["Green"]
+  chant.remove("Green")
+  expect not chant.is_own() and chant.tray == tray
+}
+
+test "a word can be rewritten as any that isn't elsewhere in the chant" {
+  var chant = Chant.of(tray, ["ip", "green", "sky"]) else panic("it's a chant")
+  chant.rewrite(0, each("GREEN", "sky", "r2d2"))
+  expect chant.words == ["ip", "green", "sky"]
+  chant.rewrite(1, "GREEN")
+  chant.rewrite(0, "blue")
+  expect chant.words == ["blue", "GREEN", "sky"]
+}
 
 test "a word moves either way, and the others keep their order" {
   var chant = Chant.of(tray, tray) else panic("the whole tray is a chant")

@@ -22,7 +22,9 @@ pub type Puzzle {
 
 spec fn are_known(letters: [Char], tray: [Text], jobs: [Job]) -> Bool {
   every job in jobs {
-    job.known.tray == tray and rule.spells(letters, job.known.words, job.name)
+    job.known.tray == tray
+      and not job.known.is_own()
+      and rule.spells(letters, job.known.words, job.name)
   }
 }
 
@@ -43,7 +45,8 @@ pub fn Puzzle.of(take letters: List<Char>, take tray: List<Text>, take jobs: Lis
 
   if jobs.size < 2 { return none }
   for job in jobs {
-    if job.known.tray != tray or not spells(letters, job.known.words, job.name) { return none }
+    if job.known.tray != tray or job.known.is_own() { return none }
+    if not spells(letters, job.known.words, job.name) { return none }
   }
 
   for later in 0..jobs.size {

@@ -30,4 +30,5 @@ test "a known chant has to come from the puzzle's own tray" {
   spy = Job { name: "SPY", known: Chant.of(words, words) else panic("that isn't a chant") }
   expect spelled(letters_of("VETSPY"), words) == "SPY"
   expect not is_accepted([job("VET", "a O I"), spy])
+  expect not is_accepted([job("VET", "a O I"), job("SPY", "frog a O")])
 }

@@ -1,11 +1,13 @@
 // One go at a circle: the chant so far, the job that it's aiming for, and how many of its beats
 // have been heard.
 import json { Json }
+import unicode
 import ./beats { Beat, beats_of, letters_in, shared_beats, shared_words }
-import ./chant { Chant, is_chant, with_moved }
+import ./chant { Chant, fits, is_chant, tile_for, with_moved, with_rewritten }
 import ./circles { Circle, playground }
-import ./puzzle { Job, Puzzle, spelled }
+import ./puzzle { Job, Puzzle, ring_after, spelled }
 import ./rule
+import ./word { Refusal, are_same, fault_in }
 
 pub type Round {
   pub readonly circle: Circle,
@@ -62,7 +64,7 @@ pub fn Round.resume(take circle: Circle, draft: Draft) -> Round {
     result.wanted == draft.wanted
   }
 
-  // Words that could have been picked in this circle all come back.
+  // Words that could have been picked or written in this circle all come back.
   claim if could_pick(circle.puzzle, draft.words) { result.chant.words == draft.words }
 
   // No beat is taken as heard that wasn't.
@@ -164,12 +166,61 @@ pub fn Round.add(edit self, word: Text) {
   spec words = old @chant.words
   spec is_over = words.size == old @circle.puzzle.letters.size or (old @circle.puzzle).is_job(words)
   claim @chant.words
-    == if is_over or words.has(word) or not @chant.tray.has(word) { words } else { words + [word] }
+    == if is_over or not fits(@chant.tray, words, words.size, word) {
+      words
+    } else {
+      words + [word]
+    }
+
   claim identical(@circle, old @circle) and @heard == old @heard and @keeps_goal_of(old self)
 
   if not @has_room() { return }
   _ = @chant.add(word)
   @wanted = @circle.puzzle.job_spelled_by(@chant.words) else @wanted
+}
+
+pub fn Round.rewrite(edit self, at: Size, word: Text) {
+  require at < @chant.words.size
+  claim @is_edit_of(old self, with_rewritten(@chant.tray, old @chant.words, at, word))
+  claim @keeps_goal_of(old self)
+
+  var chant = copy @chant
+  chant.rewrite(at, word)
+  @change_to(chant)
+}
+
+// The word that some typing would put at `at`, which is the chant's size if it's to be added.
+pub fn Round.word_for(self, typed: Str, at: Size) -> Text {
+  // It's refused only if it isn't a word, is elsewhere in the chant, or has no room.
+  spec written = unicode.trim(typed)
+  spec is_elsewhere = any i, other in @chant.words { i != at and are_same(other, written) }
+  claim succeeds
+    == (fault_in(written) is none and not is_elsewhere and (at < @chant.words.size or @has_room()))
+
+  // It's then a word that the chant takes: the tile if there is one, or else just what was written.
+  claim if succeeds {
+    fits(@chant.tray, @chant.words, at, result) and are_same(result, written)
+  }
+
+  claim if succeeds { @chant.tray.has(result) or result == written }
+
+  if at >= @chant.words.size and not @has_room() { fail Refusal.no_room }
+  trimmed = unicode.trim(typed)
+  if fault_in(trimmed) is some(fault) { fail fault }
+  word = tile_for(@chant.tray, trimmed) else Text(trimmed)
+  if not @chant.can_put(at, word) { fail Refusal.repeated }
+  word
+}
+
+// The letter that would fall if this word came after the chant's first `at`.
+pub fn Round.letter_for(self, word: Text, at: Size) -> Char {
+  spec letters = @circle.puzzle.letters
+  require at <= @chant.words.size
+  claim rule.knocked_out(letters.size, @chant.words[..at] + [word]).last() is some(place)
+    and result == letters[place]
+
+  ring = ring_after(@circle.puzzle.letters.size, @chant.words[..at] + [word])
+  @circle.puzzle.letters[ring.out.last() else panic("a word knocks a letter out")]
 }
 
 pub fn Round.remove(edit self, word: Text) {

@@ -83,8 +83,47 @@ test "a draft gives back its round, and a damaged one gives a round that keeps t
   round.want("PILOT")
   round.hear_beat()
   expect Round.resume(playground[0], round.draft()) == round
-  damaged = Draft { words: words_in("bee bee zebra in"), wanted: "KING", heard: 99 }
+  damaged = Draft { words: words_in("bee bee z3bra MAGPIE in"), wanted: "KING", heard: 99 }
   resumed = Round.resume(playground[0], damaged)
   expect resumed.chant.words == words_in("bee in") and resumed.heard_beats().size == 3
   expect resumed.goal().name == "PILOT"
+}
+
+test "typing gives the tile, or else the word as it was written, or the reason why not" {
+  round = teatime("magpie you’ll")
+  expect round.word_for(each(" IN ", "In", "\tin\u{a0}"), 2) == "in"
+  expect round.word_for(" Daddy's", 2) == "Daddy's"
+  expect round.word_for(each("MAGPIE", "YOU'LL"), 2) fails Refusal.repeated
+  expect round.word_for("YOU'LL", 1) == "YOU'LL"
+  expect round.word_for("  ", 2) fails Refusal.blank
+}
+
+test "a finished chant has no room for a typed word, but one of its own can be typed over" {
+  round = teatime(each("magpie in your cherry pie", "a b c d e f g h i j"))
+  expect round.word_for("Sky", round.chant.words.size) fails Refusal.no_room
+  expect round.word_for("Sky", round.chant.words.size - 1) == "Sky"
+}
+
+expect teatime("").letter_for("Granny", 0) == 'P'
+expect teatime("Granny sat").letter_for("is", 1) == 'I'
+expect teatime("a b c d e f g h i").letter_for("characteristically", 9) == 'O'
+
+test "rewriting a word counts again from where it stands" {
+  var round = teatime("magpie in your cherry pie")
+  round.skip_ahead()
+  round.rewrite(3, "Daddy's")
+  expect round.is_won() and round.heard_beats().size == 12
+  expect round.chant.words == words_in("magpie in your Daddy's pie")
+}
+
+test "a rewrite that spells a job partway through ends the chant there" {
+  var round = teatime("magpie sat your cherry pie tonight")
+  round.rewrite(1, "in")
+  expect round.is_won() and round.chant.words == words_in("magpie in your cherry pie")
+}
+
+test "a draft gives back the player's own words as they were written" {
+  var round = teatime("Granny in you’ll")
+  round.skip_ahead()
+  expect round.chant.words.size == 3 and Round.resume(playground[0], round.draft()) == round
 }

@@ -10,6 +10,8 @@ pub table Refusal | advice: Str {
   apostrophes     | "A word can have only one apostrophe."
   loose_end       | "An apostrophe has to come between two letters."
   too_long        | "A word can have at most 18 letters."
+  repeated        | "That word is in your chant already."
+  no_room         | "This chant is over. Rewrite a word, or take one back."
 }
 
 // The letters that are counted and sung, which leaves out an apostrophe.
@@ -36,8 +38,10 @@ pub fn sung_part(word: Str, count: Size) -> Text {
   part
 }
 
-// Two words are the same if they're alike in this form.
-pub fn plain_form(word: Str) -> Text { word.replace("’", "'").lower_ascii() }
+fn plain_form(word: Str) -> Text { word.replace("’", "'").lower_ascii() }
+
+// Words that differ only in capitals, or in the kind of apostrophe, are the same word.
+pub fn are_same(a: Str, b: Str) -> Bool { plain_form(a) == plain_form(b) }
 
 pub fn fault_in(word: Str) -> Refusal? {
   claim if result is none { 1 <= rule.letters_of(word).size <= 18 }

@@ -12,8 +12,8 @@ expect length_of(each("youll", "you'll", "YOU’LL")) == 5
 expect sung_letters("O’Neil") == "ONeil".bytes
 expect [0, 3, 4, 5].map(count => sung_part("you’ll", count)) == ["", "you", "you’l", "you’ll"]
 
-expect plain_form("you’ll") == plain_form("YOU'LL")
-expect plain_form("we'll") != plain_form(each("well", "wel'l"))
+expect are_same("you’ll", "YOU'LL")
+expect not are_same("we'll", each("well", "wel'l"))
 
 // This reads the ticket's words a character at a time, and shares nothing with the code.
 fn is_word_by_hand(pieces: [Text]) -> Bool {

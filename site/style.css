@@ -39,6 +39,7 @@ body, .playground { background: none; color: var(--chalk); }
 .tone-4 { --tone: var(--lilac); }
 
 h2 { margin: 0 0 0.5rem; font-size: 1.05rem; }
+.handwritten { font-family: "Bradley Hand", "Segoe Print", "Dancing Script", "Z003", cursive; font-style: italic; }
 .paper { border-radius: 4px; background: #fdf8e7; box-shadow: 0 6px 18px rgb(0 0 0 / 0.4); color: var(--asphalt); }
 
 button { height: auto; min-height: 2.5rem; border: 2px solid rgb(255 255 255 / 0.4); border-radius: var(--wobbly); background: none; box-shadow: none; color: inherit; }

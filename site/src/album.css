@@ -8,3 +8,4 @@ article:nth-child(3n + 1) { rotate: -1deg; }
 article button { min-height: 2rem; padding-inline: 0.5rem; border-color: currentColor; outline-color: currentColor; font-size: 0.9rem; }
 h3 { margin: 0; font-size: 1.1rem; }
 .star { color: #d99a00; }
+.pencilled { margin-inline-start: 0.4rem; color: #27468c; }

@@ -8,8 +8,8 @@ import ./game
 import ./progress
 
 pub view Album(on.close) {
-  live fortunes = progress.book.fortunes
-  live stars = @fortunes.count((_, fortune) => fortune.has_star())
+  live fortunes = progress.book.all()
+  live stars = @fortunes.count(fortune => fortune.has_star())
 
   <dialog.Dialog class="album" aria-label="My chant book" on.close={on.close()}>
     <header>
@@ -24,7 +24,9 @@ pub view Album(on.close) {
       }
     </p>
     <div class="pages">
-      for page, fortune in @fortunes key page { <Leaf fortune={fortune} on.sing={on.close()}/> }
+      for fortune in @fortunes key (fortune.circle, fortune.job, fortune.is_own) {
+        <Leaf fortune={fortune} on.sing={on.close()}/>
+      }
     </div>
   </dialog.Dialog>
 }
@@ -45,12 +47,20 @@ view Leaf(fortune: Fortune, on.sing) {
         if fortune.has_star() {
           <span class="star" role="img" aria-label="with a gold star">" ★"</span>
         }
+        if fortune.is_own {
+          <span class="pencilled" role="img" aria-label="with a pencil mark">
+            <Icon name={icons.pencil}/>
+          </span>
+        }
       </h3>
-      <button aria-label="Sing {fortune.job}" on.click={sing()}>
+      <button
+        aria-label="Sing {if fortune.is_own { "my own " } else { "" }}{fortune.job}"
+        on.click={sing()}
+      >
         <Icon name={icons.music}/>"Sing"
       </button>
     </header>
-    <Verse words={fortune.words}/>
+    <Verse fortune={fortune}/>
   </article>
 }
 

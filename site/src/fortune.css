@@ -4,10 +4,11 @@
 .fortune blockquote { margin-block: auto; font-size: 1.5rem; }
 p { margin: 0; }
 
-blockquote { margin: 0.4rem 0; padding: 0 0 0 0.9rem; border: 0; border-inline-start: 2px solid #ee9db4; color: #27468c; font-style: italic; }
+blockquote { margin: 0.4rem 0; padding: 0 0 0 0.9rem; border: 0; border-inline-start: 2px solid #ee9db4; color: #27468c; font-style: italic; overflow-wrap: anywhere; }
 blockquote p { border-block-end: 1px solid #b9d3e8; line-height: 1.5; }
 
 .sticker { position: absolute; inset: -1.4rem 0.4rem auto auto; color: #ffc21f; font-size: 5.5rem; line-height: 1; rotate: 14deg; pointer-events: none; text-shadow: 0 3px 0 #a87400; animation: stick 0.4s 1.9s backwards; }
+.sticker.pencilled { inset: 0.8rem 1rem auto auto; color: #27468c; font-size: 2.25rem; rotate: none; }
 
 footer { display: flex; flex-wrap: wrap; align-items: center; justify-content: end; gap: 0.4rem 1rem; }
 footer button.primary { flex: none; border-color: var(--asphalt); outline-color: var(--asphalt); }
@@ -21,5 +22,6 @@ footer button.primary { flex: none; border-color: var(--asphalt); outline-color:
   .fortune h2 { font-size: 1.4rem; }
   .fortune blockquote { font-size: 1.1rem; }
   .sticker { inset-block-start: -1.1rem; font-size: 4rem; }
+  .sticker.pencilled { font-size: 1.6rem; }
   .mark { font-size: 0.8rem; line-height: 1.25; }
 }

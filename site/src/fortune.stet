@@ -1,21 +1,29 @@
 // The note that's passed to the player when a chant spells a job.
+import icons { Icon }
+import ./book { Fortune }
 import ./careers { article_of, prophecy_of }
 import ./circles { playground }
 import ./game
 import ./maker
-import ./rhyme { ends_on_rhyme, verse }
+import ./rhyme { verse }
 
 pub view FortuneNote() {
-  live has_star = ends_on_rhyme(game.words)
+  live fortune = game.round.fortune()
+  live has_star = @fortune.has_star()
 
   <section class="fortune paper" aria-label="Your fortune">
     <h2>"You'll be {article_of(game.goal)} " <strong>"{game.goal}!"</strong></h2>
     <p>{prophecy_of(game.goal)}</p>
-    <Verse words={game.words}/>
+    <Verse fortune={@fortune}/>
     if @has_star { <span class="sticker" aria-hidden="true">"★"</span> }
+    if @fortune.is_own {
+      <span class="sticker pencilled"><Icon name={icons.pencil}/></span>
+    }
     <footer>
       <p class="mark">
-        if @has_star {
+        if @fortune.is_own {
+          "Your own chant gets a pencil mark. Ticks and gold stars are won with the tray's words."
+        } else if @has_star {
           "It rhymes! Have a gold star."
         } else {
           "For a gold star, make the last word rhyme with an earlier one."
@@ -26,9 +34,9 @@ pub view FortuneNote() {
   </section>
 }
 
-pub view Verse(words: [Text]) {
-  <blockquote>
-    for at, line in verse(words) key at { <p>{capitalized(line)}</p> }
+pub view Verse(fortune: Fortune) {
+  <blockquote class.handwritten={fortune.is_own}>
+    for at, line in verse(fortune.words) key at { <p>{capitalized(line)}</p> }
   </blockquote>
 }
 

@@ -8,7 +8,6 @@ import ./homemade { circle_from_id }
 import ./music
 import ./progress
 import ./puzzle { fallen, ring_after }
-import ./rhyme { ends_on_rhyme }
 import ./round { Round }
 import ./tune
 
@@ -43,11 +42,21 @@ var book_before_win: Book? = none
 pub live shown_book = @book_before_win else progress.book
 
 // No job is ever spelled on the slate and missing from the book, so nothing done next can lose it.
-tested claim not @round.is_won() or progress.book.find(@circle.id, @goal) is not none
+tested claim if @round.is_won() {
+  if @round.chant.is_own() {
+    progress.book.find_own(@circle.id, @goal) is not none
+  } else {
+    progress.book.find(@circle.id, @goal) is not none
+  }
+}
 
 pub fn fortune_for(job: Str) -> Fortune? { @shown_book.find(@circle.id, job) }
 
-pub fn is_hidden(job: Str) -> Bool { @circle.mystery == job and fortune_for(job) is none }
+pub fn has_pencil_mark(job: Str) -> Bool { @shown_book.find_own(@circle.id, job) is not none }
+
+pub fn is_hidden(job: Str) -> Bool {
+  @circle.mystery == job and fortune_for(job) is none and not has_pencil_mark(job)
+}
 
 // The page opens on the circle that its address names, or else the furthest that has had a win.
 fn first_circle() -> Circle {
@@ -116,7 +125,7 @@ pub fn move(word: Text, to: Size) { @round.move(word, to) }
 pub fn take_back() { @round.take_back() }
 pub fn clear() { @round.clear() }
 
-// Someone who has spelled this job before must be after its gold star.
+// Someone who has spelled this job from the tray must be after its gold star.
 pub fn ask_for_hint() { @advice = hint_for(@round, fortune_for(@goal) is not none) }
 
 task forget_hint {
@@ -166,12 +175,12 @@ task keep_win {
 
   @book_before_win = progress.book
   on_exit(() => { @book_before_win = none })
-  progress.record(Fortune { circle: @circle.id, job: @goal, words: @words })
+  progress.record(@round.fortune())
   await until @shows_fortune
 }
 
 task celebrate {
   run while @is_foretold
 
-  music.celebrate(ends_on_rhyme(@words))
+  music.celebrate(@round.fortune().has_star())
 }

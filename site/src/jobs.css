@@ -9,6 +9,7 @@ header p { margin: 0; color: var(--faint); }
 .picture { font-size: 1.7rem; line-height: 1; }
 .won { position: absolute; inset: -0.7rem -0.3rem auto auto; width: 1.6rem; border-radius: 50%; background: var(--mint); color: var(--asphalt); font-size: 1.05rem; letter-spacing: 0; line-height: 1.6rem; }
 .star { background: var(--yellow); }
+.pencil-mark { position: absolute; inset: -0.7rem auto auto -0.3rem; display: grid; place-items: center; width: 1.6rem; height: 1.6rem; border-radius: 50%; background: var(--blue); color: var(--asphalt); font-size: 0.9rem; }
 
 @media (max-width: 76rem) {
   .job { flex-direction: column; gap: 0.1rem; padding-inline: 0; font-size: 0.9rem; }

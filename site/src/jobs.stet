@@ -1,4 +1,5 @@
 // The jobs that this circle can spell, and which of them the player is after.
+import icons { Icon }
 import ./careers { picture_of }
 import ./game
 import ./maker { ShareButton }
@@ -26,6 +27,11 @@ view JobCard(name: Str) {
     <span class="name">
       if @is_hidden { "Mystery job" } else { {name} }
     </span>
+    if game.has_pencil_mark(name) {
+      <span class="pencil-mark" role="img" aria-label="with a pencil mark">
+        <Icon name={icons.pencil}/>
+      </span>
+    }
     if game.fortune_for(name) is some(fortune) {
       if fortune.has_star() {
         <span class="won star" role="img" aria-label="with a gold star">"★"</span>

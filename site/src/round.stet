@@ -3,6 +3,7 @@
 import json { Json }
 import unicode
 import ./beats { Beat, beats_of, letters_in, shared_beats, shared_words }
+import ./book { Fortune }
 import ./chant { Chant, fits, is_chant, tile_for, with_moved, with_rewritten }
 import ./circles { Circle, playground }
 import ./puzzle { Job, Puzzle, ring_after, spelled }
@@ -113,6 +114,18 @@ pub fn Round.goal(self) -> Job {
   claim @circle.puzzle.jobs.has(result) and result.name == @wanted
 
   @circle.puzzle.job_named(@wanted) else panic("the goal is one of the circle's jobs")
+}
+
+// What's told, and written in the book, once the chant is won.
+pub fn Round.fortune(self) -> Fortune {
+  claim result.circle == @circle.id and result.job == @wanted and result.words == @chant.words
+
+  // Only a chant that's wholly from the tray is written as one, or has a star.
+  spec is_from_tray = every word in @chant.words { @circle.puzzle.tray.has(word) }
+  claim result.is_own == not is_from_tray
+  claim is_from_tray or not result.has_star()
+
+  Fortune { circle: @circle.id, job: @wanted, words: @chant.words, is_own: @chant.is_own() }
 }
 
 // How many of the chant's words knock out the goal's letters, before the first that doesn't.

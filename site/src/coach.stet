@@ -52,6 +52,7 @@ fn name_for(job: Str) -> Text {
 fn whisper(hint: Hint) -> Text {
   match hint {
     :add(word) => "Psst! Try “{word}”."
+    :write(length) => "Psst! Try a word of {length.with_noun("letter", "letters")}."
     :take_back(count) => "Psst! Take back {count.with_noun("word", "words")}, and try another way."
   }
 }

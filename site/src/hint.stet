@@ -1,11 +1,11 @@
-// Finds a way on from the player's own chant, which needn't be the way that the known chant goes.
+// Finds a way on from the player's chant, which needn't be the way that the known chant goes.
 import ./puzzle { Job, ring_after }
 import ./rhyme { Rhyme, ends_on_rhyme, rhyme_of }
 import ./round { Round }
 import ./rule
 import ./word { length_of }
 
-pub type Hint = add(word: Text) | take_back(count: Size)
+pub type Hint = add(word: Text) | write(length: Size) | take_back(count: Size)
 
 // A job such as AAAAAAAB has billions of chants to try, so a search gives up after this many. Real
 // jobs need a few hundred, and BOOKKEEPER has been seen to need 3,500.
@@ -14,6 +14,7 @@ const most_tries = 5000
 // A rhyming chant is preferred. With `needs_rhyme`, one is worth taking words back for.
 pub fn hint_for(round: Round, needs_rhyme: Bool) -> Hint? {
   if round.is_won() { return none }
+  if round.chant.is_own() { return own_hint(round) }
   (letters, job, words) = (round.circle.puzzle.letters, round.goal(), round.chant.words)
   for kept in reverse 0..=min(round.words_on_track(), words.size) {
     whole = finish(letters, job, words[..kept], needs_rhyme) else continue
@@ -23,10 +24,30 @@ pub fn hint_for(round: Round, needs_rhyme: Bool) -> Hint? {
   none
 }
 
-// Whether the chant is right so far, but no word that's left can knock out the next letter.
+// A player who writes their own words can have any length, so there's nothing to search for.
+fn own_hint(round: Round) -> Hint {
+  (letters, words) = (round.circle.puzzle.letters, round.chant.words)
+  if round.words_on_track() < words.size { return :take_back(words.size - round.words_on_track()) }
+  :write(shortest_length(letters, words, Char(round.goal().name[words.size])))
+}
+
+fn shortest_length(letters: [Char], words: [Text], wanted: Char) -> Size {
+  spec line = rule.in_line(letters.size, rule.knocked_out(letters.size, words))
+  claim 1 <= result <= line.size and letters[rule.counted(line, result - 1)] == wanted
+  claim every shorter in 1..result { letters[rule.counted(line, shorter - 1)] != wanted }
+
+  before = ring_after(letters.size, words).standing().find_where(place => letters[place] == wanted)
+    else panic("a circle has all of a job's letters")
+  before + 1
+}
+
+// Whether a tray chant is right so far, but no word that's left can knock out the next letter.
 pub fn is_dead_end(round: Round) -> Bool {
+  claim not (result and round.chant.is_own())
+
   words = round.chant.words
-  round.words_on_track() == words.size
+  not round.chant.is_own()
+    and round.words_on_track() == words.size
     and not round.is_won()
     and next_words(round.circle.puzzle.letters, round.goal(), words).is_empty()
 }

@@ -1,4 +1,4 @@
-import ./circles { playground }
+import ./circles { playground, spelled_by_hand }
 import ./homemade { make_circle }
 import ./round { teatime }
 
@@ -20,6 +20,7 @@ pub fn follow_hints(edit round: Round, needs_rhyme: Bool) {
   for _ in 0..30 {
     match hint_for(round, needs_rhyme) else return {
       :add(word) => round.add(word)
+      :write(_) => panic("a tray chant's hints are from the tray")
       :take_back(count) => for _ in 0..count { round.take_back() }
     }
   }
@@ -92,5 +93,34 @@ test "a hint adds a word just when the chant can be finished, and picks one that
         expect not can_finish(round, [first], needs_rhyme)
       }
     }
+  }
+}
+
+expect hint_for(teatime("Granny"), each(false, true)) == :write(2)
+expect hint_for(teatime("Granny sat"), each(false, true)) == :take_back(1)
+expect hint_for(teatime("magpie pie Gran"), false) == :take_back(2)
+expect hint_for(teatime("Granny is very speedy too"), false) is none
+
+// No tile is one letter over and over, other than "a", "I" and "O".
+fn made_up(length: Int, at: Int) -> Text { "{Char("bcdefghjklmnpqrstu"[at])}".repeat(length) }
+
+test "an own chant's hints are the shortest lengths that lead to the goal, with no dead end" {
+  circles = playground + [make_circle(["lumberjack", "physicist"], 7)]
+  circle = circles[each(0..circles.size)]
+  letters = circle.puzzle.letters
+  for job in circle.puzzle.jobs {
+    var round = Round(copy circle)
+    round.want(job.name)
+    round.add(made_up(job.known.words[0].size, 0))
+    for at in 1..job.name.size {
+      shortest = List.filled_by(18, i => i + 1).first_where(length => {
+        job.name.starts_with(spelled_by_hand(letters, round.chant.words + [made_up(length, at)]))
+      }) else panic("some length reaches each letter")
+
+      expect hint_for(round, true) == :write(shortest) and not is_dead_end(round)
+      round.add(made_up(shortest, at))
+    }
+
+    expect round.spelling() == job.name
   }
 }

@@ -5,6 +5,7 @@ import ./careers { article_of, prophecy_of }
 import ./circles { playground }
 import ./game
 import ./maker
+import ./pencil
 import ./rhyme { verse }
 
 pub view FortuneNote() {
@@ -46,13 +47,16 @@ fn capitalized(line: Str) -> Text {
 }
 
 view Onward() {
+  // Someone who is typing keeps the focus, or their next keys would be taken for shortcuts.
+  var takes_focus = not pencil.is_in_use
+
   if game.jobs_left.first() is some(job) {
-    <button class="primary" autofocus on.click={game.want(job)}>
+    <button class="primary" autofocus={@takes_focus} on.click={game.want(job)}>
       if game.is_hidden(job) { "Try the mystery job" } else { "Now try {job}" }
     </button>
   } else if game.square is some(square) and playground.get(square + 1) is some(next) {
-    <button class="primary" autofocus on.click={game.open(next)}>"Next circle"</button>
+    <button class="primary" autofocus={@takes_focus} on.click={game.open(next)}>"Next circle"</button>
   } else {
-    <button class="primary" autofocus on.click={maker.open()}>"Make your own"</button>
+    <button class="primary" autofocus={@takes_focus} on.click={maker.open()}>"Make your own"</button>
   }
 }

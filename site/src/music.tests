@@ -1,17 +1,7 @@
 import test_tabs { open_tab, wait }
-import ./player { Ear, pick, pick_quickly, stage_of }
+import ./player { Ear, notes, pick, pick_quickly, stage_of, sung }
 
 with test_tabs, Speaker = Ear {}
-
-fn notes() -> List<Note> {
-  Speaker.play.calls.filter_map(call => if call.args.sound is :beat(note) {
-    some(note)
-  } else {
-    none
-  })
-}
-
-fn sung() -> Text { notes().map(note => note.letter).utf8_lossy() }
 
 test "every counted letter gets one beat, however quickly the words are picked" {
   tab = open_tab("/")

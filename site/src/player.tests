@@ -2,7 +2,7 @@
 import test_tabs { BrowserTab, css, wait }
 import ./rhyme { words_in }
 import ./speaker { Speaker }
-import ./synth { Sound }
+import ./synth { Note, Sound }
 
 // With this in the speaker's place, a test finds what was played in `Speaker.play.calls`.
 pub data Ear {}
@@ -14,6 +14,16 @@ pub Ear is Speaker {
   fn hush(self) {}
 }
 
+pub fn notes() -> List<Note> {
+  Speaker.play.calls.filter_map(call => if call.args.sound is :beat(note) {
+    some(note)
+  } else {
+    none
+  })
+}
+
+pub fn sung() -> Text { notes().map(note => note.letter).utf8_lossy() }
+
 pub fn tile(word: Str) -> Text { "{word}, {word.size.with_noun("letter", "letters")}" }
 
 // Picks words, and waits while they're counted.
@@ -24,6 +34,18 @@ pub fn pick(tab: BrowserTab, words: Str) {
 
 pub fn pick_quickly(tab: BrowserTab, words: Str) {
   for word in words_in(words) { tab.click(tile(word)) }
+}
+
+pub const pen = "Write your own word"
+
+// Types words and enters each, and waits while they're counted.
+pub fn write(tab: BrowserTab, words: Str) {
+  for word in words_in(words) {
+    tab.type(pen, word)
+    tab.press("enter")
+  }
+
+  wait(420ms * words.size + 100ms)
 }
 
 pub fn chant_of(tab: BrowserTab) -> Text { tab.texts(css(".word .text")).join(" ") }

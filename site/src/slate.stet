@@ -2,6 +2,7 @@
 import icons { Icon }
 import extra/sortable { Sortable }
 import ./game
+import ./pencil { Pencil }
 import ./tray { tone_of }
 
 pub view Slate() {
@@ -16,7 +17,7 @@ pub view Slate() {
     <header><h2>"Your chant"</h2><Controls/></header>
     <div id="lines" class="lines" tabindex="-1">
       if game.words.is_empty() {
-        <p>"The words that you pick line up here."</p>
+        <p>"The words that you pick or write line up here."</p>
       } else {
         <Sortable
           class="sung"
@@ -31,6 +32,7 @@ pub view Slate() {
         </Sortable>
       }
     </div>
+    <Pencil/>
   </section>
 }
 
@@ -38,7 +40,7 @@ view SungWord(word: Text) {
   live is_now = game.next_beat is some(beat) and game.words[beat.word] == word
 
   <span class="word tone-{tone_of(word)}" class.now={@is_now}>
-    <span class="text">{word}</span>
+    <span class="text" class.handwritten={not game.circle.puzzle.tray.has(word)}>{word}</span>
     <button class="ghost" aria-label="Remove {word}" on.click={game.remove(word)}>
       <Icon name={icons.x}/>
     </button>

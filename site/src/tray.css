@@ -26,7 +26,7 @@ h3 { margin: 0; color: var(--faint); font-size: 0.85rem; font-weight: 400; }
 
 @media (max-width: 34rem) {
   .shelf, .words { display: contents; }
-  .tray { display: flex; flex-wrap: wrap; justify-content: center; gap: 0.55rem 0.4rem; }
+  .tray { display: flex; flex-wrap: wrap; justify-content: center; gap: 0.45rem 0.4rem; }
   h2, h3 { position: absolute; clip-path: inset(50%); }
   .tile { min-height: 2.25rem; padding-inline: 0.45rem 0.25rem; gap: 0.3rem; font-size: 1rem; }
 }

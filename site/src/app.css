@@ -34,7 +34,7 @@ h1 { flex: 3 1 8rem; max-width: 21rem; margin: 0; line-height: 0; }
   main, .panel { display: grid; flex: 1; grid-template-columns: minmax(0, 1fr); }
   .board { grid-template: "ground wishes" minmax(15.5rem, 1fr) "desk desk" auto / minmax(0, 1fr) 26%; gap: 0.25rem; padding-block-start: 0.2rem; }
   /* The circle gives way to what's said about a word that's being typed. */
-  .board:has(:global(.outlook:not(:empty))) { grid-template-rows: minmax(12rem, 1fr) auto; }
+  .board:has(:global(.in-use)) { grid-template-rows: minmax(12rem, 1fr) auto; }
   .wishes { align-self: center; }
   .ground { position: relative; margin-inline-start: -0.5rem; }
   .desk { gap: 0.35rem; }

@@ -55,8 +55,12 @@ view Onward() {
       if game.is_hidden(job) { "Try the mystery job" } else { "Now try {job}" }
     </button>
   } else if game.square is some(square) and playground.get(square + 1) is some(next) {
-    <button class="primary" autofocus={@takes_focus} on.click={game.open(next)}>"Next circle"</button>
+    <button class="primary" autofocus={@takes_focus} on.click={game.open(next)}>
+      "Next circle"
+    </button>
   } else {
-    <button class="primary" autofocus={@takes_focus} on.click={maker.open()}>"Make your own"</button>
+    <button class="primary" autofocus={@takes_focus} on.click={maker.open()}>
+      "Make your own"
+    </button>
   }
 }

@@ -120,6 +120,7 @@ pub fn replay(fortune: Fortune) {
 
 pub fn want(job: Str) { @round.want(job) }
 pub fn add(word: Text) { @round.add(word) }
+pub fn rewrite(at: Size, word: Text) { @round.rewrite(at, word) }
 pub fn remove(word: Text) { @round.remove(word) }
 pub fn move(word: Text, to: Size) { @round.move(word, to) }
 pub fn take_back() { @round.take_back() }

@@ -48,6 +48,12 @@ pub fn write(tab: BrowserTab, words: Str) {
   wait(420ms * words.size + 100ms)
 }
 
+pub fn rewrite(tab: BrowserTab, word: Str, typed: Str) {
+  tab.click("Rewrite {word}")
+  tab.type("New word for {word}", typed)
+  tab.press("enter")
+}
+
 pub fn chant_of(tab: BrowserTab) -> Text { tab.texts(css(".word .text")).join(" ") }
 pub fn remark_of(tab: BrowserTab) -> Text { tab.texts(css(".coach")).join("") }
 pub fn stage_of(tab: BrowserTab) -> Text { tab.name_of(css(".stage")) }

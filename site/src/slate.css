@@ -14,6 +14,10 @@ h2 { margin: 0; }
 .sung :global(li > button) { width: 1.2rem; background: radial-gradient(circle, var(--faint) 1px, transparent 1.5px) 0 0 / 5px 5px content-box; padding: calc(1.1rem - 7.5px) calc(0.6rem - 5px); border-radius: 0; }
 
 .word { display: inline-flex; align-items: center; color: var(--tone); font-size: 1.1rem; font-weight: 700; }
+.word .rewrite { gap: 0.25rem; width: auto; padding-inline: 0.15rem; font: inherit; }
+.text { color: var(--tone); }
+.rewrite :global(svg) { width: 0.75rem; height: 0.75rem; }
+.rewrite[aria-pressed="true"] { background: rgb(147 211 255 / 0.25); }
 .now .text { text-decoration: underline wavy; text-underline-offset: 0.2em; }
 
 /* On a phone the buttons stay under the thumb, and the chant is one line that scrolls sideways. The

@@ -40,7 +40,16 @@ view SungWord(word: Text) {
   live is_now = game.next_beat is some(beat) and game.words[beat.word] == word
 
   <span class="word tone-{tone_of(word)}" class.now={@is_now}>
-    <span class="text" class.handwritten={not game.circle.puzzle.tray.has(word)}>{word}</span>
+    <button
+      id="word-{game.words.find(word) else -1}"
+      class="ghost rewrite"
+      aria-label="Rewrite {word}"
+      aria-pressed={pencil.old_word == word}
+      on.click={pencil.begin_rewrite(word)}
+    >
+      <span class="text" class.handwritten={not game.circle.puzzle.tray.has(word)}>{word}</span>
+      <Icon name={icons.pencil}/>
+    </button>
     <button class="ghost" aria-label="Remove {word}" on.click={game.remove(word)}>
       <Icon name={icons.x}/>
     </button>

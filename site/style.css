@@ -37,6 +37,9 @@ body, .playground { background: none; color: var(--chalk); }
 .tone-2 { --tone: var(--blue); }
 .tone-3 { --tone: var(--mint); }
 .tone-4 { --tone: var(--lilac); }
+.tone-5 { --tone: var(--yellow); }
+.tone-6 { --tone: #ffb27a; }
+.tone-7 { --tone: #c6ee6b; }
 
 h2 { margin: 0 0 0.5rem; font-size: 1.05rem; }
 .handwritten { font-family: "Bradley Hand", "Segoe Print", "Dancing Script", "Z003", cursive; font-style: italic; }

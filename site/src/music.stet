@@ -2,7 +2,7 @@
 import storage
 import ./beats { Beat }
 import ./round { Round }
-import ./rhyme { rhyme_in }
+import ./rhyme { rhyme_among }
 import ./speaker { Speaker }
 import ./synth { Note, Outcome }
 import ./tune
@@ -46,7 +46,8 @@ pub fn celebrate(has_star: Bool) {
 }
 
 fn note_for(round: Round, beat: Beat) -> Note {
-  is_rhyme = rhyme_in(round.chant.tray, round.chant.words[beat.word]) is not none
+  chant = round.chant
+  is_rhyme = rhyme_among(chant.tray, chant.own_words(), chant.words[beat.word]) is not none
   Note {
     letter: beat.letter,
     pitch: tune.pitch_of(beat, is_rhyme),

@@ -1,5 +1,5 @@
-import test_tabs { open_tab, wait }
-import ./player { Ear, notes, pick, pick_quickly, stage_of, sung }
+import test_tabs { css, open_tab, wait }
+import ./player { Ear, notes, pick, pick_quickly, stage_of, sung, write }
 
 with test_tabs, Speaker = Ear {}
 
@@ -56,4 +56,17 @@ test "removing the word that's being sung goes on to the next, from its first le
   tab.click("Remove magpie")
   wait(3s)
   expect sung() == "magbee"
+}
+
+// In circle 8 no other tile rhymes with "upon", or with "cat".
+test "an own word is sung and colored as a rhyme just when the page knows it, and so is its partner" {
+  tab = open_tab("/?circle=8")
+  write(tab, "Cat upon July SNOW On")
+  tab.click("Sing it")
+  wait(10s)
+  endings = notes().filter(note => note.outcome != :passes).map(note => note.pitch.name)
+  expect endings[5..].join(" ") == "doh doh mi doh doh"
+  expect [0, 1, 5, 6].map(tone => tab.texts(css(".word.tone-{tone} .text")).join(" "))
+    == ["July", "SNOW", "Cat", "upon On"]
+  expect tab.texts(css(".tile.tone-1")).has("crow 4")
 }

@@ -5,6 +5,33 @@ import ./speaker { Speaker }
 
 with test_tabs, Speaker = Ear {}
 
+test "a win can be mended with own words, which leaves its star and its chant in the book" {
+  tab = open_tab("/")
+  pick(tab, "magpie in your cherry pie")
+  expect tab.texts(css(".fortune .sticker")) == ["★"]
+  rewrite(tab, "cherry", "Daddy's")
+  expect tab.count(css(".fortune")) == 0
+  wait(5s)
+  expect sung()[21..] == "Daddyspie" and tab.texts(css(".fortune strong")) == ["PILOT!"]
+
+  rewrite(tab, "pie", "Sky")
+  wait(5s)
+  expect tab.texts(css(".fortune blockquote p")) == ["Magpie,", "In your Daddy's Sky!"]
+  expect not tab.has_text(css(".fortune"), "★")
+  expect tab.texts(css(".won")) == ["★"] and tab.count(css("[aria-pressed=true] .pencil-mark")) == 1
+
+  tab.click("My chant book")
+  expect tab.texts(css(".album h3")) == ["✈️ PILOT ★", "✈️ PILOT"]
+  expect tab.texts(css(".album blockquote p"))
+    == ["Magpie,", "In your cherry pie!", "Magpie,", "In your Daddy's Sky!"]
+  (button, letters) =
+    each(("Sing PILOT", "magpieinyourcherrypie"), ("Sing my own PILOT", "magpieinyourDaddysSky"))
+  earlier = sung().size
+  tab.click(button)
+  wait(10s)
+  expect sung()[earlier..] == letters
+}
+
 test "a rewrite is looked at from the word's own place, and cancelling changes nothing" {
   tab = open_tab("/")
   write(tab, "Granny sat")

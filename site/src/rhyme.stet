@@ -28,14 +28,14 @@ const rhymes_by_word = index_rhymes()
 fn index_rhymes() -> Map<Text, Rhyme> {
   var index = Map<Text, Rhyme>()
   for rhyme in Rhyme.all {
-    for word in rhyme.words() { index[word] = rhyme }
+    for word in rhyme.words() { index[word.lower_ascii()] = rhyme }
   }
 
   index
 }
 
-// A word that has no rhyme is a filler.
-pub fn rhyme_of(word: Str) -> Rhyme? { rhymes_by_word.get(word) }
+// A word that isn't in the table, in any capitals, has no rhyme and is a filler.
+pub fn rhyme_of(word: Str) -> Rhyme? { rhymes_by_word.get(word.lower_ascii()) }
 
 // The last word rhymes with an earlier one.
 pub spec fn has_rhyming_end(words: [Text]) -> Bool {
@@ -79,6 +79,12 @@ pub data Shelf { rhyme: Rhyme?, words: List<Text> }
 pub fn rhyme_in(tray: [Text], word: Str) -> Rhyme? {
   rhyme = try rhyme_of(word)
   if tray.any(other => other != word and rhyme_of(other) == rhyme) { rhyme } else { none }
+}
+
+// The player's own word needs no partner to count as a rhyme, and can be a tile's partner.
+pub fn rhyme_among(tray: [Text], own_words: [Text], word: Str) -> Rhyme? {
+  rhyme = try rhyme_of(word)
+  if own_words.any(own => rhyme_of(own) == rhyme) { rhyme } else { rhyme_in(tray, word) }
 }
 
 // Sorts a tray onto a shelf for each rhyme, and a last one for the fillers.

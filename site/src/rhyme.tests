@@ -30,3 +30,6 @@ test "a tray is shelved by rhyme and length, and a word with no partner is a fil
 expect ends_on_rhyme(words_in("flew through")) and ends_on_rhyme(words_in("fat sat"))
 expect ends_on_rhyme(words_in("big rocking on the jingly upon"))
 expect ends_on_rhyme(words_in("apple and pineapple"))
+
+expect ends_on_rhyme(words_in("magpie in Sky")) and ends_on_rhyme(words_in("i MY"))
+expect not ends_on_rhyme(words_in("pie in July")) and not ends_on_rhyme(words_in("pie in sk'y"))

@@ -1,8 +1,10 @@
 // The words to choose from, with a shelf for each rhyme.
 import ./game
-import ./rhyme { shelves }
+import ./rhyme { Rhyme, rhyme_among, rhyme_of, shelves }
 
 live shelved = shelves(game.circle.puzzle.tray)
+live own_words = game.round.chant.own_words()
+live own_rhymes = unshelved_rhymes()
 
 pub view Tray() {
   <section class="tray" aria-label="Word tray" tabindex="-1">
@@ -34,8 +36,19 @@ view Tile(word: Text) {
   </button>
 }
 
-// Words that rhyme share a color. Tone 0 is the fillers' white.
+// Words that rhyme share a color. Tone 0 is the fillers' white, and 1 to 4 are the shelves'.
 pub fn tone_of(word: Text) -> Int {
-  at = @shelved.find_where(shelf => shelf.rhyme is not none and shelf.words.has(word)) else return 0
+  rhyme = rhyme_among(game.circle.puzzle.tray, @own_words, word) else return 0
+  if @own_rhymes.find(rhyme) is some(at) { return at % 3 + 5 }
+  at = @shelved.find_where(shelf => shelf.rhyme == rhyme) else panic("any other rhyme has a shelf")
   at % 4 + 1
+}
+
+fn unshelved_rhymes() -> List<Rhyme> {
+  var rhymes = List<Rhyme>()
+  for rhyme in @own_words.filter_map(word => rhyme_of(word)) {
+    if not @shelved.any(shelf => shelf.rhyme == rhyme) { rhymes.push_unique(rhyme) }
+  }
+
+  rhymes
 }

@@ -50,3 +50,13 @@ pub view Writing(text: Str) {
     }
   </svg>
 }
+
+// About how wide some bold text is, as a multiple of its font's size.
+pub fn ems_of(text: Str) -> F64 { text.chars.list().sum(character => ems(character)) }
+
+table ems(character: Char) -> F64 {
+  'm' or 'w' or 'M' or 'W' or '…' => 1.0
+  'f' or 'i' or 'j' or 'l' or 'r' or 't' or 'I' or '\'' or '’' => 0.42
+  'A'..='Z' => 0.82
+  else => 0.65
+}

@@ -50,6 +50,8 @@ tested claim if @round.is_won() {
   }
 }
 
+pub fn is_own(word: Text) -> Bool { not @circle.puzzle.tray.has(word) }
+
 pub fn fortune_for(job: Str) -> Fortune? { @shown_book.find(@circle.id, job) }
 
 pub fn has_pencil_mark(job: Str) -> Bool { @shown_book.find_own(@circle.id, job) is not none }

@@ -1,7 +1,8 @@
 // These run in a real browser, with its real Web Audio.
 import test_tabs { BoundingBox, BrowserTab, css, open_blank_tab, open_tab, wait }
 import ./circles { playground }
-import ./player { chant_of, pick, pick_quickly }
+import ./speaker { Speaker }
+import ./player { Ear, chant_of, pen, pick, pick_quickly, rewrite, stage_of, sung, write }
 
 with test_tabs
 
@@ -61,7 +62,7 @@ fn expect_all_in_sight(tab: BrowserTab) {
     height: tab.bounding_box(css(".controls")).y,
   }
 
-  boxes = tab.bounding_boxes(css("h1, .job, .stage, .coach, .tile, {latest_word}"))
+  boxes = tab.bounding_boxes(css("h1, .job, .stage, .coach, .tile, .pencil, {latest_word}"))
   expect boxes.filter(box => not is_inside(box, screen)) == []
   expect boxes.all(box => boxes.count(other => other.overlaps(box)) == 1)
   expect is_inside(tab.bounding_box(css(latest_word)), tab.bounding_box(css(".lines")))
@@ -112,6 +113,69 @@ test "on a phone, a word can still be dragged along the chant" {
   pick(tab, "a shiny satellite whizzed into the")
   tab.drag(css(".word .text", text: "the"), css(".word .text", text: "into"))
   expect chant_of(tab) == "a shiny satellite whizzed the into"
+  expect_all_in_sight(tab)
+}
+
+fn expect_caption_in_the_clear(tab: BrowserTab) {
+  caption = tab.bounding_box(css(".lyric"))
+  expect tab.bounding_boxes(css(".steps, .place circle")).filter(box => box.overlaps(caption)) == []
+}
+
+test "a phone shows a word of eighteen letters whole, with the biggest circle and all its tiles"
+    with Speaker = Ear {} {
+  tab = open_on_phone("12")
+  write(tab, "characteristically")
+  expect sung().size == 18 and stage_of(tab).ends_with("Fallen: N.")
+  expect tab.count(css(".tile")) == 17 and tab.texts(css(latest_word)) == ["characteristically"]
+  expect_all_in_sight(tab)
+  expect_caption_in_the_clear(tab)
+}
+
+const widest_word = "WWWWWWWWW’WWWWWWWWW"
+
+test "a long word fits the field, the chant and the circle, at any width" {
+  set_time_limit(120s)
+  word = each(widest_word, "mmmmmmmmmmmmmmmmmm", "OOOOOOOOOOOOOOOOOO", "hedgehoggedness")
+  tab = open_on_phone("lumberjack-physicist-7")
+  tab.type(pen, word)
+  expect not tab.overflows_horizontally(css("#pencil"))
+  tab.press("enter")
+  expect_caption_in_the_clear(tab)
+  tab.click("Skip")
+  tab.click("Rewrite {word}")
+  expect not tab.overflows_horizontally(css("#pencil"))
+  tab.click("Cancel")
+  for width in [320, 390, 700, 920, 1280] {
+    tab.resize(width, 800)
+    expect not tab.overflows_horizontally(css("html, .lines"))
+    expect_caption_in_the_clear(tab)
+  }
+}
+
+test "the longest word fits the fortune and the book" {
+  tab = open_on_phone("3")
+  write(tab, "little snake with a {widest_word}")
+  tab.resize(each(320, 390, 1280), 800)
+  expect not tab.overflows_horizontally(css("html, .fortune blockquote"))
+  tab.click("My chant book")
+  expect not tab.overflows_horizontally(css(".album, .album article"))
+}
+
+test "on a phone, a rewritten word is in sight whole, wherever it is in a long chant" {
+  tab = open_on_phone("12")
+  pick(tab, "a shiny satellite whizzed into the silver")
+  rewrite(tab, each("a", "whizzed", "into", "silver"), "characteristically")
+  wait(1s)
+  word = tab.bounding_box(css(".text", text: "characteristically"))
+  expect is_inside(word, tab.bounding_box(css(".lines")))
+}
+
+test "on a phone, what's said about a word stays in sight with its field" {
+  tab = open_on_phone("12")
+  pick(tab, "a shiny")
+  tab.click("Rewrite shiny")
+  tab.type("New word for shiny", each("", "Granny", "r2d2"))
+  tab.press(each("end", "enter"))
   expect_all_in_sight(tab)
 }
 

@@ -14,6 +14,8 @@ strong { color: var(--pink); }
 @media (max-width: 34rem) {
   .pencil { grid-template-areas: "outlook cancel" "field submit"; margin-block-start: 0.25rem; }
   .outlook { font-size: 0.85rem; }
+  /* The longest word needs the icon's room. */
+  .in-use .input :global(svg) { display: none; }
   input { font-size: 1rem; }
   button { min-height: 2.25rem; padding-inline: 0.6rem; font-size: 0.9rem; }
 }

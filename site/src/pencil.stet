@@ -44,9 +44,13 @@ pub fn begin_rewrite(word: Text) {
   Window.focus("pencil")
 }
 
-// After a rewrite, the focus goes back to the word in the chant.
+// After a rewrite, the focus goes back to the word, which may have grown out of sight.
 fn finish() {
-  if @old_place is some(place) { Window.focus("word-{place}") }
+  if @old_place is some(place) {
+    Window.focus("word-{place}")
+    Window.scroll_into_view("word-{place}")
+  }
+
   reset()
 }
 

@@ -1,8 +1,12 @@
 // The children in the middle of the circle: two who turn the rope, and one who jumps.
 import ./careers { picture_of }
+import ./chalk { ems_of }
 import ./game
 import ./tune { has_slap }
 import ./word { sung_part }
+
+// A caption that's wider than this would reach the numbers.
+const caption_ems = 6.6
 
 pub view Skippers() {
   // A new key starts the animation again, so the rope comes down on each slap and can't drift.
@@ -55,12 +59,18 @@ view Caption() {
   } else if game.next_beat is some(beat) {
     word = game.words[beat.word]
     sung = sung_part(word, beat.before)
-    <text class="lyric" y="-72">
+    <text class="lyric" class.handwritten={game.is_own(word)} transform={fitted(word)}>
       <tspan class="done">{sung}</tspan><tspan>{word[sung.size..]}</tspan>
     </text>
   } else if game.words.last() is some(word) {
-    <text class="lyric done" y="-72">"{word}…"</text>
+    <text class="lyric done" class.handwritten={game.is_own(word)} transform={fitted("{word}…")}>"{word}…"</text>
   } else {
     <text class="lyric done" y="-72">"Ready?"</text>
   }
+}
+
+// A long caption is narrowed more than it's lowered, which keeps it easier to read.
+fn fitted(caption: Str) -> Text {
+  squeeze = min(1.0, caption_ems / ems_of(caption))
+  "translate(0 -72) scale({squeeze} {squeeze.sqrt()})"
 }

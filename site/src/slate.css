@@ -15,7 +15,8 @@ h2 { margin: 0; }
 
 .word { display: inline-flex; align-items: center; color: var(--tone); font-size: 1.1rem; font-weight: 700; }
 .word .rewrite { gap: 0.25rem; width: auto; padding-inline: 0.15rem; font: inherit; }
-.text { color: var(--tone); }
+/* The longest words shrink, to leave room for their buttons on a narrow screen. */
+.text { color: var(--tone); font-size: min(1.1rem, (100vw - 7rem) / var(--ems)); }
 .rewrite :global(svg) { width: 0.75rem; height: 0.75rem; }
 .rewrite[aria-pressed="true"] { background: rgb(147 211 255 / 0.25); }
 .now .text { text-decoration: underline wavy; text-underline-offset: 0.2em; }

@@ -1,6 +1,7 @@
 // The chant so far, and the buttons that change it.
 import icons { Icon }
 import extra/sortable { Sortable }
+import ./chalk { ems_of }
 import ./game
 import ./pencil { Pencil }
 import ./tray { tone_of }
@@ -47,7 +48,7 @@ view SungWord(word: Text) {
       aria-pressed={pencil.old_word == word}
       on.click={pencil.begin_rewrite(word)}
     >
-      <span class="text" class.handwritten={not game.circle.puzzle.tray.has(word)}>{word}</span>
+      <span class="text" class.handwritten={game.is_own(word)} style.--ems={ems_of(word)}>{word}</span>
       <Icon name={icons.pencil}/>
     </button>
     <button class="ghost" aria-label="Remove {word}" on.click={game.remove(word)}>

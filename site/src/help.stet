@@ -26,6 +26,14 @@ pub view Help(on.close) {
         <b>"End on a rhyme. "</b>
         "If your last word rhymes with an earlier one, you get a gold star. Words that rhyme share a color, and fillers are white."
       </li>
+      <li>
+        <b>"Write your own words. "</b>
+        "Type one in the box under your chant, or press any word of the chant to rewrite it. A word has up to 18 letters, and an apostrophe isn't counted. It rhymes only if it's a rhyme that the page knows."
+      </li>
+      <li>
+        <b>"Earn a pencil mark. "</b>
+        "That's what a job gets when you spell it with a word of your own. Ticks and gold stars are won with the tray's words alone."
+      </li>
     </ol>
     <shortcuts.Sheet class="wide-only" commands={commands}/>
   </dialog.Dialog>

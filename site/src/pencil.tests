@@ -152,3 +152,12 @@ test "two tabs that win one job at once, one from the tray and one not, keep bot
   wait(10s)
   expect picker.texts(css(".won")) == ["★"] and pencilled_jobs(picker) == ["PILOT"]
 }
+
+test "the page invites a newcomer to write and rewrite, and How to play explains it" {
+  tab = open_tab("/")
+  expect tab.attribute(pen, "placeholder") == "Write your own word"
+  pick(tab, "magpie")
+  expect tab.attribute(pen, "placeholder") == "Write a word, or press one to rewrite"
+  tab.click("How to play")
+  expect tab.has_text(css(".help"), "press any word of the chant to rewrite it")
+}

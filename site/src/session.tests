@@ -2,7 +2,7 @@
 import random { Rng }
 import test_tabs { BrowserTab, css, open_tab, wait }
 import ./circles { playground }
-import ./player { Ear, chant_of, goal_of, remark_of, stage_of, tile }
+import ./player { Ear, chant_of, goal_of, pen, remark_of, rewrite, stage_of, tile }
 import ./speaker { Speaker }
 
 with test_tabs, Speaker = Ear {}
@@ -13,13 +13,32 @@ const puzzle = playground[1].puzzle
 const jobs: List<Text> = ["VET", "CHEF", "THIEF"]
 
 // This counts with a queue of letters, and shares no code with the game.
-data Model { words: List<Text> = [], heard: Int = 0, goal: Int = 0 }
+data Model {
+  words: List<Text> = [],
+  heard: Int = 0,
+  goal: Int = 0,
+  ticked: Set<Int> = Set(),
+  pencilled: Set<Int> = Set(),
+}
+
+// Some of these are the same word as each other, or as a tile.
+const typings: List<Text> = [
+  "I", "i", "Jo", "we'd", "WE’D", "wed", "Gran", "you’ll", "Daddy's", "Cat", "BABOON", "Tiny",
+  "characteristically",
+]
+
+fn bare(word: Str) -> Text { word.replace("'", "").replace("’", "") }
+fn folded(word: Str) -> Text { word.upper_ascii().replace("'", "’") }
+
+fn word_typed(text: Text) -> Text {
+  if puzzle.tray.has(text.lower_ascii()) { text.lower_ascii() } else { text }
+}
 
 // The letters that are left after some words, in counting order, and those that have fallen.
 fn count(words: [Text]) -> (List<Char>, Text) {
   var queue = copy puzzle.letters, fallen = ""
   for word in words {
-    for _ in 1..word.size {
+    for _ in 1..bare(word).size {
       front = queue.remove(0)
       queue.push(front)
     }
@@ -30,23 +49,28 @@ fn count(words: [Text]) -> (List<Char>, Text) {
   (queue, fallen)
 }
 
-fn Model.letters(self) -> Text { @words.join("") }
+fn Model.letters(self) -> Text { bare(@words.join("")) }
 
 fn Model.is_won(self) -> Bool { jobs.has(count(@words).1) }
 
 fn Model.can_add(self, word: Text) -> Bool {
-  not @words.has(word) and not @is_won() and @words.size < puzzle.letters.size
+  not @words.map(folded).has(folded(word)) and not @is_won() and @words.size < puzzle.letters.size
 }
 
 fn Model.add(edit self, word: Text) {
   if @can_add(word) { @words.push(word) }
-  if jobs.find(count(@words).1) is some(spelled) { @goal = spelled }
+  @goal = jobs.find(count(@words).1) else return
+  if @words.all(it => puzzle.tray.has(it)) {
+    _ = @ticked.add(@goal)
+  } else {
+    _ = @pencilled.add(@goal)
+  }
 }
 
-fn Model.rub_out(edit self) { self = Model { goal: @goal } }
+fn Model.rub_out(edit self) { self = Model { ..self, words: [], heard: 0 } }
 
-fn Model.remove(edit self, at: Int) {
-  later = copy @words[at + 1..]
+fn Model.replace(edit self, at: Int, new_words: [Text]) {
+  later = new_words + @words[at + 1..]
   @words.truncate(at)
   @heard = min(@heard, @letters().size)
   for word in later { @add(word) }
@@ -54,21 +78,34 @@ fn Model.remove(edit self, at: Int) {
 
 fn Model.stage(self) -> Text {
   var sung = copy @words
-  while sung.join("").size > @heard { _ = sung.pop() }
+  while bare(sung.join("")).size > @heard { _ = sung.pop() }
   (standing, fallen) = count(sung)
   order = if standing.is_empty() { "none" } else { standing.map(letter => "{letter}").join(" ") }
   "In counting order: {order}. Fallen: {if fallen.is_empty() { "none" } else { fallen }}."
 }
 
-type Step = pick | known_chant | choose | remove | rub_out | sing_or_skip | pause | leave
+type Step =
+  | pick
+  | known_chant
+  | choose
+  | remove
+  | rub_out
+  | sing_or_skip
+  | pause
+  | leave
+  | write
+  | mend
 
 const odds: List<Step> = [
   :pick, :pick, :pick, :pick, :known_chant, :choose, :choose, :remove, :remove, :rub_out,
   :sing_or_skip, :pause, :pause, :pause, :leave,
 ]
 
-fn take_step(tab: BrowserTab, edit model: Model, edit rng: Rng) {
-  match odds[rng.below(odds.size)] {
+const writer_odds: List<Step> =
+  odds + [:write, :write, :write, :mend, :mend, :mend, :known_chant, :rub_out]
+
+fn take_step(tab: BrowserTab, step: Step, edit model: Model, edit rng: Rng) {
+  match step {
     :pick => pick(tab, edit model, puzzle.tray[rng.below(puzzle.tray.size)])
     :known_chant => for word in puzzle.jobs[rng.below(3)].known.words {
       pick(tab, edit model, word)
@@ -81,7 +118,7 @@ fn take_step(tab: BrowserTab, edit model: Model, edit rng: Rng) {
     :remove => if not model.words.is_empty() {
       at = rng.below(model.words.size)
       tab.click("Remove {model.words[at]}")
-      model.remove(at)
+      model.replace(at, [])
     }
     :rub_out => if not model.words.is_empty() {
       tab.click("Rub out")
@@ -96,6 +133,36 @@ fn take_step(tab: BrowserTab, edit model: Model, edit rng: Rng) {
       leave_and_return(tab, edit rng)
       if model.is_won() { model.rub_out() }  // A finished chant has gone into the book.
     }
+    :write => {
+      text = typings[rng.below(typings.size)]
+      tab.type(pen, text)
+      tab.press("enter")
+      expect (tab.value(pen) == "") == model.can_add(word_typed(text))
+      model.add(word_typed(text))
+      tab.press("escape")
+      tab.focus(css(".lines"))
+    }
+    :mend => if not model.words.is_empty() { mend(tab, edit model, edit rng) }
+  }
+}
+
+// Half of the time the new word is as long as the old, so that a finished chant still wins.
+fn mend(tab: BrowserTab, edit model: Model, edit rng: Rng) {
+  at = rng.below(model.words.size)
+  old_word = copy model.words[at]
+  text = if rng.below(2) == 0 {
+    "Z".repeat(bare(old_word).size)
+  } else {
+    copy typings[rng.below(typings.size)]
+  }
+
+  rewrite(tab, old_word, text)
+  is_repeat = model.words.any(word => word != old_word and folded(word) == folded(text))
+  expect tab.is_visible("Cancel") == is_repeat
+  if is_repeat {
+    tab.click("Cancel")
+  } else if word_typed(text) != old_word {
+    model.replace(at, [word_typed(text)])
   }
 }
 
@@ -127,13 +194,19 @@ test "the circle shows just what has been sung, whenever the chant is changed" {
   set_time_limit(120s)
   tab = open_tab("/?circle=2")
   var model = Model {}, rng = random.new(each(0..4))
+  steps = each(odds, writer_odds)
   for _ in 0..64 {
-    take_step(tab, edit model, edit rng)
+    take_step(tab, steps[rng.below(steps.size)], edit model, edit rng)
     expect chant_of(tab) == model.words.join(" ") and stage_of(tab) == model.stage()
     expect tab.attribute(css(".job:nth-child({model.goal + 1})"), "aria-pressed") == "true"
     expect remark_of(tab).contains("Rich man, poor man") == (goal_of(tab) == "Mystery job")
     if model.heard == model.letters().size {
       expect tab.is_visible(css(".fortune")) == model.is_won()
+      for job in 0..3 {
+        expect tab.is_visible(css(".job:nth-child({job + 1}) .won")) == model.ticked.has(job)
+        expect tab.is_visible(css(".job:nth-child({job + 1}) .pencil-mark"))
+          == model.pencilled.has(job)
+      }
     }
   }
 

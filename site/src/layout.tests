@@ -170,6 +170,13 @@ test "on a phone, a rewritten word is in sight whole, wherever it is in a long c
   expect is_inside(word, tab.bounding_box(css(".lines")))
 }
 
+test "on a phone, the refusal of an empty field pushes nothing out of sight" {
+  tab = open_on_phone("12")
+  pick(tab, "a")
+  tab.click("Add")
+  expect_all_in_sight(tab)
+}
+
 test "on a phone, what's said about a word stays in sight with its field" {
   tab = open_on_phone("12")
   pick(tab, "a shiny")

@@ -11,7 +11,7 @@ var is_refused = false
 pub var old_word: Text? = none
 var set_aside = ""
 
-pub live is_in_use = not @typed.is_empty() or @old_word is not none
+pub live is_in_use = not @typed.is_empty() or @is_refused or @old_word is not none
 
 // The place follows the word, which may be moved meanwhile.
 live old_place = if @old_word is some(word) { game.words.find(word) } else { none }
@@ -22,6 +22,12 @@ task put_down {
 
   @set_aside = ""
   reset()
+}
+
+task forget_refusal {
+  restart on game.words
+
+  @is_refused = false
 }
 
 task give_up_on_lost_word {

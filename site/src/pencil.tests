@@ -65,6 +65,17 @@ test "what isn't a word is refused with the reason, and stays to be corrected" {
   expect outlook_of(tab) == "3 letters, which would knock out B."
 }
 
+test "a refusal doesn't outlast a change to the chant" {
+  tab = open_tab("/")
+  pick(tab, "magpie")
+  (text, outlook) = each(("Magpie", "6 letters, which would knock out P."), ("", ""))
+  tab.type(pen, text)
+  tab.click("Add")
+  expect tab.count(css(".pencil [role=alert]")) == 1
+  tab.click("Take back")
+  expect tab.count(css(".pencil [role=alert]")) == 0 and outlook_of(tab) == outlook
+}
+
 test "an apostrophe gets no beat, and either kind makes the same word" {
   tab = open_tab("/")
   tab.type(pen, "you’ll")

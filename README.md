@@ -32,13 +32,13 @@ These settle what the spec leaves open:
 - **Choose a job, and pick words** from the tray. The number beside a letter is how many steps it is from the arrow. A longer word goes round again.
 - **Your goal** is the job that you last chose or spelled in that circle, or its first job until then. Choosing one rubs out a finished chant, which the book has. A mystery job's clue stays up while it's the goal, until it has been spelled.
 - **If a letter leaves your goal,** the remark gives the fewest words to take back, and any other job that the letters begin, without naming a mystery.
-- **Change your mind.** Take a word back, remove any word, or drag them into another order. The count starts again from the first change. Hint goes on from your chant toward your goal. It has you take back more than the fewest words if those left would lead to a dead end.
-- **End on a rhyme** for a gold star: the last word has to rhyme with an earlier one. Words that count as rhymes share a color.
+- **Change your mind.** Take a word back, remove any word, or drag them into another order. The count starts again from the first change. Hint goes on from your chant toward your goal. In a tray chant, it has you take back more than the fewest words if those left would lead to a dead end.
+- **End on a rhyme** for a gold star: the last word of a tray chant has to rhyme with an earlier one. Words that count as rhymes share a color.
 - **There are twelve circles,** each with two named jobs and a mystery job that has only a clue. A chant that spells one is saved at once, in a book in this browser that can sing it again.
 - **Come back later.** Each circle keeps its goal and its unfinished chant, and the book asks before it sings over one. If two tabs work on the same circle, the later change is kept, and choosing a job in one leaves the other's words alone.
 - **Make a circle** for any two or three jobs of 3 to 10 letters, and send its link to a friend. A circle holds up to 18 letters. If you leave it, the browser's Back button returns to it.
 
-On a phone of 390 by 800, each of the twelve circles is in sight together with all its words and the end of your chant, which scrolls sideways. A smaller screen, or a big homemade tray, may need scrolling.
+On a phone of 390 by 800, each of the twelve circles is in sight together with all its words, the field for your own, and the end of your chant, which scrolls sideways. After a rewrite, the chant shows the rewritten word. A smaller screen, or a big homemade tray, may need scrolling.
 
 Backspace takes a word back, S sings or skips, H gives a hint, and M turns the sound off or on. None of them does so while you're typing a word.
 
@@ -59,20 +59,23 @@ rule.stet says how counting works in a few lines that share nothing with the cod
 | Rule | Proved | Only tested |
 |-|-|-|
 | Counting skips letters that are out, and resumes just after the last one removed | A word counts the standing letters clockwise, from just after the last that fell or from the top. The last one counted falls, and none falls twice. The list of standing letters that's numbered on the page is exactly those, in counting order (ring.stet). A whole chant knocks out, and spells, just what the rule says (puzzle.stet) | Drawing the letters and their numbers, and that the circle shows just the words that have been sung so far |
-| Each tray word is used at most once | A chant never has a word twice, or one from outside its circle's tray, however it's edited. An unused tray word is accepted until a job is spelled or the letters run out. Removing or moving a word keeps the other words in order, and loses none, except as the next row says (chant.stet, round.stet) | That the buttons and dragging make the edit that was meant |
+| No word is in a chant twice, whether picked or typed | A chant never has two words that compare as the same, however it's edited. Each of its words is a tile of its circle's tray, or else passes the check on spelling and isn't the same as any tile. Such a word is accepted, unless it's a repeat, until a job is spelled or the letters run out. Removing, moving or rewriting a word keeps the other words in order, and loses none, unless a job is then spelled partway (chant.stet, round.stet) | That the comparison ignores just capitals and the kind of apostrophe (word.stet), and that the buttons, the field and dragging make the edit that was meant |
+| A typed word is taken, or refused with the reason | Typing is refused just when it fails the check on spelling, is elsewhere in the chant, or would follow the chant's end. Otherwise it gives the tile, or else the word as it was written, without the spaces round it. A word that passes the check has 1 to 18 letters. The letter that it's said to knock out is the one that the rule gives (word.stet, round.stet) | The rest of the check on spelling, which is compared with a plain model on every text of up to five characters from a set of seven. Also which reason is given, cancelling, and that typing sets off no shortcut |
 | A chant is over as soon as it spells a job | No word ever follows a job, whatever the edit, and an edit cuts a chant short only at a job. A finished chant's goal is the job that it spelled (round.stet) | Showing the fortune |
 | Choosing a job never changes an unfinished chant | It makes that job the goal, and leaves the words and the beats that were heard just as they were. It rubs out only a finished chant (round.stet) | That a job's card does no more than that, even with another tab open, and that the clue is shown |
 | The goal changes only when you choose a job or spell one | A new round aims for its circle's first job. No edit and no counting changes the goal, unless the chant then spells a job, which becomes the goal (round.stet) | That only the job cards and the fortune's button choose, and that the goal is saved and loaded |
 | The remark gives the fewest words to take back | The letters that are taken to be on track are the most that begin the goal (round.stet) | Turning that into a number of words, finding the other jobs that are begun, and the wording |
-| Every counted letter gets one audible beat | A chant has exactly one beat for each of its letters, in order, on the place that the rule counts. A word's last beat, and no other, knocks out a place, and those are the places that the chant spells by (beats.stet). After an edit, what was heard before the first changed word stays heard, and everything from there on is due again (round.stet). Apart from Skip, the count moves on only by handing the chant's next beat to the music, which sends it to the speaker exactly once, or not at all if the sound is off (app.stet, game.stet, music.stet) | That the page keeps counting, and all that the speaker does with a beat, as described below |
+| Every counted letter gets one audible beat | A chant has exactly one beat for each of its letters from A to Z, and none for an apostrophe. They come in order, on the place that the rule counts. A word's last beat, and no other, knocks out a place, and those are the places that the chant spells by (beats.stet). After an edit, what was heard before the first changed word stays heard, and everything from there on is due again (round.stet). Apart from Skip, the count moves on only by handing the chant's next beat to the music, which sends it to the speaker exactly once, or not at all if the sound is off (app.stet, game.stet, music.stet) | That the page keeps counting, and all that the speaker does with a beat, as described below |
 | Each circle has a known chant for at least two different jobs | No circle can exist without them. They're checked each time one is made, which is during the build for the twelve. That check counts by the rule, and refuses only fewer than two jobs, a chant that isn't from the tray or doesn't spell its job, or a job that's the start of another (puzzle.stet) | That the circle maker finds a circle for the jobs it accepts, and that every known chant rhymes |
-| The book never loses a job or a gold star | Writing a chant keeps it, unless that would cost that job its star. It changes no other job's chant, in any circle, so long as no job's name has a slash (book.stet). A chant earns a star just when its last word rhymes with an earlier one (rhyme.stet) | Looking up which words rhyme, that jobs are plain letters, that a job is written as soon as it's spelled, and saving the book, even from two tabs at once |
+| The book never loses a job or a gold star | Writing a chant keeps it, unless it's a tray chant that would cost that job its star. It changes no other job's chant, in any circle, so long as no job's name has a slash (book.stet). A tray chant earns a star just when its last word rhymes with an earlier one (rhyme.stet) | Looking up which words rhyme, that jobs are plain letters, that a job is written as soon as it's spelled, and saving the book, even from two tabs at once |
+| Only a tray chant earns a tick or a star, and an own chant never replaces one | A round's fortune is marked as the player's own just when one of its words isn't in the tray, and then has no star (round.stet). Writing such a fortune leaves every tray chant in the book as it was, and writing a tray chant leaves every own chant (book.stet) | That the page writes the round's fortune, and draws its ticks, stars and pips from the tray chants alone |
 | An unfinished chant is there when you come back | Resuming an unfinished chant's draft gives back all its words, its goal and the beats that were heard, in any circle. A damaged draft never has more beats taken as heard than it says, and gives a chant that keeps the rules above (round.stet). Only the function that looks for a draft may start a round (app.stet) | That drafts are saved, and found again after a reload, a hop or Back, in each of the twelve circles and two homemade ones |
 | A hint goes on from the tray chant so far | The list of ways on from a chant has exactly the unused words that would knock out the next letter (hint.stet) | The search through those lists, which gives up after 5,000 tries and then has you take a word back. Also spotting a dead end, following a known chant, and that hints lead to the goal |
+| An own chant has no dead end, and its hint is the shortest length | An own chant is never taken for a dead end. The length that's found for a letter knocks it out, and no shorter one does (hint.stet) | That the letter is the goal's next and is still standing, and the number of words to take back |
 
-The proofs count a word's bytes, and tests check that every word is plain letters. A proof says nothing about a call that panics, and the claims in app.stet, game.stet and music.stet also rest on Stet's experimental model of a page.
+The proofs count a word's letters from A to Z. A tile's number is its size in bytes, and tests check that every tile is plain letters. A proof says nothing about a call that panics, and the claims in app.stet, game.stet and music.stet also rest on Stet's experimental model of a page.
 
-layout.tests measures what a phone shows in each of the twelve circles, and that no number touches a letter's ring. It does so in Chromium with the fonts at hand, and a phone's own may be wider.
+layout.tests measures what a phone shows in each of the twelve circles, that no number touches a letter's ring, and that the longest words fit. It does so in Chromium with the fonts at hand, and a phone's own may be wider. It can't raise a phone's keyboard. The page has no font of its own, so an own word is in the device's handwriting font, or else in italics.
 
 The sound is tested at each stage on its way to the loudspeaker, though nobody has yet judged it by ear.
 
@@ -88,12 +91,12 @@ It's all in site/src, where x.tests and x.css go with x.stet.
 | | |
 |-|-|
 | Only for proofs | rule, proofs/ring |
-| Rules, with no vars or views | ring, chant, rhyme, puzzle, beats, round, hint, book |
+| Rules, with no vars or views | ring, word, chant, rhyme, puzzle, beats, round, hint, book |
 | Circles | circles, careers, inventor, homemade |
 | Sound | tune, synth, music, speaker |
 | State | game, progress, keys |
-| Views | app, stage, skippers, chalk, jobs, coach, tray, slate, fortune, hopscotch, tools, album, maker, help |
+| Views | app, stage, skippers, chalk, jobs, coach, tray, slate, pencil, fortune, hopscotch, tools, album, maker, help |
 
 A homemade circle's link holds only its jobs and a seed. So changing inventor.stet's fillers or its list of rhymes, or those rhymes' words in rhyme.stet, changes the circle that an old link opens, and a test in homemade.tests pins one such circle.
 
-The page uses Stet's look, icons, sortable, tabs, dialog, toasts, tooltips and shortcuts. It leaves out extra/undo, since Take back removes the chant's last word and needs no history.
+The page uses Stet's look, icons, sortable, tabs, dialog, toasts, tooltips and shortcuts. It leaves out extra/undo, since Take back removes the chant's last word and needs no history. It leaves out the combobox too, since the field for a word takes any word and offers no list.

@@ -57,6 +57,6 @@ pub fn ems_of(text: Str) -> F64 { text.chars.list().sum(character => ems(charact
 table ems(character: Char) -> F64 {
   'm' or 'w' or 'M' or 'W' or '…' => 1.0
   'f' or 'i' or 'j' or 'l' or 'r' or 't' or 'I' or '\'' or '’' => 0.42
-  'A'..='Z' => 0.82
-  else => 0.65
+  'A'..='Z'                       => 0.82
+  else                            => 0.65
 }

@@ -63,7 +63,9 @@ view Caption() {
       <tspan class="done">{sung}</tspan><tspan>{word[sung.size..]}</tspan>
     </text>
   } else if game.words.last() is some(word) {
-    <text class="lyric done" class.handwritten={game.is_own(word)} transform={fitted("{word}…")}>"{word}…"</text>
+    <text class="lyric done" class.handwritten={game.is_own(word)} transform={fitted("{word}…")}>
+      "{word}…"
+    </text>
   } else {
     <text class="lyric done" y="-72">"Ready?"</text>
   }

@@ -48,7 +48,9 @@ view SungWord(word: Text) {
       aria-pressed={pencil.old_word == word}
       on.click={pencil.begin_rewrite(word)}
     >
-      <span class="text" class.handwritten={game.is_own(word)} style.--ems={ems_of(word)}>{word}</span>
+      <span class="text" class.handwritten={game.is_own(word)} style.--ems={ems_of(word)}>
+        {word}
+      </span>
       <Icon name={icons.pencil}/>
     </button>
     <button class="ghost" aria-label="Remove {word}" on.click={game.remove(word)}>

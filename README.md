@@ -19,6 +19,8 @@ These must always hold:
 - Only a chant made wholly of its tray's words earns a tick or a gold star, and the player's own chant never replaces one in the book.
 - No word is in a chant twice, whether picked or typed.
 - Every letter that the player writes is counted by the usual rule and gets one beat, and an apostrophe gets none.
+- A link gives exactly the words that were sent, with their capitals and apostrophes, in the same circle, and they spell the same job.
+- A sent chant never changes the book of whoever opens it.
 
 These settle what the spec leaves open:
 
@@ -49,8 +51,16 @@ Backspace takes a word back, S sings or skips, H gives a hint, and M turns the s
 - **A word** has 1 to 18 letters from A to Z, and keeps its capitals. It may have one apostrophe, ' or ’, between two letters. Spaces around it are ignored. Anything else is refused with the reason, and stays in the field.
 - **Once each.** Words that differ only in capitals or in the kind of apostrophe are the same, though "well" and "we'll" aren't. Typing a word that's in the tray uses its tile. Any other is your own word, which looks handwritten and is gone when it leaves the chant.
 - **Rhymes can't be told from spelling,** so your word rhymes only if it's one of those in site/src/rhyme.stet, whatever its capitals. "Sky" rhymes with "pie", but "July" doesn't. A known word is sung, colored and set out as a rhyme, and so is a tile that rhymes with it.
-- **A chant with an own word is your own chant.** Spelling a job with it gets the fortune, the plain fanfare and a pencil mark, and names a mystery job. It earns no tick or star, and the job is still left to do. It does count as a win when the page opens on the furthest circle that has had one.
+- **A chant with an own word is your own chant.** Spelling a job with it gets the fortune, the plain fanfare and a pencil mark, and names a mystery job. It earns no tick or star, and the job is still left to do, so the fortune's button may offer it again "with the tray". It does count as a win when the page opens on the furthest circle that has had one.
 - **It's never a dead end.** While its letters begin the goal, Hint gives the shortest length that knocks out the next letter, and otherwise the fewest words to take back.
+
+### Sending a chant
+
+- **Send** is on your fortune, and on each chant in the book. It copies a link, or shows it if it can't be copied. The link has no spaces or apostrophes, and doesn't show the words or the job.
+- **The link opens its circle, and waits for one press,** since a browser makes no sound before that. Hear it, Sing it or S starts the count. The chant can be skipped or sung again, but not changed, and no card is chosen meanwhile.
+- **It's the sender's win.** Its fortune names the job, gets the plain fanfare and has no Send. It earns no mark, doesn't go in the book, and leaves a mystery job's card a mystery.
+- **Have a go puts it away,** and brings back your own goal and unfinished chant in that circle. So does choosing a job or another circle, or singing from the book. Until then a reload brings it back, and afterward neither a reload nor Back does.
+- **A bad link sings nothing.** That's one that was cut short, or whose words couldn't have been played in its circle, or don't end by spelling a job. The page says so once, and opens as usual.
 
 ## The rules, and how they're checked
 

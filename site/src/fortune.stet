@@ -52,7 +52,13 @@ view Onward() {
 
   if game.jobs_left.first() is some(job) {
     <button class="primary" autofocus={@takes_focus} on.click={game.want(job)}>
-      if game.is_hidden(job) { "Try the mystery job" } else { "Now try {job}" }
+      if game.is_hidden(job) {
+        "Try the mystery job"
+      } else if job == game.goal {
+        "Now try {job} with the tray"
+      } else {
+        "Now try {job}"
+      }
     </button>
   } else if game.square is some(square) and playground.get(square + 1) is some(next) {
     <button class="primary" autofocus={@takes_focus} on.click={game.open(next)}>

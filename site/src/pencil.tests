@@ -12,13 +12,15 @@ test "an own chant wins a fortune and a pencil mark, and names a mystery, but le
   tab = open_tab("/")
   write(tab, "Granny is very speedy too")
   expect sung() == "Grannyisveryspeedytoo" and sung().size == 21
-  expect tab.texts(css(".fortune strong")) == ["PILOT!"] and tab.is_visible("Now try PILOT")
+  expect tab.texts(css(".fortune strong")) == ["PILOT!"]
+  expect tab.texts(css(".fortune .primary")) == ["Now try PILOT with the tray"]
   expect pencilled_jobs(tab) == ["PILOT"] and tab.count(css(".won, .pip.spelled")) == 0
   expect tab.name_of(css("[role=tab]:first-child")).ends_with("Teatime, 0 of 3 jobs")
 
   tab.click("Rub out")
   write(tab, "Sophie will always dazzle")
   expect tab.texts(css(".fortune strong")) == ["POET!"]
+  expect tab.texts(css(".fortune .primary")) == ["Now try PILOT"]
   tab.reload()
   expect pencilled_jobs(tab) == ["PILOT", "POET"] and tab.count(css(".tile")) == 10
   tab.click("My chant book")

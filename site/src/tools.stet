@@ -11,7 +11,7 @@ pub view Tools() {
 
   <div class="tools">
     <button class="make" aria-label="Make a circle" on.click={maker.open()}>
-      <Icon name={icons.pencil}/><span>"Make a circle"</span>
+      <Icon name={icons.circle_plus}/><span>"Make a circle"</span>
     </button>
     <Tool label="My chant book" on.press={@shows_album = true}><Icon name={icons.book_open}/></Tool>
     <Tool

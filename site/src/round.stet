@@ -16,7 +16,9 @@ pub type Round {
   wanted: Text,
   heard: Size = 0,
   pub readonly is_encore: Bool = false,  // Whether a winning chant is being sung again.
+  pub readonly is_sent: Bool = false,  // Whether it's someone else's win, which can only be heard.
 }
+  claim if @is_sent { @circle.puzzle.is_job(@chant.words) }
   claim @chant.tray == @circle.puzzle.tray
   // Every word has a letter left to knock out.
   claim @chant.words.size <= @circle.puzzle.letters.size
@@ -30,12 +32,26 @@ pub type Round {
   }
 
 pub fn Round.new(take circle: Circle) -> Round {
-  claim result.circle == circle and result.chant.words.is_empty()
+  claim result.circle == circle and result.chant.words.is_empty() and not result.is_sent
   claim result.wanted == circle.puzzle.jobs[0].name
 
   chant = Chant(circle.puzzle.tray)
   wanted = copy circle.puzzle.jobs[0].name
   Round { circle, chant, wanted }
+}
+
+// Words from a link are taken all or not at all, and only if they could have won in this circle.
+pub fn Round.sent(take circle: Circle, words: [Text]) -> Round? {
+  claim (result is not none) == (could_pick(circle.puzzle, words) and circle.puzzle.is_job(words))
+  claim if result is some(round) {
+    round.is_sent and round.circle == circle and round.chant.words == words and round.heard == 0
+  }
+
+  if words.size > circle.puzzle.letters.size { return none }
+  chant = try Chant.of(copy circle.puzzle.tray, words)
+  if circle.puzzle.words_to_end(words) < words.size { return none }
+  wanted = try circle.puzzle.job_spelled_by(words)
+  Round { circle, chant, wanted, is_sent: true }
 }
 
 // A claim about the page's round needs to know that there is such a thing.
@@ -60,7 +76,7 @@ pub fn Round.draft(self) -> Draft {
 
 // A saved draft may have been edited by hand, so its words are added by the usual rules.
 pub fn Round.resume(take circle: Circle, draft: Draft) -> Round {
-  claim result.circle == circle
+  claim result.circle == circle and not result.is_sent
   claim if circle.puzzle.has_job(draft.wanted) and not result.is_won() {
     result.wanted == draft.wanted
   }
@@ -153,7 +169,7 @@ fn shared_letters(a: Str, b: Str) -> Size {
 
 // Aims for a job. A finished chant is rubbed out, since the book has it.
 pub fn Round.want(edit self, job: Str) {
-  require @circle.puzzle.has_job(job)
+  require @circle.puzzle.has_job(job) and not @is_sent
   claim @wanted == job
 
   // An unfinished chant loses no word, and isn't counted again.
@@ -186,6 +202,7 @@ pub fn Round.add(edit self, word: Text) {
     }
 
   claim identical(@circle, old @circle) and @heard == old @heard and @keeps_goal_of(old self)
+  claim @is_sent == old @is_sent
 
   if not @has_room() { return }
   _ = @chant.add(word)
@@ -254,7 +271,7 @@ pub fn Round.move(edit self, word: Text, to: Size) {
 }
 
 pub fn Round.take_back(edit self) {
-  claim @chant.words == (old @chant.words)[..max(0, old @chant.words.size - 1)]
+  claim @is_sent or @chant.words == (old @chant.words)[..max(0, old @chant.words.size - 1)]
   claim @is_edit_of(old self, @chant.words) and @keeps_goal_of(old self)
 
   last = copy (@chant.words.last() else return)
@@ -268,10 +285,13 @@ pub fn Round.clear(edit self) {
 }
 
 // The chant is now `words`, or as many of them as spell a job. What was heard of the words before
-// the first change stays heard, and every beat from there on has still to be heard.
+// the first change stays heard, and every beat from there on has still to be heard. But no edit
+// changes a sent chant.
 pub spec fn Round.is_edit_of(self, earlier: Round, words: [Text]) -> Bool {
+  if earlier.is_sent { return identical(self, earlier) }
   unchanged = @chant.words[..shared_words(earlier.chant.words, @chant.words)]
   identical(@circle, earlier.circle)
+    and not @is_sent
     and @chant.words.is_prefix_of(words)
     and (@chant.words == words or @circle.puzzle.is_job(@chant.words))
     and @heard == min(earlier.heard, letters_in(unchanged))
@@ -281,6 +301,7 @@ fn Round.change_to(edit self, take chant: Chant) {
   proved require chant.tray == @chant.tray and chant.words.size <= @chant.words.size
   claim @is_edit_of(old self, old chant.words) and @keeps_goal_of(old self)
 
+  if @is_sent { return }
   chant.truncate(@circle.puzzle.words_to_end(chant.words))
   @heard = min(@heard, shared_beats(@chant.words, chant.words))
   @wanted = @circle.puzzle.job_spelled_by(chant.words) else @wanted
@@ -332,7 +353,9 @@ pub fn Round.skip_ahead(edit self) {
 }
 
 spec fn Round.keeps_chant_of(self, earlier: Round) -> Bool {
-  identical(@circle, earlier.circle) and identical(@chant, earlier.chant)
+  identical(@circle, earlier.circle)
+    and identical(@chant, earlier.chant)
+    and @is_sent == earlier.is_sent
 }
 
 // The goal is what it was, unless the chant spells a job, which is then the goal.

@@ -127,3 +127,30 @@ test "a draft gives back the player's own words as they were written" {
   round.skip_ahead()
   expect round.chant.words.size == 3 and Round.resume(playground[0], round.draft()) == round
 }
+
+test "a sent chant has to be one that could have won, with nothing after its job" {
+  words = each(
+    "",
+    "magpie in your cherry",
+    "magpie in your cherry pie bee",
+    "magpie in your magpie pie",
+    "Sophie in your SOPHIE pie",
+    "Magpie in your cherry pie",
+    "magpie in your cherry p1ie",
+    "magpie in your cherry characteristicallyyyy",
+  )
+  expect Round.sent(playground[0], words_in(words)) is none
+}
+
+test "a sent chant is aimed at the job that it spells, and no edit changes it" {
+  sent = Round.sent(playground[0], words_in("Sophie will always dazzle")) else panic("it's POET")
+  expect sent.goal().name == "POET" and sent.heard_beats().is_empty()
+  var round = copy sent
+  round.take_back()
+  round.rewrite(0, "Rachel")
+  round.move("will", 0)
+  round.remove("always")
+  round.add("bee")
+  round.clear()
+  expect round == sent
+}

@@ -4,8 +4,10 @@ import widgets/dialog
 import widgets/tabs
 import widgets/toasts
 import widgets/tooltips
+import ./book { Book }
 import ./chalk { Writing }
 import ./coach { Coach }
+import ./envelope { Envelope }
 import ./fortune { FortuneNote }
 import ./game
 import ./hopscotch { Hopscotch }
@@ -13,6 +15,7 @@ import ./jobs { Jobs }
 import ./keys
 import ./maker { Maker }
 import ./music
+import ./progress
 import ./round { Round }
 import ./slate { Slate }
 import ./speaker { Speaker, WebAudio }
@@ -36,6 +39,9 @@ claim never uses Round.new except [game.round_for]
 
 // Only the player chooses a goal.
 claim never uses Round.want except [game.want, game.round_for]
+
+// The book is written only by the function that can't be given a sent chant.
+claim never uses Book.write except [progress.record]
 
 const config = site.Config { base: "./" }
 
@@ -65,15 +71,21 @@ view Page() {
 }
 
 view Board() {
+  live is_covered = game.shows_fortune or game.is_sent
+
   <div class="board">
     <div class="wishes"><Jobs/></div>
     <div class="ground"><Stage/></div>
     <div class="desk">
-      <div class="choosing" class.covered={game.shows_fortune}>
+      <div class="choosing" class.covered={@is_covered}>
         <Coach/>
-        <div inert={game.shows_fortune}><Tray/></div>
+        <div inert={@is_covered}><Tray/></div>
       </div>
-      if game.shows_fortune { <div class="cover"><FortuneNote/></div> }
+      if @is_covered {
+        <div class="cover">
+          if game.shows_fortune { <FortuneNote/> } else { <Envelope/> }
+        </div>
+      }
       <Slate/>
     </div>
   </div>

@@ -8,7 +8,7 @@ live is_stuck = not game.is_counting and is_dead_end(game.round)
 
 pub view Coach() {
   <div class="coach" role="status">
-    if game.is_hidden(game.goal) {
+    if game.is_hidden(game.goal) and not game.is_sent {
       <p>"Your clue, for {game.goal.size} letters: {prophecy_of(game.goal)}"</p>
     }
     if remark() is some(text) { <p class.astray={@is_astray or @is_stuck}>{text}</p> }
@@ -18,6 +18,7 @@ pub view Coach() {
 fn remark() -> Text? {
   (fallen, goal) = (game.fallen_letters, game.goal)
   if game.is_foretold { return "You'll be {article_of(goal)} {goal}!" }
+  if game.is_sent { return none }
   if game.advice is some(hint) { return whisper(hint) }
   if @is_astray { return way_back(fallen) }
   if game.is_counting { return "What will I be? Count and see…" }

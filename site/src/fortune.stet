@@ -10,21 +10,22 @@ import ./rhyme { verse }
 
 pub view FortuneNote() {
   live fortune = game.round.fortune()
-  live has_star = @fortune.has_star()
 
   <section class="fortune paper" aria-label="Your fortune">
     <h2>"You'll be {article_of(game.goal)} " <strong>"{game.goal}!"</strong></h2>
     <p>{prophecy_of(game.goal)}</p>
     <Verse fortune={@fortune}/>
-    if @has_star { <span class="sticker" aria-hidden="true">"★"</span> }
-    if @fortune.is_own {
+    if game.has_star { <span class="sticker" aria-hidden="true">"★"</span> }
+    if @fortune.is_own and not game.is_sent {
       <span class="sticker pencilled"><Icon name={icons.pencil}/></span>
     }
     <footer>
       <p class="mark">
-        if @fortune.is_own {
+        if game.is_sent {
+          "This chant was sent to you, so it's your friend's win."
+        } else if @fortune.is_own {
           "Your own chant gets a pencil mark. Ticks and gold stars are won with the tray's words."
-        } else if @has_star {
+        } else if game.has_star {
           "It rhymes! Have a gold star."
         } else {
           "For a gold star, make the last word rhyme with an earlier one."
@@ -50,7 +51,9 @@ view Onward() {
   // Someone who is typing keeps the focus, or their next keys would be taken for shortcuts.
   var takes_focus = not pencil.is_in_use
 
-  if game.jobs_left.first() is some(job) {
+  if game.is_sent {
+    <button class="primary" autofocus on.click={game.put_away()}>"Have a go"</button>
+  } else if game.jobs_left.first() is some(job) {
     <button class="primary" autofocus={@takes_focus} on.click={game.want(job)}>
       if game.is_hidden(job) {
         "Try the mystery job"

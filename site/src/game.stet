@@ -5,6 +5,7 @@ import ./book { Book, Fortune }
 import ./circles { Circle, playground }
 import ./hint { Hint, hint_for }
 import ./homemade { circle_from_id }
+import ./link { round_from }
 import ./music
 import ./progress
 import ./puzzle { fallen, ring_after }
@@ -14,8 +15,13 @@ import ./tune
 // Each beat sounds this long after it's due, so a timer can be that late without its being heard.
 const leeway = 40ms
 
-pub var round = round_for(first_circle())
+pub var round = sent_round() else round_for(first_circle())
 pub var advice: Hint? = none
+
+// A browser makes no sound until something is pressed, so a sent chant waits for that.
+var has_pressed = false
+pub live is_sent = @round.is_sent
+pub live awaits_press = @is_sent and not @has_pressed
 
 pub live circle = @round.circle
 pub live square = playground.find_where(it => it.id == @circle.id)
@@ -27,12 +33,13 @@ pub live words_on_track = @round.words_on_track()
 // The circle shows only what has been counted aloud, which may lag behind the words.
 pub live heard = @round.heard_beats()
 pub live next_beat = @round.next_beat()
-pub live is_counting = @next_beat is not none
+pub live is_counting = @next_beat is not none and not @awaits_press
 live words_counted = @heard.count(beat => beat.knocks_out())
 pub live ring = ring_after(@circle.puzzle.letters.size, @words[..@words_counted])
 pub live fallen_letters = fallen(@circle.puzzle.letters, @ring)
-pub live is_foretold = not @is_counting and @round.is_won()
+pub live is_foretold = @next_beat is none and @round.is_won()
 pub live shows_fortune = @is_foretold or @round.is_encore
+pub live has_star = @round.fortune().has_star() and not @is_sent
 
 pub live jobs_left =
   @circle.puzzle.jobs.map(job => job.name).filter(job => fortune_for(job) is none)
@@ -42,7 +49,7 @@ var book_before_win: Book? = none
 pub live shown_book = @book_before_win else progress.book
 
 // No job is ever spelled on the slate and missing from the book, so nothing done next can lose it.
-tested claim if @round.is_won() {
+tested claim if @round.is_won() and not @is_sent {
   if @round.chant.is_own() {
     progress.book.find_own(@circle.id, @goal) is not none
   } else {
@@ -68,6 +75,8 @@ fn first_circle() -> Circle {
 
 fn named_circle() -> Circle? { circle_from_id(try router.query("circle")) }
 
+fn sent_round() -> Round? { round_from(try named_circle(), try router.query("chant")) }
+
 fn round_for(next: Circle) -> Round {
   if progress.draft_for(next.id) is some(draft) { Round.resume(next, draft) } else { Round(next) }
 }
@@ -75,6 +84,7 @@ fn round_for(next: Circle) -> Round {
 live draft = @round.draft()
 
 task keep_draft {
+  run while not @is_sent
   restart on @circle.id, @draft.words, @draft.heard
 
   progress.set_draft(@circle.id, @draft)
@@ -82,6 +92,7 @@ task keep_draft {
 
 // A new goal is saved by itself, so that choosing one can't write over another tab's chant.
 task keep_goal {
+  run while not @is_sent
   restart on @goal
 
   progress.set_goal(@circle.id, @goal)
@@ -93,8 +104,16 @@ task explain_broken_link {
   }
 }
 
+// The sent chant leaves the address too, so that neither a reload nor Back brings it back.
+pub fn put_away() {
+  if not @is_sent { return }
+  router.replace("?circle={@circle.id}")
+  @round = round_for(@circle)
+}
+
 pub fn open(next: Circle) {
   if next.id == @circle.id { return }
+  put_away()
 
   // A homemade circle has no square, so Back is the way to return to it.
   if @square is none {
@@ -115,12 +134,17 @@ task follow_back_and_forward {
 
 pub fn replay(fortune: Fortune) {
   open(circle_from_id(fortune.circle) else return)
+  put_away()
   @round.clear()
   for word in fortune.words { @round.add(word) }
   @round.rewind()
 }
 
-pub fn want(job: Str) { @round.want(job) }
+pub fn want(job: Str) {
+  put_away()
+  @round.want(job)
+}
+
 pub fn add(word: Text) { @round.add(word) }
 pub fn rewrite(at: Size, word: Text) { @round.rewrite(at, word) }
 pub fn remove(word: Text) { @round.remove(word) }
@@ -138,7 +162,13 @@ task forget_hint {
 }
 
 pub fn sing_or_skip() {
-  if @is_counting { @round.skip_ahead() } else { @round.rewind() }
+  if @awaits_press {
+    @has_pressed = true
+  } else if @is_counting {
+    @round.skip_ahead()
+  } else {
+    @round.rewind()
+  }
 }
 
 task count_aloud {
@@ -173,17 +203,17 @@ pub fn count_beat(delay: Duration) {
 }
 
 task keep_win {
-  run while @round.is_won()
+  run while @round.is_won() and not @is_sent
   restart on @circle.id, @words
 
   @book_before_win = progress.book
   on_exit(() => { @book_before_win = none })
-  progress.record(@round.fortune())
+  progress.record(@round)
   await until @shows_fortune
 }
 
 task celebrate {
   run while @is_foretold
 
-  music.celebrate(@round.fortune().has_star())
+  music.celebrate(@has_star)
 }

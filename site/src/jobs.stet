@@ -19,8 +19,9 @@ pub view Jobs() {
 
 view JobCard(name: Str) {
   live is_hidden = game.is_hidden(name)
+  live is_chosen = game.goal == name and not game.is_sent
 
-  <button class="job" aria-pressed={game.goal == name} on.click={game.want(name)}>
+  <button class="job" aria-pressed={@is_chosen} on.click={game.want(name)}>
     <span class="picture" aria-hidden="true">
       if @is_hidden { "❔" } else { {picture_of(name)} }
     </span>

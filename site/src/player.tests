@@ -58,3 +58,12 @@ pub fn chant_of(tab: BrowserTab) -> Text { tab.texts(css(".word .text")).join(" 
 pub fn remark_of(tab: BrowserTab) -> Text { tab.texts(css(".coach")).join("") }
 pub fn stage_of(tab: BrowserTab) -> Text { tab.name_of(css(".stage")) }
 pub fn goal_of(tab: BrowserTab) -> Text { tab.texts(css(".job[aria-pressed=true] .name")).join("") }
+pub fn verse_of(tab: BrowserTab) -> List<Text> { tab.texts(css(".fortune blockquote p")) }
+
+// Presses a button that starts a count, and returns the letters that are then sung.
+pub fn hear(tab: BrowserTab, button: Str) -> Text {
+  earlier = notes().size
+  tab.click(button)
+  wait(20s)
+  sung()[earlier..]
+}

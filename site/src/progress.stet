@@ -1,12 +1,18 @@
 // What's saved in this browser: the chant book, and each circle's goal and unfinished chant.
 import storage
-import ./book { Book, Fortune }
-import ./round { Draft }
+import ./book { Book }
+import ./round { Draft, Round }
 
 live saved = storage.slot("chant-book", Book {})
 pub live book = @saved.value
 
-pub fn record(fortune: Fortune) { @saved.change(it => it.write(fortune)) }
+pub fn record(round: Round) {
+  // A sent chant is the sender's win.
+  proved require not round.is_sent
+
+  fortune = round.fortune()
+  @saved.change(it => it.write(fortune))
+}
 
 // A draft is saved on every beat, which is too often for a notice. The book's says if saving fails.
 live drafts = storage.slot("drafts", Map<Text, Draft>(), shows_notice: false)

@@ -12,6 +12,8 @@ h2 { margin: 0; }
 .sung :global(li) { gap: 0; padding: 0 0.1rem; border: 0; border-radius: 8px; background: rgb(0 0 0 / 0.28); }
 .sung :global(button) { width: 1.5rem; min-width: 0; min-height: 2.2rem; padding: 0; border: 0; color: var(--faint); font-size: 0.8rem; }
 .sung :global(li > button) { width: 1.2rem; background: radial-gradient(circle, var(--faint) 1px, transparent 1.5px) 0 0 / 5px 5px content-box; padding: calc(1.1rem - 7.5px) calc(0.6rem - 5px); border-radius: 0; }
+.sent { list-style: none; }
+.sent .word { min-height: 2.2rem; padding-inline: 0.4rem; }
 
 .word { display: inline-flex; align-items: center; color: var(--tone); font-size: 1.1rem; font-weight: 700; }
 .word .rewrite { gap: 0.25rem; width: auto; padding-inline: 0.15rem; font: inherit; }

@@ -7,6 +7,8 @@ import ./pencil { Pencil }
 import ./tray { tone_of }
 
 pub view Slate() {
+  live title = if game.is_sent { "Your friend's chant" } else { "Your chant" }
+
   // On a phone the chant may have been scrolled back from its end, which is at 0.
   task show_latest_word {
     restart on game.words.last()
@@ -14,11 +16,19 @@ pub view Slate() {
     Window.scroll("lines", 0, 0)
   }
 
-  <section class="slate" aria-label="Your chant">
-    <header><h2>"Your chant"</h2><Controls/></header>
+  <section class="slate" aria-label={@title}>
+    <header><h2>{@title}</h2><Controls/></header>
     <div id="lines" class="lines" tabindex="-1">
       if game.words.is_empty() {
         <p>"The words that you pick or write line up here."</p>
+      } else if game.is_sent {
+        <ul class="sung sent">
+          for word in game.words {
+            <li>
+              <span class="word tone-{tone_of(word)}" class.now={is_now(word)}><Lettering word={word}/></span>
+            </li>
+          }
+        </ul>
       } else {
         <Sortable
           class="sung"
@@ -33,14 +43,18 @@ pub view Slate() {
         </Sortable>
       }
     </div>
-    <Pencil/>
+    if not game.is_sent { <Pencil/> }
   </section>
 }
 
-view SungWord(word: Text) {
-  live is_now = game.next_beat is some(beat) and game.words[beat.word] == word
+fn is_now(word: Text) -> Bool { game.next_beat is some(beat) and game.words[beat.word] == word }
 
-  <span class="word tone-{tone_of(word)}" class.now={@is_now}>
+view Lettering(word: Text) {
+  <span class="text" class.handwritten={game.is_own(word)} style.--ems={ems_of(word)}>{word}</span>
+}
+
+view SungWord(word: Text) {
+  <span class="word tone-{tone_of(word)}" class.now={is_now(word)}>
     <button
       id="word-{game.words.find(word) else -1}"
       class="ghost rewrite"
@@ -48,9 +62,7 @@ view SungWord(word: Text) {
       aria-pressed={pencil.old_word == word}
       on.click={pencil.begin_rewrite(word)}
     >
-      <span class="text" class.handwritten={game.is_own(word)} style.--ems={ems_of(word)}>
-        {word}
-      </span>
+      <Lettering word={word}/>
       <Icon name={icons.pencil}/>
     </button>
     <button class="ghost" aria-label="Remove {word}" on.click={game.remove(word)}>
@@ -60,6 +72,8 @@ view SungWord(word: Text) {
 }
 
 view Controls() {
+  live can_shorten = not game.words.is_empty() and not game.is_sent
+
   <div class="controls">
     <button class="sing" disabled={game.words.is_empty()} on.click={game.sing_or_skip()}>
       if game.is_counting {
@@ -68,10 +82,10 @@ view Controls() {
         <Icon name={icons.music}/>"Sing it"
       }
     </button>
-    <button disabled={game.words.is_empty()} on.click={game.take_back()}>
+    <button disabled={not @can_shorten} on.click={game.take_back()}>
       <Icon name={icons.undo_2}/>"Take back"
     </button>
-    <button disabled={game.words.is_empty()} on.click={game.clear()}>
+    <button disabled={not @can_shorten} on.click={game.clear()}>
       <Icon name={icons.eraser}/>"Rub out"
     </button>
     <button disabled={game.round.is_won()} on.click={game.ask_for_hint()}>

@@ -90,9 +90,10 @@ view Numbers(ring: Ring) {
   }
 }
 
-// The goal is written faintly on the line, for the letters to land on.
+// The goal is written faintly on the line, for the letters to land on. A sent chant's is a surprise.
 view Line() {
-  live goal = if game.is_hidden(game.goal) { "?".repeat(game.goal.size) } else { game.goal }
+  live is_secret = game.is_sent or game.is_hidden(game.goal)
+  live goal = if @is_secret { "?".repeat(game.goal.size) } else { game.goal }
   live half = @slot_width * 0.38
 
   for slot in 0..@slots {

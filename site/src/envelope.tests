@@ -125,3 +125,25 @@ test "what another tab plays while a sent chant is counted is kept" {
   expect chant_of(listener) == "greedy" and goal_of(listener) == "Mystery job"
   expect listener.texts(css(".job:has(.won) .name")) == ["BAKER"]
 }
+
+const bad_link_notice = "That link doesn't work, so there's no chant to sing."
+
+test "a bad link sings nothing, says so once, and opens as usual" {
+  whole = link_to("1", pilot)
+  expect not open_tab(whole).is_visible(bad_link_notice)
+  tab = open_tab(
+    each(
+      whole[..whole.size - 5],
+      "/?circle=1&chant",
+      "/?chant={code_for(words_in(pilot))}",
+      link_to("13", pilot),
+      link_to("1", "baboon and tablespoon"),
+    )
+  )
+  expect tab.count(css(".toast")) == 1 and tab.is_visible(bad_link_notice)
+  wait(10s)
+  expect sung() == "" and stage_of(tab) == all_standing and goal_of(tab) == "PILOT"
+  pick(tab, "magpie")
+  tab.reload()
+  expect chant_of(tab) == "magpie" and not tab.is_visible(bad_link_notice)
+}

@@ -99,7 +99,10 @@ task keep_goal {
 }
 
 task explain_broken_link {
-  if router.query("circle") is not none and named_circle() is none {
+  if router.query("chant") is not none and not @is_sent {
+    toasts.show("That link doesn't work, so there's no chant to sing.", kind: :warning)
+    router.replace("?circle={@circle.id}")
+  } else if router.query("circle") is not none and named_circle() is none {
     toasts.show("That link doesn't lead to a circle, so here's another.", kind: :warning)
   }
 }

@@ -6,6 +6,7 @@ import ./careers { picture_of }
 import ./fortune { Verse }
 import ./game
 import ./progress
+import ./sending { SendButton }
 
 pub view Album(on.close) {
   live fortunes = progress.book.all()
@@ -32,6 +33,8 @@ pub view Album(on.close) {
 }
 
 view Leaf(fortune: Fortune, on.sing) {
+  live name = if fortune.is_own { "my own {fortune.job}" } else { fortune.job }
+
   action sing() {
     skip if running
 
@@ -53,12 +56,12 @@ view Leaf(fortune: Fortune, on.sing) {
           </span>
         }
       </h3>
-      <button
-        aria-label="Sing {if fortune.is_own { "my own " } else { "" }}{fortune.job}"
-        on.click={sing()}
-      >
-        <Icon name={icons.music}/>"Sing"
-      </button>
+      <div class="buttons">
+        <button aria-label="Sing {@name}" on.click={sing()}>
+          <Icon name={icons.music}/>"Sing"
+        </button>
+        <SendButton fortune={fortune} aria-label="Send {@name}"/>
+      </div>
     </header>
     <Verse fortune={fortune}/>
   </article>

@@ -17,6 +17,7 @@ import ./maker { Maker }
 import ./music
 import ./progress
 import ./round { Round }
+import ./sending { UncopiedLink }
 import ./slate { Slate }
 import ./speaker { Speaker, WebAudio }
 import ./stage { Stage }
@@ -64,6 +65,7 @@ view Page() {
     </header>
     <main><tabs.Panel id="circles" class="panel"><Board key={game.circle.id}/></tabs.Panel></main>
     <Maker/>
+    <UncopiedLink/>
     <dialog.ConfirmDialog/>
     <toasts.ToastList/>
     <tooltips.Tooltips/>

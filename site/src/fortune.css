@@ -12,6 +12,7 @@ blockquote p { border-block-end: 1px solid #b9d3e8; line-height: 1.5; }
 
 footer { display: flex; flex-wrap: wrap; align-items: center; justify-content: end; gap: 0.4rem 1rem; }
 footer button.primary { flex: none; border-color: var(--asphalt); outline-color: var(--asphalt); }
+.buttons { display: flex; flex-wrap: wrap; justify-content: end; gap: 0.4rem; }
 .mark { flex: 1 1 7rem; font-size: 0.95rem; }
 
 @keyframes pass { 0% { opacity: 0; translate: 0 2rem; rotate: 3deg; } }

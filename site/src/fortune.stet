@@ -7,6 +7,7 @@ import ./game
 import ./maker
 import ./pencil
 import ./rhyme { verse }
+import ./sending { SendButton }
 
 pub view FortuneNote() {
   live fortune = game.round.fortune()
@@ -31,7 +32,10 @@ pub view FortuneNote() {
           "For a gold star, make the last word rhyme with an earlier one."
         }
       </p>
-      <Onward/>
+      <div class="buttons">
+        if not game.is_sent { <SendButton fortune={@fortune}/> }
+        <Onward/>
+      </div>
     </footer>
   </section>
 }

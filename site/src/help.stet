@@ -34,6 +34,10 @@ pub view Help(on.close) {
         <b>"Earn a pencil mark. "</b>
         "That's what a job gets when you spell it with a word of your own. Ticks and gold stars are won with the tray's words alone."
       </li>
+      <li>
+        <b>"Send it to a friend. "</b>
+        "Press Send on your fortune, or on a chant in your book, to copy a link that sings it to them. It's still your win, so it doesn't go in their book."
+      </li>
     </ol>
     <shortcuts.Sheet class="wide-only" commands={commands}/>
   </dialog.Dialog>

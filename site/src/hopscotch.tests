@@ -41,7 +41,7 @@ test "the fortunes' buttons lead through every job of every circle" {
   tab = open_tab("/")
   for circle in playground {
     for job in circle.puzzle.jobs {
-      if tab.count(css(".fortune")) > 0 { tab.click(css(".fortune button")) }
+      if tab.count(css(".fortune")) > 0 { tab.click(css(".fortune .primary")) }
       pick(tab, job.known.words.join(" "))
       expect tab.texts(css(".fortune strong")) == ["{job.name}!"]
     }

@@ -1,10 +1,10 @@
 // The form that makes a circle for any jobs, and the button that shares one.
-import browser
 import icons { Icon }
 import widgets/dialog
 import widgets/toasts
 import ./game
 import ./homemade { Problem, make_circle, most_jobs, surprise_jobs }
+import ./sending { link_to_circle }
 
 const seeds = 10_000
 const examples: List<Text> = ["dragon", "wizard", "optional"]
@@ -65,7 +65,7 @@ view JobsForm() {
 action copy_link() {
   skip if running
 
-  if await Clipboard.write(window.location.href) {
+  if await Clipboard.write(link_to_circle(game.circle.id)) {
     toasts.show("The link to this circle is copied.", kind: :success)
   } else {
     toasts.show("The link couldn't be copied, but it's in the address bar.", kind: :warning)

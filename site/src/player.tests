@@ -67,3 +67,9 @@ pub fn hear(tab: BrowserTab, button: Str) -> Text {
   wait(20s)
   sung()[earlier..]
 }
+
+// The address of the link that a tab has copied, without its site.
+pub fn copied_address(tab: BrowserTab) -> Text {
+  (_, query) = (tab.copied() else panic("a link was copied")).cut('?')
+  "/?{query else panic("a link names its circle")}"
+}

@@ -1,4 +1,4 @@
-.envelope { display: grid; place-content: center; justify-items: center; gap: 0.6rem; padding: 1rem; rotate: 1deg; text-align: center; }
+.envelope { display: grid; place-content: center; justify-items: center; gap: 0.6rem; padding: 1rem; outline: none; rotate: 1deg; text-align: center; }
 .envelope > :global(svg) { width: 3rem; height: 3rem; color: #b82a5e; }
 h2 { margin: 0; font-size: 1.3rem; }
 p { margin: 0; line-height: 2.75rem; }

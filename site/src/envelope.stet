@@ -3,7 +3,7 @@ import icons { Icon }
 import ./game
 
 pub view Envelope() {
-  <section class="envelope paper" aria-label="A chant for you">
+  <section class="envelope paper" aria-label="A chant for you" tabindex="-1">
     <Icon name={if game.awaits_press { icons.mail } else { icons.mail_open }}/>
     <h2>"A friend has sent you a chant"</h2>
     if game.awaits_press {

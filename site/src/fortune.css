@@ -11,8 +11,8 @@ blockquote p { border-block-end: 1px solid #b9d3e8; line-height: 1.5; }
 .sticker.pencilled { inset: 0.8rem 1rem auto auto; color: #27468c; font-size: 2.25rem; rotate: none; }
 
 footer { display: flex; flex-wrap: wrap; align-items: center; justify-content: end; gap: 0.4rem 1rem; }
-footer button.primary { flex: none; border-color: var(--asphalt); outline-color: var(--asphalt); }
-.buttons { display: flex; flex-wrap: wrap; justify-content: end; gap: 0.4rem; }
+footer button.primary { flex: 0 1 auto; white-space: normal; line-height: 1.1; border-color: var(--asphalt); outline-color: var(--asphalt); }
+.buttons { display: flex; gap: 0.6rem; }
 .mark { flex: 1 1 7rem; font-size: 0.95rem; }
 
 @keyframes pass { 0% { opacity: 0; translate: 0 2rem; rotate: 3deg; } }
@@ -24,5 +24,6 @@ footer button.primary { flex: none; border-color: var(--asphalt); outline-color:
   .fortune blockquote { font-size: 1.1rem; }
   .sticker { inset-block-start: -1.1rem; font-size: 4rem; }
   .sticker.pencilled { font-size: 1.6rem; }
+  .buttons :global(button) { padding-inline: 0.6rem; font-size: 0.9rem; }
   .mark { font-size: 0.8rem; line-height: 1.25; }
 }

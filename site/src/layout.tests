@@ -2,7 +2,9 @@
 import test_tabs { BoundingBox, BrowserTab, css, open_blank_tab, open_tab, wait }
 import ./circles { playground }
 import ./speaker { Speaker }
-import ./player { Ear, chant_of, pen, pick, pick_quickly, rewrite, stage_of, sung, write }
+import ./player {
+  Ear, chant_of, copied_address, hear, pen, pick, pick_quickly, rewrite, stage_of, sung, write,
+}
 
 with test_tabs
 
@@ -54,7 +56,7 @@ fn open_on_phone(circle: Str) -> BrowserTab {
 const latest_word = ".sung li:last-child .word"
 
 // The heading is among them, since a test's click scrolls the page if it has to.
-fn expect_all_in_sight(tab: BrowserTab) {
+fn expect_in_sight(tab: BrowserTab, selector: Str) {
   screen = BoundingBox {
     x: 0.0,
     y: 0.0,
@@ -62,9 +64,13 @@ fn expect_all_in_sight(tab: BrowserTab) {
     height: tab.bounding_box(css(".controls")).y,
   }
 
-  boxes = tab.bounding_boxes(css("h1, .job, .stage, .coach, .tile, .pencil, {latest_word}"))
+  boxes = tab.bounding_boxes(css("h1, .job, .stage, {selector}"))
   expect boxes.filter(box => not is_inside(box, screen)) == []
   expect boxes.all(box => boxes.count(other => other.overlaps(box)) == 1)
+}
+
+fn expect_all_in_sight(tab: BrowserTab) {
+  expect_in_sight(tab, ".coach, .tile, .pencil, {latest_word}")
   expect is_inside(tab.bounding_box(css(latest_word)), tab.bounding_box(css(".lines")))
 }
 
@@ -223,4 +229,49 @@ test "no number touches a ring, in any circle or at any width" {
   tab.click("Skip")
   tab.resize(390, 800)
   expect numbers_touching_rings(tab) == []
+}
+
+const fortune_parts = ".fortune blockquote, .fortune .mark, .fortune button, .lines"
+
+fn friend_on_phone(tab: BrowserTab) -> BrowserTab {
+  friend = open_blank_tab(browser: "friend")
+  friend.add_touch_screen()
+  friend.resize(390, 800)
+  friend.set_reduced_motion(true)
+  friend.visit(copied_address(tab))
+  friend
+}
+
+test "on a phone, the biggest circle's chant is sent and heard without scrolling"
+    with Speaker = Ear {} {
+  set_time_limit(120s)
+  tab = open_on_phone("12")
+  pick(tab, "a shiny satellite whizzed into the silver twinkling moonlight")
+  expect_in_sight(tab, "{fortune_parts}, .sticker, .pencil")
+  tab.tap("Send")
+  friend = friend_on_phone(tab)
+  expect_in_sight(friend, ".envelope h2, .envelope button, .lines")
+  expect hear(friend, "Hear it").size == 53
+  expect friend.texts(css(".fortune strong, .fortune button")) == ["ASTRONAUT!", "Have a go"]
+  expect_in_sight(friend, fortune_parts)
+  friend.tap("Have a go")
+  expect_in_sight(friend, ".coach, .tile, .pencil")
+}
+
+// An own chant's fortune says the most, and its button has the longest label.
+test "on a phone, an own chant's fortune is in sight in every circle, for both players" {
+  set_time_limit(120s)
+  circle = playground[each(0..12)]
+  known = circle.puzzle.jobs[0].known.words
+  tab = open_on_phone(circle.id)
+  pick_quickly(tab, known[..known.size - 1].join(" "))
+  tab.click("Skip")
+  write(tab, "Z".repeat(known[known.size - 1].size))
+  expect tab.has_text(css(".fortune .primary"), "with the tray")
+  expect_in_sight(tab, "{fortune_parts}, .pencil")
+  tab.tap("Send")
+  friend = friend_on_phone(tab)
+  friend.tap("Hear it")
+  friend.tap("Skip")
+  expect_in_sight(friend, fortune_parts)
 }

@@ -15,7 +15,6 @@ import ./jobs { Jobs }
 import ./keys
 import ./maker { Maker }
 import ./music
-import ./progress
 import ./round { Round }
 import ./sending { UncopiedLink }
 import ./slate { Slate }
@@ -41,8 +40,8 @@ claim never uses Round.new except [game.round_for]
 // Only the player chooses a goal.
 claim never uses Round.want except [game.want, game.round_for]
 
-// The book is written only by the function that can't be given a sent chant.
-claim never uses Book.write except [progress.record]
+// The book is written only by the function that turns a sent chant away.
+claim never uses Book.write except [Round.write_in]
 
 const config = site.Config { base: "./" }
 

@@ -6,13 +6,7 @@ import ./round { Draft, Round }
 live saved = storage.slot("chant-book", Book {})
 pub live book = @saved.value
 
-pub fn record(round: Round) {
-  // A sent chant is the sender's win.
-  proved require not round.is_sent
-
-  fortune = round.fortune()
-  @saved.change(it => it.write(fortune))
-}
+pub fn record(round: Round) { @saved.change(it => round.write_in(edit it)) }
 
 // A draft is saved on every beat, which is too often for a notice. The book's says if saving fails.
 live drafts = storage.slot("drafts", Map<Text, Draft>(), shows_notice: false)

@@ -3,7 +3,7 @@
 import json { Json }
 import unicode
 import ./beats { Beat, beats_of, letters_in, shared_beats, shared_words }
-import ./book { Fortune }
+import ./book { Book, Fortune }
 import ./chant { Chant, fits, is_chant, tile_for, with_moved, with_rewritten }
 import ./circles { Circle, playground }
 import ./puzzle { Job, Puzzle, ring_after, spelled }
@@ -142,6 +142,13 @@ pub fn Round.fortune(self) -> Fortune {
   claim is_from_tray or not result.has_star()
 
   Fortune { circle: @circle.id, job: @wanted, words: @chant.words, is_own: @chant.is_own() }
+}
+
+// A sent chant is the sender's win, so it never changes the book of whoever opens it.
+pub fn Round.write_in(self, edit book: Book) {
+  claim if @is_sent { identical(book, old book) }
+
+  if not @is_sent { book.write(@fortune()) }
 }
 
 // How many of the chant's words knock out the goal's letters, before the first that doesn't.

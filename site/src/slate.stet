@@ -25,7 +25,9 @@ pub view Slate() {
         <ul class="sung sent">
           for word in game.words {
             <li>
-              <span class="word tone-{tone_of(word)}" class.now={is_now(word)}><Lettering word={word}/></span>
+              <span class="word tone-{tone_of(word)}" class.now={is_now(word)}>
+                <Lettering word={word}/>
+              </span>
             </li>
           }
         </ul>
@@ -47,7 +49,9 @@ pub view Slate() {
   </section>
 }
 
-fn is_now(word: Text) -> Bool { game.next_beat is some(beat) and game.words[beat.word] == word }
+fn is_now(word: Text) -> Bool {
+  game.next_beat is some(beat) and game.words[beat.word] == word
+}
 
 view Lettering(word: Text) {
   <span class="text" class.handwritten={game.is_own(word)} style.--ems={ems_of(word)}>{word}</span>

@@ -90,7 +90,8 @@ view Numbers(ring: Ring) {
   }
 }
 
-// The goal is written faintly on the line, for the letters to land on. A sent chant's is a surprise.
+// The goal is written faintly on the line, for the letters to land on. A sent chant's is a
+// surprise.
 view Line() {
   live is_secret = game.is_sent or game.is_hidden(game.goal)
   live goal = if @is_secret { "?".repeat(game.goal.size) } else { game.goal }

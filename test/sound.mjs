@@ -71,19 +71,38 @@ async function theCountGoesOnIfTheSoundNeverStarts(page) {
   await page.waitUntil(`document.querySelector(".stage").ariaLabel.endsWith("Fallen: BA.")`);
 }
 
+// A friend's browser has had no press yet, so it would withhold the first beats.
+async function aSentChantIsHeardWhole(page, open) {
+  await page.run("navigator.clipboard.writeText = async (text) => { window.copied = text }");
+  await page.pick("magpie in your cherry pie");
+  await page.click(".sing");
+  await page.click(".send");
+  const link = await page.run("copied");
+  assert.ok(link.startsWith(`${page.url}?circle=1&chant=`), link);
+
+  const friend = await open(eavesdrop, link);
+  await friend.click(".envelope button");
+  await friend.waitUntil(`document.querySelector(".fortune")`);
+  assert.deepEqual(await friend.run("heard.map((sound) => sound.isAudible)"), Array(21 + 1).fill(true));
+  await friend.click(".fortune button");
+  assert.equal(await friend.run("location.href"), `${page.url}?circle=1`);
+  await friend.close();
+}
+
 const scenes = [
   everyLetterIsHeard,
   aKeyEndsASuspension,
   noBeatsPileUpInASuspension,
   noBeatIsLostToASlowStart,
   theCountGoesOnIfTheSoundNeverStarts,
+  aSentChantIsHeardWhole,
 ];
 
 // Whatever happens, every sound that's sent is one that can be heard when it's due.
 await withBrowser(async (open) => {
   for (const scene of scenes) {
     const page = await open(eavesdrop);
-    await scene(page);
+    await scene(page, open);
     assert.deepEqual(await page.run("heard.filter((sound) => !sound.isAudible)"), [], scene.name);
     await page.close();
   }

@@ -73,7 +73,8 @@ async function openPage(sendToBrowser, url, prepare) {
   return { url, send, run, waitUntil, click, pick, close };
 }
 
-// Calls `check` with a function that opens the site, and closes the browser afterward.
+// Calls `check` with a function that opens the site, or a link to it, and closes the browser
+// afterward.
 export async function withBrowser(check) {
   const url = await serveSite();
   const profile = mkdtempSync(join(tmpdir(), "chant-"));
@@ -85,7 +86,7 @@ export async function withBrowser(check) {
   const exited = once(browser, "exit");
   const send = connect(browser, exited);
   try {
-    await check((prepare) => openPage(send, url, prepare));
+    await check((prepare, link = url) => openPage(send, link, prepare));
   } finally {
     send("Browser.close").catch(() => {});
     await exited;

@@ -1,0 +1,63 @@
+#!/usr/bin/env node
+// Sends the longest chant there can be, on a phone whose clipboard can't be written. The page tests
+// have no way to refuse that.
+import assert from "node:assert/strict";
+import { withBrowser } from "./support/browser.mjs";
+
+// These run in the page. A site that's served over plain HTTP has no clipboard at all, and then
+// Stet tries the older command.
+const refusals = [
+  () => { navigator.clipboard.writeText = () => Promise.reject(new DOMException("No", "NotAllowedError")); },
+  () => { delete Navigator.prototype.clipboard; document.execCommand = () => false; },
+];
+
+// A job has at most ten letters, and in this circle nearly any word knocks out an A.
+const circle = "aaaaaaaaaa-aab-3";
+const words = [..."ABCDEFGHIJ"].map((initial) => `${initial}wwwwwwww’WWWWWWWWW`);
+
+async function write(page, word) {
+  await page.run(`document.querySelector("#pencil").focus()`);
+  await page.send("Input.insertText", { text: word });
+  await page.click(".submit");
+}
+
+// The link has the focus, is selected, and is all on the screen.
+async function shownLink(page) {
+  await page.waitUntil(`document.activeElement.matches(".uncopied textarea")`);
+  const { link, selected, isInSight } = await page.run(`(() => {
+    const field = document.activeElement, box = field.getBoundingClientRect();
+    return {
+      link: field.value,
+      selected: field.value.slice(field.selectionStart, field.selectionEnd),
+      isInSight: box.left >= 0 && box.right <= 390 && box.top >= 0 && box.bottom <= 800,
+    };
+  })()`);
+  assert.ok(isInSight);
+  assert.equal(selected, link);
+  assert.equal(await page.run(`document.querySelector(".toast")`), null);
+  await page.click(".uncopied button");
+  await page.waitUntil(`!document.querySelector(".uncopied")`);
+  return link;
+}
+
+await withBrowser(async (open) => {
+  for (const refuse of refusals) {
+    const home = await open(refuse);
+    const page = await open(refuse, `${home.url}?circle=${circle}`);
+    await page.send("Emulation.setDeviceMetricsOverride", { width: 390, height: 800, deviceScaleFactor: 1, mobile: true });
+    for (const word of words) await write(page, word);
+    await page.click(".sing");
+    await page.click(".fortune .send");
+    const link = await shownLink(page);
+    await page.click("[aria-label='My chant book']");
+    await page.click(".album .send");
+    assert.equal(await shownLink(page), link);
+    assert.ok(await page.run(`document.querySelector(".album").open`));
+
+    const friend = await open(refuse, link);
+    await friend.click(".envelope button");
+    await friend.click(".sing");
+    assert.equal(await friend.run(`document.querySelector("blockquote").innerText`), `${words.join(" ")}!`);
+    for (const tab of [home, page, friend]) await tab.close();
+  }
+});

@@ -147,3 +147,8 @@ test "a bad link sings nothing, says so once, and opens as usual" {
   tab.reload()
   expect chant_of(tab) == "magpie" and not tab.is_visible(bad_link_notice)
 }
+
+test "nothing that's pressed at random breaks a page that was opened by a link" {
+  set_time_limit(120s)
+  open_tab(link_to("1", "Sophie will always dazzle")).run_random_steps(40)
+}

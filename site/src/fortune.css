@@ -13,7 +13,7 @@ blockquote p { border-block-end: 1px solid #b9d3e8; line-height: 1.5; }
 footer { display: flex; flex-wrap: wrap; align-items: center; justify-content: end; gap: 0.4rem 1rem; }
 footer button.primary { flex: 0 1 auto; white-space: normal; line-height: 1.1; border-color: var(--asphalt); outline-color: var(--asphalt); }
 .buttons { display: flex; gap: 0.6rem; }
-.mark { flex: 1 1 7rem; font-size: 0.95rem; }
+.mark { flex: 1 1 7rem; font-size: 0.95rem; line-height: 1.25; }
 
 @keyframes pass { 0% { opacity: 0; translate: 0 2rem; rotate: 3deg; } }
 @keyframes stick { 0% { opacity: 0; scale: 0.2; rotate: -90deg; } }
@@ -25,5 +25,5 @@ footer button.primary { flex: 0 1 auto; white-space: normal; line-height: 1.1; b
   .sticker { inset-block-start: -1.1rem; font-size: 4rem; }
   .sticker.pencilled { font-size: 1.6rem; }
   .buttons :global(button) { padding-inline: 0.6rem; font-size: 0.9rem; }
-  .mark { font-size: 0.8rem; line-height: 1.25; }
+  .mark { font-size: 0.8rem; }
 }

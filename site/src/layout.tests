@@ -275,3 +275,11 @@ test "on a phone, an own chant's fortune is in sight in every circle, for both p
   friend.tap("Skip")
   expect_in_sight(friend, fortune_parts)
 }
+
+test "a fortune with Send and the longer button leaves the buttons below it where they were" {
+  tab = open_tab("/")
+  before = tab.bounding_box(css(".controls")).y
+  write(tab, "magpie in your cherry Sky")
+  expect tab.is_visible("Now try PILOT with the tray")
+  expect tab.bounding_box(css(".controls")).y == before
+}

@@ -82,3 +82,23 @@ test "the book sends a chant in its own circle, wherever the sender is" {
   friend.click("Copy link")
   expect copied_address(friend) == "/?circle=dragon-wizard-42"
 }
+
+test "a chant can be sent, heard and put away by the keyboard alone" {
+  tab = open_tab("/")
+  pick(tab, "bee in your cherry tea")
+  tab.press("shift+tab")
+  expect tab.is_focused("Send")
+  tab.press("enter")
+  friend = open_tab(copied_address(tab), browser: "friend")
+  friend.press("enter")
+  friend.press("s")
+  expect verse_of(friend) == ["Bee,", "In your cherry tea!"]
+  friend.press("enter")
+  expect chant_of(friend) == "" and friend.address() == "/?circle=1"
+}
+
+test "How to play mentions sending" {
+  tab = open_tab("/")
+  tab.click("How to play")
+  expect tab.has_text(css(".help"), "Press Send on your fortune")
+}

@@ -40,7 +40,7 @@ These settle what the spec leaves open:
 - **Come back later.** Each circle keeps its goal and its unfinished chant, and the book asks before it sings over one. If two tabs work on the same circle, the later change is kept, and choosing a job in one leaves the other's words alone.
 - **Make a circle** for any two or three jobs of 3 to 10 letters, and send its link to a friend. A circle holds up to 18 letters. If you leave it, the browser's Back button returns to it.
 
-On a phone of 390 by 800, each of the twelve circles is in sight together with all its words, the field for your own, and the end of your chant, which scrolls sideways. After a rewrite, the chant shows the rewritten word. A smaller screen, or a big homemade tray, may need scrolling.
+On a phone of 390 by 800, each of the twelve circles is in sight together with all its words, the field for your own, and the end of your chant, which scrolls sideways. After a rewrite, the chant shows the rewritten word. A smaller screen, a big homemade tray or a very long verse may need scrolling.
 
 Backspace takes a word back, S sings or skips, H gives a hint, and M turns the sound off or on. None of them does so while you're typing a word.
 
@@ -79,20 +79,22 @@ rule.stet says how counting works in a few lines that share nothing with the cod
 | Each circle has a known chant for at least two different jobs | No circle can exist without them. They're checked each time one is made, which is during the build for the twelve. That check counts by the rule, and refuses only fewer than two jobs, a chant that isn't from the tray or doesn't spell its job, or a job that's the start of another (puzzle.stet) | That the circle maker finds a circle for the jobs it accepts, and that every known chant rhymes |
 | The book never loses a job or a gold star | Writing a chant keeps it, unless it's a tray chant that would cost that job its star. It changes no other job's chant, in any circle, so long as no job's name has a slash (book.stet). A tray chant earns a star just when its last word rhymes with an earlier one (rhyme.stet) | Looking up which words rhyme, that jobs are plain letters, that a job is written as soon as it's spelled, and saving the book, even from two tabs at once |
 | Only a tray chant earns a tick or a star, and an own chant never replaces one | A round's fortune is marked as the player's own just when one of its words isn't in the tray, and then has no star (round.stet). Writing such a fortune leaves every tray chant in the book as it was, and writing a tray chant leaves every own chant (book.stet) | That the page writes the round's fortune, and draws its ticks, stars and pips from the tray chants alone |
-| An unfinished chant is there when you come back | Resuming an unfinished chant's draft gives back all its words, its goal and the beats that were heard, in any circle. A damaged draft never has more beats taken as heard than it says, and gives a chant that keeps the rules above (round.stet). Only the function that looks for a draft may start a round (app.stet) | That drafts are saved, and found again after a reload, a hop or Back, in each of the twelve circles and two homemade ones |
+| An unfinished chant is there when you come back | Resuming an unfinished chant's draft gives back all its words, its goal and the beats that were heard, in any circle. A damaged draft never has more beats taken as heard than it says, and gives a chant that keeps the rules above (round.stet). Only the function that looks for a draft may start a round, other than a sent one (app.stet) | That drafts are saved, and found again after a reload, a hop or Back, in each of the twelve circles and two homemade ones |
 | A hint goes on from the tray chant so far | The list of ways on from a chant has exactly the unused words that would knock out the next letter (hint.stet) | The search through those lists, which gives up after 5,000 tries and then has you take a word back. Also spotting a dead end, following a known chant, and that hints lead to the goal |
 | An own chant has no dead end, and its hint is the shortest length | An own chant is never taken for a dead end. The length that's found for a letter knocks it out, and no shorter one does (hint.stet) | That the letter is the goal's next and is still standing, and the number of words to take back |
+| A link gives exactly the words that were sent | Any winning chant's code, read in the same circle, gives the same words, byte for byte, and the same job. A code has only letters, digits, - and _. Whatever a code gives is a sent chant that spells a job (link.stet). Words are taken just when they could have won in that circle, with none after the job (round.stet) | That Send copies the right chant's code and circle, that the address is read back, and that a circle's id finds the same circle. Also that a code that's cut short gives nothing, and showing a link that can't be copied (test/uncopied.mjs) |
+| A sent chant never changes the book | Only one function writes a chant in the book (app.stet), and given a sent round, it leaves the book just as it was. No edit changes a sent round, and it's still a sent one after any edit or counting (round.stet) | That the page keeps its words out of your own round, and saves in no other way. Also that your goal and unfinished chant are kept, that it shows no mark, and putting it away |
 
 The proofs count a word's letters from A to Z. A tile's number is its size in bytes, and tests check that every tile is plain letters. A proof says nothing about a call that panics, and the claims in app.stet, game.stet and music.stet also rest on Stet's experimental model of a page.
 
-layout.tests measures what a phone shows in each of the twelve circles, that no number touches a letter's ring, and that the longest words fit. It does so in Chromium with the fonts at hand, and a phone's own may be wider. It can't raise a phone's keyboard. The page has no font of its own, so an own word is in the device's handwriting font, or else in italics.
+layout.tests measures what a phone shows in each of the twelve circles, that no number touches a letter's ring, that the longest words fit, and that a fortune is in sight for both its sender and their friend. It does so in Chromium with the fonts at hand, and a phone's own may be wider. It can't raise a phone's keyboard. The page has no font of its own, so an own word is in the device's handwriting font, or else in italics.
 
 The sound is tested at each stage on its way to the loudspeaker, though nobody has yet judged it by ear.
 
 - **The synthesizer's samples** are in tune, loud enough and unclipped (synth.tests).
 - **The page** sends each beat once and on time, and every way of starting a count wakes the speaker (music.tests, timing.tests). session.tests plays at random, and compares what's shown and sung with a plain model.
 - **A recording** of the built site's Web Audio has one chant's rhythm, to within 10 ms, and its tune, even when timers are late. After a long hold-up the missed beats come one at a time. Under random presses it never clips, and is silent while the sound is off. A fanfare gives way to the next sound (test/recording.mjs).
-- **Real Web Audio** gets every beat, one at a time, even if it's slow to wake. If the browser suspends the sound, as a phone does for a call, the count goes on in silence until a click or a key wakes it, and the missed beats aren't played (test/sound.mjs).
+- **Real Web Audio** gets every beat, one at a time, even if it's slow to wake, or the chant has come in a link. If the browser suspends the sound, as a phone does for a call, the count goes on in silence until a click or a key wakes it, and the missed beats aren't played (test/sound.mjs).
 
 ## The code
 
@@ -101,12 +103,12 @@ It's all in site/src, where x.tests and x.css go with x.stet.
 | | |
 |-|-|
 | Only for proofs | rule, proofs/ring |
-| Rules, with no vars or views | ring, word, chant, rhyme, puzzle, beats, round, hint, book |
+| Rules, with no vars or views | ring, word, chant, rhyme, puzzle, beats, round, hint, book, link |
 | Circles | circles, careers, inventor, homemade |
 | Sound | tune, synth, music, speaker |
 | State | game, progress, keys |
-| Views | app, stage, skippers, chalk, jobs, coach, tray, slate, pencil, fortune, hopscotch, tools, album, maker, help |
+| Views | app, stage, skippers, chalk, jobs, coach, tray, slate, pencil, fortune, envelope, sending, hopscotch, tools, album, maker, help |
 
-A homemade circle's link holds only its jobs and a seed. So changing inventor.stet's fillers or its list of rhymes, or those rhymes' words in rhyme.stet, changes the circle that an old link opens, and a test in homemade.tests pins one such circle.
+A homemade circle's link holds only its jobs and a seed. So changing inventor.stet's fillers or its list of rhymes, or those rhymes' words in rhyme.stet, changes the circle that an old link opens, and a test in homemade.tests pins one such circle. A chant's link adds its words, as a JSON list in base64, and link.tests pins one of those. It stops working if its circle's letters or jobs are changed.
 
 The page uses Stet's look, icons, sortable, tabs, dialog, toasts, tooltips and shortcuts. It leaves out extra/undo, since Take back removes the chant's last word and needs no history. It leaves out the combobox too, since the field for a word takes any word and offers no list.

@@ -64,28 +64,34 @@ Backspace takes a word back, S sings or skips, H gives a hint, and M turns the s
 
 ## The rules, and how they're checked
 
-rule.stet says how counting works in a few lines that share nothing with the code. "The rule" below means that file, so read it as part of the proofs.
+The proofs cover the game's logic. "The counting rule" below means rule.stet, a few lines that share nothing with the code, so read it as part of the proofs.
 
-| Rule | Proved | Only tested |
+These are only tested, whichever rule they serve:
+
+- **The controls and the picture:** that each button, key and drag does what was meant, and that the page shows the right letters, numbers, marks and remarks.
+- **Saving and loading:** that the book, the goal and an unfinished chant are saved, and found again after a reload, a hop or Back. This has a known bug with two tabs, which REVIEWS.md describes.
+- **Looking at a word:** whether it's well formed, whether two words differ only in capitals or the kind of apostrophe, which tile a typed word matches, and which words rhyme. The proofs take these answers on trust.
+
+| Rule | Proved | Also only tested |
 |-|-|-|
-| Counting skips letters that are out, and resumes just after the last one removed | A word counts the standing letters clockwise, from just after the last that fell or from the top. The last one counted falls, and none falls twice. The list of standing letters that's numbered on the page is exactly those, in counting order (ring.stet). A whole chant knocks out, and spells, just what the rule says (puzzle.stet) | Drawing the letters and their numbers, and that the circle shows just the words that have been sung so far |
-| No word is in a chant twice, whether picked or typed | A chant never has two words that compare as the same, however it's edited. Each of its words is a tile of its circle's tray, or else passes the check on spelling and isn't the same as any tile. Such a word is accepted, unless it's a repeat, until a job is spelled or the letters run out. Removing, moving or rewriting a word keeps the other words in order, and loses none, unless a job is then spelled partway (chant.stet, round.stet) | That the comparison ignores just capitals and the kind of apostrophe (word.stet), and that the buttons, the field and dragging make the edit that was meant |
-| A typed word is taken, or refused with the reason | Typing is refused just when it fails the check on spelling, is elsewhere in the chant, or would follow the chant's end. Otherwise it gives the tile, or else the word as it was written, without the spaces round it. A word that passes the check has 1 to 18 letters. The letter that it's said to knock out is the one that the rule gives (word.stet, round.stet) | The rest of the check on spelling, which is compared with a plain model on every text of up to five characters from a set of seven. Also which reason is given, cancelling, and that typing sets off no shortcut |
-| A chant is over as soon as it spells a job | No word ever follows a job, whatever the edit, and an edit cuts a chant short only at a job. A finished chant's goal is the job that it spelled (round.stet) | Showing the fortune |
-| Choosing a job never changes an unfinished chant | It makes that job the goal, and leaves the words and the beats that were heard just as they were. It rubs out only a finished chant (round.stet) | That a job's card does no more than that, even with another tab open, and that the clue is shown |
-| The goal changes only when you choose a job or spell one | A new round aims for its circle's first job. No edit and no counting changes the goal, unless the chant then spells a job, which becomes the goal (round.stet) | That only the job cards and the fortune's button choose, and that the goal is saved and loaded |
-| The remark gives the fewest words to take back | The letters that are taken to be on track are the most that begin the goal (round.stet) | Turning that into a number of words, finding the other jobs that are begun, and the wording |
-| Every counted letter gets one audible beat | A chant has exactly one beat for each of its letters from A to Z, and none for an apostrophe. They come in order, on the place that the rule counts. A word's last beat, and no other, knocks out a place, and those are the places that the chant spells by (beats.stet). After an edit, what was heard before the first changed word stays heard, and everything from there on is due again (round.stet). Apart from Skip, the count moves on only by handing the chant's next beat to the music, which sends it to the speaker exactly once, or not at all if the sound is off (app.stet, game.stet, music.stet) | That the page keeps counting, and all that the speaker does with a beat, as described below |
-| Each circle has a known chant for at least two different jobs | No circle can exist without them. They're checked each time one is made, which is during the build for the twelve. That check counts by the rule, and refuses only fewer than two jobs, a chant that isn't from the tray or doesn't spell its job, or a job that's the start of another (puzzle.stet) | That the circle maker finds a circle for the jobs it accepts, and that every known chant rhymes |
-| The book never loses a job or a gold star | Writing a chant keeps it, unless it's a tray chant that would cost that job its star. It changes no other job's chant, in any circle, so long as no job's name has a slash (book.stet). A tray chant earns a star just when its last word rhymes with an earlier one (rhyme.stet) | Looking up which words rhyme, that jobs are plain letters, that a job is written as soon as it's spelled, and saving the book, even from two tabs at once |
-| Only a tray chant earns a tick or a star, and an own chant never replaces one | A round's fortune is marked as the player's own just when one of its words isn't in the tray, and then has no star (round.stet). Writing such a fortune leaves every tray chant in the book as it was, and writing a tray chant leaves every own chant (book.stet) | That the page writes the round's fortune, and draws its ticks, stars and pips from the tray chants alone |
-| An unfinished chant is there when you come back | Resuming an unfinished chant's draft gives back all its words, its goal and the beats that were heard, in any circle. A damaged draft never has more beats taken as heard than it says, and gives a chant that keeps the rules above (round.stet). Only the function that looks for a draft may start a round, other than a sent one (app.stet) | That drafts are saved, and found again after a reload, a hop or Back, in each of the twelve circles and two homemade ones |
-| A hint goes on from the tray chant so far | The list of ways on from a chant has exactly the unused words that would knock out the next letter (hint.stet) | The search through those lists, which gives up after 5,000 tries and then has you take a word back. Also spotting a dead end, following a known chant, and that hints lead to the goal |
-| An own chant has no dead end, and its hint is the shortest length | An own chant is never taken for a dead end. The length that's found for a letter knocks it out, and no shorter one does (hint.stet) | That the letter is the goal's next and is still standing, and the number of words to take back |
-| A link gives exactly the words that were sent | Any winning chant's code, read in the same circle, gives the same words, byte for byte, and the same job. A code has only letters, digits, - and _. Whatever a code gives is a sent chant that spells a job (link.stet). Words are taken just when they could have won in that circle, with none after the job (round.stet) | That Send copies the right chant's code and circle, that the address is read back, and that a circle's id finds the same circle. Also that a code that's cut short gives nothing, and showing a link that can't be copied (test/uncopied.mjs) |
-| A sent chant never changes the book | Only one function writes a chant in the book (app.stet), and given a sent round, it leaves the book just as it was. No edit changes a sent round, and it's still a sent one after any edit or counting (round.stet) | That the page keeps its words out of your own round, and saves in no other way. Also that your goal and unfinished chant are kept, that it shows no mark, and putting it away |
+| Counting skips letters that are out, and resumes just after the last one removed | A word counts the standing letters clockwise, from the top or from just after the last that fell. The last one counted falls, and none falls twice. The standing letters are listed in that order (ring.stet). A whole chant spells just what the counting rule says (puzzle.stet) | That a letter falls only once its word has been sung |
+| No word is in a chant twice, whether picked or typed | No edit puts a word in twice. Any other tile or well-formed word can be added, until a job is spelled or the letters run out. Removing, moving or rewriting a word keeps the others in order, and loses none, unless a job is then spelled partway (chant.stet, round.stet) | |
+| A typed word is taken, or refused with the reason | It's refused just when it's badly formed, is elsewhere in the chant, or would follow the chant's end. A word that's taken has 1 to 18 letters, and is either a matching tile or just what was typed, less the spaces round it. The letter that it's said to knock out follows the counting rule (word.stet, round.stet) | That a word that's in the tray uses its tile, and which reason is given |
+| A chant is over as soon as it spells a job | No word ever follows a job, and an edit cuts a chant short only at a job. A finished chant's goal is the job that it spelled (round.stet) | |
+| Choosing a job never changes an unfinished chant | It sets the goal, keeps the words, and has nothing counted again. It rubs out only a finished chant (round.stet) | |
+| The goal changes only when you choose a job or spell one | The goal starts as the circle's first job. No edit or counting changes it, unless the chant then spells a job (round.stet). Singing from the book counts as spelling one | That only the job cards and the fortune's button choose a job |
+| The remark gives the fewest words to take back | The game finds exactly how many of the chant's first letters match the goal (round.stet) | Turning that into a number of words, and naming other jobs that the letters begin |
+| Every counted letter gets one audible beat | Each letter of a word has one beat, in order, and an apostrophe has none. Each beat lands where the counting rule says, and only a word's last knocks a letter out (beats.stet). After an edit, the count starts again from the first changed word (round.stet). Each beat that's counted goes to the speaker exactly once, unless you skip or the sound is off (app.stet, game.stet, music.stet) | That the page keeps counting, and that the speaker makes a beat audible, as described below |
+| Each circle has a known chant for at least two different jobs | No circle can exist without them, since they're checked by the counting rule whenever one is made. The twelve are made during the build. The check refuses only too few jobs, a chant that isn't from the tray or doesn't spell its job, or a job that's the start of another (puzzle.stet) | That Make a circle finds one for the jobs that it accepts, and that every known chant rhymes |
+| The book never loses a job or a gold star | A chant that's written in the book is kept, unless that would cost its job a star. No other job's chant changes, in any circle (book.stet). A tray chant earns a star just when its last word rhymes with an earlier one (rhyme.stet) | That a win is written at once, and that no job's name has a slash, which the proof assumes |
+| Only a tray chant earns a tick or a star, and an own chant never replaces one | A win is your own chant just when one of its words isn't in the tray, and then it has no star (round.stet). Neither kind of chant ever replaces the other in the book (book.stet) | That ticks come from tray chants alone |
+| An unfinished chant is there when you come back | Given what was saved of it, the game restores all its words, its goal and how far it was counted, in any circle. Even a damaged save gives a chant that keeps the rules above (round.stet) | |
+| A hint goes on from the tray chant so far | The words that a hint considers next are exactly the unused tiles that would knock out the next letter (hint.stet) | Which one it picks, spotting a dead end, and that hints lead to the goal. After 5,000 tries the search gives up, and has you take a word back |
+| An own chant has no dead end, and its hint is the shortest length | An own chant is never called a dead end. The length that's found for a letter knocks it out, and no shorter one does (hint.stet) | That the letter is the goal's next and is still standing, and how many words to take back |
+| A link gives exactly the words that were sent | A winning chant is packed into a code of letters, digits, - and _. Unpacked in the same circle, it gives exactly the same words and job (link.stet). Words from a link are accepted just when they could have won in that circle (round.stet) | That the link has the right code and opens the same circle, and that a code that's cut short gives nothing |
+| A sent chant never changes the book | The step that records a win leaves the book as it was if the chant was sent (round.stet), and the book's function for writing a chant is called from nowhere else (app.stet). No edit changes a sent chant, and no edit or counting makes it yours (round.stet) | That the page changes the book in no other way, and never copies a sent chant's words into your own. Also that your goal and unfinished chant are kept |
 
-The proofs count a word's letters from A to Z. A tile's number is its size in bytes, and tests check that every tile is plain letters. A proof says nothing about a call that panics, and the claims in app.stet, game.stet and music.stet also rest on Stet's experimental model of a page.
+A tile's number is its size in bytes, so tests check that every tile is plain letters. A proof says nothing about a call that panics, and the claims in app.stet, game.stet and music.stet also rest on Stet's experimental model of a page.
 
 layout.tests measures what a phone shows in each of the twelve circles, that no number touches a letter's ring, that the longest words fit, and that a fortune is in sight for both its sender and their friend. It does so in Chromium with the fonts at hand, and a phone's own may be wider. It can't raise a phone's keyboard. The page has no font of its own, so an own word is in the device's handwriting font, or else in italics.
 

@@ -2,7 +2,7 @@
 import test_tabs { css, open_blank_tab, open_tab, wait }
 import ./circles { playground }
 import ./homemade { circle_from_id }
-import ./player { Ear, chant_of, goal_of, pick, pick_quickly, remark_of, stage_of }
+import ./player { Ear, chant_of, goal_of, pick, pick_quickly, remark_of, stage_of, write }
 import ./speaker { Speaker }
 
 with test_tabs, Speaker = Ear {}
@@ -150,4 +150,46 @@ test "a saved draft opens aimed at the job that was chosen, whichever job its le
   tab.visit("/")
   expect chant_of(tab) == "bee in"
     and remark_of(tab) == "BA begins BAKER, not PILOT. Take back 2 words."
+}
+
+test "listening in an older tab leaves the newer chant and goal" {
+  older = open_tab("/?circle=1")
+  write(older, "Granny")
+  newer = open_tab("/?circle=1")
+  write(newer, "is very speedy")
+  newer.click("Mystery job")
+  newer.close()
+  older.click("Sing it")
+  wait(500ms)
+  if each(true, false) { older.click("Skip") } else { wait(5s) }
+  older.reload()
+  expect chant_of(older) == "Granny is very speedy" and goal_of(older) == "Mystery job"
+  expect stage_of(older).ends_with("Fallen: PILO.")
+}
+
+test "an older tab that's finishing its count leaves the newer chant" {
+  older = open_tab("/?circle=12")
+  pick_quickly(older, "a shiny satellite whizzed into the silver twinkling")
+  wait(1s)
+  newer = open_tab("/?circle=12")
+  newer.click("Rub out")
+  pick(newer, "sprite")
+  expect older.is_visible("Skip")
+  wait(20s)
+  newer.reload()
+  expect chant_of(newer) == "sprite" and stage_of(newer).ends_with("Fallen: S.")
+}
+
+// Singing from the book puts the homemade circle in two steps of the history, one after the other.
+test "Back shows the saved chant and goal, even if it stays in the same circle" {
+  tab = open_tab("/?circle=dragon-wizard-42")
+  pick(tab, "with big knee one pineapple agree")
+  tab.click(css("[role=tab]:first-child"))
+  tab.click("My chant book")
+  tab.click("Sing DRAGON")
+  other = open_tab("/?circle=dragon-wizard-42")
+  other.click("WIZARD")
+  pick(other, "knee air")
+  tab.back()
+  expect chant_of(tab) == "knee air" and goal_of(tab) == "WIZARD"
 }

@@ -15,6 +15,7 @@ import ./jobs { Jobs }
 import ./keys
 import ./maker { Maker }
 import ./music
+import ./progress
 import ./round { Round }
 import ./sending { UncopiedLink }
 import ./slate { Slate }
@@ -39,6 +40,16 @@ claim never uses Round.new except [game.round_for]
 
 // Only the player chooses a goal.
 claim never uses Round.want except [game.want, game.round_for]
+
+// A circle's saved words and goal change only when the player edits the chant or chooses a job. So
+// Sing it, Skip and counting never change them, and nor does opening a circle.
+claim never uses progress.set_draft except [
+  game.add, game.rewrite, game.remove, game.move, game.take_back, game.clear, game.replay,
+]
+claim never uses progress.set_goal except [
+  game.add, game.rewrite, game.remove, game.move, game.take_back, game.clear, game.replay,
+  game.want,
+]
 
 // The book is written only by the function that turns a sent chant away.
 claim never uses Book.write except [Round.write_in]

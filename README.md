@@ -21,6 +21,7 @@ These must always hold:
 - Every letter that the player writes is counted by the usual rule and gets one beat, and an apostrophe gets none.
 - A link gives exactly the words that were sent, with their capitals and apostrophes, in the same circle, and they spell the same job.
 - A sent chant never changes the book of whoever opens it.
+- Sing it, Skip and counting never change a circle's saved words or goal, in any tab.
 
 These settle what the spec leaves open:
 
@@ -37,7 +38,8 @@ These settle what the spec leaves open:
 - **Change your mind.** Take a word back, remove any word, or drag them into another order. The count starts again from the first change. Hint goes on from your chant toward your goal. In a tray chant, it has you take back more than the fewest words if those left would lead to a dead end.
 - **End on a rhyme** for a gold star: the last word of a tray chant has to rhyme with an earlier one. Words that count as rhymes share a color.
 - **There are twelve circles,** each with two named jobs and a mystery job that has only a clue. A chant that spells one is saved at once, in a book in this browser that can sing it again.
-- **Come back later.** Each circle keeps its goal and its unfinished chant, and the book asks before it sings over one. If two tabs work on the same circle, the later change is kept, and choosing a job in one leaves the other's words alone.
+- **Come back later.** Each circle keeps its goal and its unfinished chant, and the book asks before it sings over one. A page that Back or Forward returns to shows the saved chant and goal.
+- **Two tabs don't follow each other,** and the later change is kept. Changing the words in one saves them with the goal that it shows. Choosing a job leaves the other's words alone.
 - **Make a circle** for any two or three jobs of 3 to 10 letters, and send its link to a friend. A circle holds up to 18 letters. If you leave it, the browser's Back button returns to it.
 
 On a phone of 390 by 800, each of the twelve circles is in sight together with all its words, the field for your own, and the end of your chant, which scrolls sideways. After a rewrite, the chant shows the rewritten word. A smaller screen, a big homemade tray or a very long verse may need scrolling.
@@ -69,7 +71,7 @@ The proofs cover the game's logic. "The counting rule" below means rule.stet, a 
 These are only tested, whichever rule they serve:
 
 - **The controls and the picture:** that each button, key and drag does what was meant, and that the page shows the right letters, numbers, marks and remarks.
-- **Saving and loading:** that the book, the goal and an unfinished chant are saved, and found again after a reload, a hop or Back. This has a known bug with two tabs, which REVIEWS.md describes.
+- **Saving and loading:** that the book, the goal and an unfinished chant are saved, and found again after a reload, a hop or Back. sharing.tests has three tabs play at random, and test/back.mjs goes Back and Forward in Chromium.
 - **Looking at a word:** whether it's well formed, whether two words differ only in capitals or the kind of apostrophe, which tile a typed word matches, and which words rhyme. The proofs take these answers on trust.
 
 | Rule | Proved | Also only tested |
@@ -86,6 +88,7 @@ These are only tested, whichever rule they serve:
 | The book never loses a job or a gold star | A chant that's written in the book is kept, unless that would cost its job a star. No other job's chant changes, in any circle (book.stet). A tray chant earns a star just when its last word rhymes with an earlier one (rhyme.stet) | That a win is written at once, and that no job's name has a slash, which the proof assumes |
 | Only a tray chant earns a tick or a star, and an own chant never replaces one | A win is your own chant just when one of its words isn't in the tray, and then it has no star (round.stet). Neither kind of chant ever replaces the other in the book (book.stet) | That ticks come from tray chants alone |
 | An unfinished chant is there when you come back | Given what was saved of it, the game restores all its words, its goal and how far it was counted, in any circle. Even a damaged save gives a chant that keeps the rules above (round.stet) | |
+| Listening never changes the saved words or goal | Nothing saves them but editing the chant, choosing a job, or singing from the book, so Sing it, Skip and counting don't (app.stet) | That the count is saved apart from them, and that only the player's own presses make those changes |
 | A hint goes on from the tray chant so far | The words that a hint considers next are exactly the unused tiles that would knock out the next letter (hint.stet) | Which one it picks, spotting a dead end, and that hints lead to the goal. After 5,000 tries the search gives up, and has you take a word back |
 | An own chant has no dead end, and its hint is the shortest length | An own chant is never called a dead end. The length that's found for a letter knocks it out, and no shorter one does (hint.stet) | That the letter is the goal's next and is still standing, and how many words to take back |
 | A link gives exactly the words that were sent | A winning chant is packed into a code of letters, digits, - and _. Unpacked in the same circle, it gives exactly the same words and job (link.stet). Words from a link are accepted just when they could have won in that circle (round.stet) | That the link has the right code and opens the same circle, and that a code that's cut short gives nothing |

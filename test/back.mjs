@@ -11,17 +11,19 @@ function noticeReturns() {
 }
 
 const pilot = "magpie in your cherry pie";
-const linkTo = (page) => `${page.url}?circle=1&chant=${Buffer.from(JSON.stringify(pilot.split(" "))).toString("base64url")}`;
+const code = Buffer.from(JSON.stringify(pilot.split(" "))).toString("base64url");
 
 // Leaves by `go`, and waits until the next page is showing.
-async function leave(page, go, arrived = "returns === 0") {
+async function leave(page, go, arrived) {
+  await page.waitUntil(`document.readyState === "complete"`);
   await page.run("window.isLeft = true; addEventListener('pageshow', () => { isLeft = false })");
   await go();
   await page.waitUntil(`!window.isLeft && document.querySelector(".tile") && ${arrived}`);
 }
 
-const follow = (page) => leave(page, () => page.send("Page.navigate", { url: linkTo(page) }));
-const reload = (page) => leave(page, () => page.send("Page.reload"));
+const follow = (page) =>
+  leave(page, () => page.send("Page.navigate", { url: `${page.url}&chant=${code}` }), `document.querySelector(".envelope")`);
+const reload = (page) => leave(page, () => page.send("Page.reload"), "returns === 0");
 const travel = (page, steps) => leave(page, () => page.run(`history.go(${steps})`), "returns > 0");
 const choose = (page, card) => page.click(`.job:nth-child(${card})`);
 

@@ -44,10 +44,23 @@ claim never uses Round.want except [game.want, game.round_for]
 // A circle's saved words and goal change only when the player edits the chant or chooses a job. So
 // Sing it, Skip and counting never change them, and nor does opening a circle.
 claim never uses progress.set_draft except [
-  game.add, game.rewrite, game.remove, game.move, game.take_back, game.clear, game.replay,
+  game.add,
+  game.rewrite,
+  game.remove,
+  game.move,
+  game.take_back,
+  game.clear,
+  game.replay,
 ]
+
 claim never uses progress.set_goal except [
-  game.add, game.rewrite, game.remove, game.move, game.take_back, game.clear, game.replay,
+  game.add,
+  game.rewrite,
+  game.remove,
+  game.move,
+  game.take_back,
+  game.clear,
+  game.replay,
   game.want,
 ]
 

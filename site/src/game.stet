@@ -83,19 +83,22 @@ fn round_for(next: Circle) -> Round {
 
 live draft = @round.draft()
 
-task keep_draft {
+task keep_count {
   run while not @is_sent
-  restart on @circle.id, @draft.words, @draft.heard
+  restart on @draft.words, @draft.heard
 
-  progress.set_draft(@circle.id, @draft)
+  progress.set_heard(@circle.id, @draft.words, @draft.heard)
 }
 
-// A new goal is saved by itself, so that choosing one can't write over another tab's chant.
-task keep_goal {
-  run while not @is_sent
-  restart on @goal
-
-  progress.set_goal(@circle.id, @goal)
+// An edit saves only what it changes, since another tab may have saved something newer.
+fn edit_chant(change: fn(edit Round)) {
+  before = copy @draft
+  change(edit @round)
+  if @draft.words != before.words {
+    progress.set_draft(@circle.id, @draft)
+  } else if @draft.wanted != before.wanted {
+    progress.set_goal(@circle.id, @draft.wanted)
+  }
 }
 
 task explain_broken_link {
@@ -128,32 +131,52 @@ pub fn open(next: Circle) {
   @round = round_for(next)
 }
 
-task follow_back_and_forward {
-  restart on router.url
+// A sent chant stays until it's put away.
+fn show_what_is_saved() {
+  next = named_circle() else @circle
+  if not @is_sent or next.id != @circle.id { @round = round_for(next) }
+}
 
-  if router.arrival != :back_forward { return }
-  if named_circle() is some(named) and named.id != @circle.id { @round = round_for(named) }
+task follow_back_and_forward {
+  loop {
+    await Window.wait_for(["popstate"])
+    show_what_is_saved()
+  }
+}
+
+// A browser may keep a page that's left for another, and show it again just as it was.
+task follow_return {
+  loop {
+    await Window.wait_for(["pagehide"])
+    await Window.wait_for(["pageshow"])
+    show_what_is_saved()
+  }
 }
 
 pub fn replay(fortune: Fortune) {
   open(circle_from_id(fortune.circle) else return)
   put_away()
-  @round.clear()
-  for word in fortune.words { @round.add(word) }
+  edit_chant((edit it) => {
+    it.clear()
+    for word in fortune.words { it.add(word) }
+  })
+
   @round.rewind()
 }
 
+// The goal is saved by itself, so that choosing one can't write over another tab's chant.
 pub fn want(job: Str) {
   put_away()
   @round.want(job)
+  progress.set_goal(@circle.id, job)
 }
 
-pub fn add(word: Text) { @round.add(word) }
-pub fn rewrite(at: Size, word: Text) { @round.rewrite(at, word) }
-pub fn remove(word: Text) { @round.remove(word) }
-pub fn move(word: Text, to: Size) { @round.move(word, to) }
-pub fn take_back() { @round.take_back() }
-pub fn clear() { @round.clear() }
+pub fn add(word: Text) { edit_chant((edit it) => it.add(word)) }
+pub fn rewrite(at: Size, word: Text) { edit_chant((edit it) => it.rewrite(at, word)) }
+pub fn remove(word: Text) { edit_chant((edit it) => it.remove(word)) }
+pub fn move(word: Text, to: Size) { edit_chant((edit it) => it.move(word, to)) }
+pub fn take_back() { edit_chant((edit it) => it.take_back()) }
+pub fn clear() { edit_chant((edit it) => it.clear()) }
 
 // Someone who has spelled this job from the tray must be after its gold star.
 pub fn ask_for_hint() { @advice = hint_for(@round, fortune_for(@goal) is not none) }

@@ -1,4 +1,5 @@
 // What's saved in this browser: the chant book, and each circle's goal and unfinished chant.
+import json { Json }
 import storage
 import ./book { Book }
 import ./round { Draft, Round }
@@ -8,18 +9,38 @@ pub live book = @saved.value
 
 pub fn record(round: Round) { @saved.change(it => round.write_in(edit it)) }
 
-// A draft is saved on every beat, which is too often for a notice. The book's says if saving fails.
+// These are saved too often for a notice. The book's says if saving fails.
 live drafts = storage.slot("drafts", Map<Text, Draft>(), shows_notice: false)
 
-pub fn draft_for(circle: Str) -> Draft? { @drafts.value.get(circle) }
+// How far some words have been counted. It's kept apart from the drafts, since a browser has no
+// lock on its storage, and a tab that wrote there on each beat could undo another tab's edit.
+data Count { words: List<Text>, heard: Size }
+
+Count is Json
+
+live counts = storage.slot("chant-counts", Map<Text, Count>(), shows_notice: false)
+
+pub fn draft_for(circle: Str) -> Draft? {
+  draft = try @drafts.value.get(circle)
+  if @counts.value.get(circle) is some(count) and count.words == draft.words {
+    return Draft { ..draft, heard: count.heard }
+  }
+
+  draft
+}
 
 pub fn has_unfinished_chant(circle: Str) -> Bool {
   draft_for(circle) is some(draft) and not draft.words.is_empty()
 }
 
 pub fn set_draft(circle: Str, draft: Draft) {
-  if draft_for(circle) != draft {
-    @drafts.change(all => { all[circle] = draft })
+  @drafts.change(all => { all[circle] = draft })
+}
+
+// An older tab may be counting words that have since been replaced, and that isn't worth keeping.
+pub fn set_heard(circle: Str, words: List<Text>, heard: Size) {
+  if draft_for(circle) is some(draft) and draft.words == words and draft.heard != heard {
+    @counts.change(all => { all[circle] = Count { words, heard } })
   }
 }
 

@@ -1,5 +1,5 @@
 import test_tabs { css, open_tab, wait }
-import ./player { Ear, chant_of, pick, remark_of, stage_of, tile }
+import ./player { Ear, chant_of, goal_of, pick, remark_of, stage_of, tile, write }
 import ./speaker { Speaker }
 
 with test_tabs, Speaker = Ear {}
@@ -43,4 +43,56 @@ test "removing a word can finish a job, and the words after it go back to the tr
   expect tab.texts(css(".won")) == ["★"]
   tab.click("Take back")
   expect tab.is_enabled(tile("tea"))
+}
+
+const question = "Rub out your unfinished chant?"
+
+test "Rub out asks before it loses words that the player made up" {
+  tab = open_tab("/?circle=1")
+  write(tab, "Granny is very speedy")
+  tab.click("Rub out")
+  expect tab.is_visible(question)
+  tab.press("backspace")
+  if each(true, false) { tab.click("Keep it") } else { tab.press("escape") }
+  for _ in 0..2 {
+    expect not tab.is_visible(question) and chant_of(tab) == "Granny is very speedy"
+    expect stage_of(tab).ends_with("Fallen: PILO.")
+    tab.reload()
+  }
+
+  tab.click("Rub out")
+  tab.click("Rub it out")
+  for _ in 0..2 {
+    expect chant_of(tab) == "" and goal_of(tab) == "PILOT"
+    expect stage_of(tab) == "In counting order: R L B T A P E I K O. Fallen: none."
+    tab.reload()
+  }
+}
+
+test "a tray chant or a finished one is rubbed out at once" {
+  tab = open_tab("/?circle=1")
+  pick(tab, "magpie in")
+  tab.click("Rub out")
+  expect chant_of(tab) == "" and not tab.is_visible(question)
+  write(tab, "Granny is very speedy too")
+  tab.click("Rub out")
+  expect chant_of(tab) == "" and not tab.is_visible(question)
+  tab.click("My chant book")
+  expect tab.texts(css(".album blockquote")) == ["Granny is very speedy too!"]
+}
+
+test "Take back and removing one word don't ask" {
+  tab = open_tab("/?circle=1")
+  write(tab, "Granny is very")
+  tab.click("Take back")
+  tab.click("Remove Granny")
+  expect chant_of(tab) == "is" and not tab.is_visible(question)
+}
+
+test "a chant that has used up its circle and spelled nothing is unfinished, so Rub out asks" {
+  tab = open_tab("/?circle=2")
+  write(tab, "b c d e f g h")
+  expect stage_of(tab).starts_with("In counting order: none.")
+  tab.click("Rub out")
+  expect tab.is_visible(question)
 }

@@ -64,6 +64,14 @@ claim never uses progress.set_goal except [
   game.want,
 ]
 
+// The player's own words are rubbed out only if they agree. The book asks in its own way, and
+// choosing a job rubs out only a finished chant.
+claim before game.clear() {
+  Round.has_words_to_lose returned false or dialog.confirm returned true
+}
+
+claim never uses Round.clear except [game.clear, game.replay, Round.want]
+
 // The book is written only by the function that turns a sent chant away.
 claim never uses Book.write except [Round.write_in]
 

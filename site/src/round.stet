@@ -125,6 +125,15 @@ pub fn Round.is_won(self) -> Bool {
   @circle.puzzle.spells_job(@chant.words)
 }
 
+// Whether the chant has a word that's in neither the tray nor the book, and so is nowhere else.
+pub fn Round.has_words_to_lose(self) -> Bool {
+  claim result
+    == (not @circle.puzzle.is_job(@chant.words)
+      and any word in @chant.words { not @circle.puzzle.tray.has(word) })
+
+  @chant.is_own() and not @is_won()
+}
+
 // The job that the player last chose or spelled, or the circle's first until then.
 pub fn Round.goal(self) -> Job {
   claim @circle.puzzle.jobs.has(result) and result.name == @wanted

@@ -122,7 +122,14 @@ fn take_step(tab: BrowserTab, step: Step, edit model: Model, edit rng: Rng) {
     }
     :rub_out => if not model.words.is_empty() {
       tab.click("Rub out")
-      model.rub_out()
+      is_asked = not model.is_won() and model.words.any(word => not puzzle.tray.has(word))
+      expect tab.is_visible("Rub it out") == is_asked
+      is_declined = is_asked and rng.below(3) == 0
+      if is_asked {
+        tab.click(if is_declined { "Keep it" } else { "Rub it out" })
+      }
+
+      if not is_declined { model.rub_out() }
     }
     :sing_or_skip => {
       tab.press("s")

@@ -36,6 +36,7 @@ These settle what the spec leaves open:
 - **Your goal** is the job that you last chose or spelled in that circle, or its first job until then. Choosing one rubs out a finished chant, which the book has. A mystery job's clue stays up while it's the goal, until it has been spelled.
 - **If a letter leaves your goal,** the remark gives the fewest words to take back, and any other job that the letters begin, without naming a mystery.
 - **Change your mind.** Take a word back, remove any word, or drag them into another order. The count starts again from the first change. Hint goes on from your chant toward your goal. In a tray chant, it has you take back more than the fewest words if those left would lead to a dead end.
+- **Rub out** clears the chant. It asks first if the chant hasn't spelled a job and has a word of your own, and declining or Escape changes nothing. Take back and removing one word never ask.
 - **End on a rhyme** for a gold star: the last word of a tray chant has to rhyme with an earlier one. Words that count as rhymes share a color.
 - **There are twelve circles,** each with two named jobs and a mystery job that has only a clue. A chant that spells one is saved at once, in a book in this browser that can sing it again.
 - **Come back later.** Each circle keeps its goal and its unfinished chant, and the book asks before it sings over one. A page that Back or Forward returns to shows the saved chant and goal.
@@ -89,6 +90,7 @@ These are only tested, whichever rule they serve:
 | Only a tray chant earns a tick or a star, and an own chant never replaces one | A win is your own chant just when one of its words isn't in the tray, and then it has no star (round.stet). Neither kind of chant ever replaces the other in the book (book.stet) | That ticks come from tray chants alone |
 | An unfinished chant is there when you come back | Given what was saved of it, the game restores all its words, its goal and how far it was counted, in any circle. Even a damaged save gives a chant that keeps the rules above (round.stet) | |
 | Listening never changes the saved words or goal | Nothing saves them but editing the chant, choosing a job, or singing from the book, so Sing it, Skip and counting don't (app.stet) | That the count is saved apart from them, and that only the player's own presses make those changes |
+| Rub out asks before it loses your own words | A chant has words to lose just when it hasn't spelled a job and has a word that isn't in the tray (round.stet) | That Rub out asks just then, and heeds the answer |
 | A hint goes on from the tray chant so far | The words that a hint considers next are exactly the unused tiles that would knock out the next letter (hint.stet) | Which one it picks, spotting a dead end, and that hints lead to the goal. After 5,000 tries the search gives up, and has you take a word back |
 | An own chant has no dead end, and its hint is the shortest length | An own chant is never called a dead end. The length that's found for a letter knocks it out, and no shorter one does (hint.stet) | That the letter is the goal's next and is still standing, and how many words to take back |
 | A link gives exactly the words that were sent | A winning chant is packed into a code of letters, digits, - and _. Unpacked in the same circle, it gives exactly the same words and job (link.stet). Words from a link are accepted just when they could have won in that circle (round.stet) | That the link has the right code and opens the same circle, and that a code that's cut short gives nothing |

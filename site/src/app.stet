@@ -64,12 +64,9 @@ claim never uses progress.set_goal except [
   game.want,
 ]
 
-// The player's own words are rubbed out only if they agree. The book asks in its own way, and
-// choosing a job rubs out only a finished chant.
-claim before game.clear() {
-  Round.has_words_to_lose returned false or dialog.confirm returned true
-}
-
+// A chant is cleared only by Rub out or the book, which both ask if they need to, or by choosing a
+// job once it's finished.
+claim never uses game.clear except [slate.rub_out]
 claim never uses Round.clear except [game.clear, game.replay, Round.want]
 
 // The book is written only by the function that turns a sent chant away.

@@ -98,7 +98,9 @@ test "a rewrite follows its word as the chant changes, and ends if the word goes
   tab.click("Rewrite")
   expect chant_of(tab) == "sat down now"
   tab.click("Rewrite now")
-  tab.click(each("Take back", "Rub out", css("[role=tab]:nth-child(2)")))
+  button = each("Take back", "Rub out", css("[role=tab]:nth-child(2)"))
+  tab.click(button)
+  if button == "Rub out" { tab.click("Rub it out") }
   expect tab.value(pen) == "" and not tab.is_visible("Cancel")
 }
 

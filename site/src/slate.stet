@@ -1,6 +1,7 @@
 // The chant so far, and the buttons that change it.
 import icons { Icon }
 import extra/sortable { Sortable }
+import widgets/dialog
 import ./chalk { ems_of }
 import ./game
 import ./pencil { Pencil }
@@ -75,6 +76,23 @@ view SungWord(word: Text) {
   </span>
 }
 
+pub action rub_out() {
+  skip if running
+
+  if game.round.has_words_to_lose() and not await may_rub_out() { return }
+  game.clear()
+}
+
+fn may_rub_out() -> Bool {
+  await dialog.confirm(
+    "Rub out your unfinished chant?",
+    detail: "The words that you wrote yourself would be gone for good.",
+    accept: "Rub it out",
+    decline: "Keep it",
+    is_destructive: true,
+  )
+}
+
 view Controls() {
   live can_shorten = not game.words.is_empty() and not game.is_sent
 
@@ -89,7 +107,7 @@ view Controls() {
     <button disabled={not @can_shorten} on.click={game.take_back()}>
       <Icon name={icons.undo_2}/>"Take back"
     </button>
-    <button disabled={not @can_shorten} on.click={game.clear()}>
+    <button disabled={not @can_shorten} on.click={rub_out()}>
       <Icon name={icons.eraser}/>"Rub out"
     </button>
     <button disabled={game.round.is_won()} on.click={game.ask_for_hint()}>

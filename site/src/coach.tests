@@ -34,15 +34,34 @@ test "the coach says when no word can reach the next letter" {
   expect remark_of(tab) == "S… Now knock out A."
 }
 
-test "once a job has been spelled, its hints lead to the gold star" {
+test "once a job has a tick, its hints lead to the gold star, and say so" {
   tab = open_tab("/")
   pick(tab, "greedy in your cherry")
   tab.click("Hint")
   expect remark_of(tab) == "Psst! Try “pie”."
-  pick(tab, "pie")
+  pick(tab, "bee")
+  expect tab.texts(css(".won")) == ["✓"]
+  tab.click("Rub out")
+  pick(tab, "greedy in your cherry")
+  tab.click("Hint")
+  expect remark_of(tab) == "Psst! Take back 1 word, and try another way for the gold star."
   tab.click("Take back")
   tab.click("Hint")
-  expect remark_of(tab) == "Psst! Take back 1 word, and try another way."
+  expect remark_of(tab) == "Psst! Try “magpie”."
+}
+
+test "once a job has its star, a hint doesn't take back a word for a rhyme" {
+  tab = open_tab("/")
+  pick(tab, "magpie in your cherry pie")
+  tab.click("Rub out")
+  pick(tab, "greedy in your cherry")
+  tab.click("Hint")
+  expect remark_of(tab) == "Psst! Try “pie”."
+  pick(tab, "pie")
+  expect remark_of(tab) == "You'll be a PILOT!"
+  tab.click("My chant book")
+  expect tab.texts(css(".album h3, .album blockquote p"))
+    == ["✈️ PILOT ★", "Magpie,", "In your cherry pie!"]
 }
 
 test "the coach says how many words have to go" {

@@ -22,6 +22,7 @@ These must always hold:
 - A link gives exactly the words that were sent, with their capitals and apostrophes, in the same circle, and they spell the same job.
 - A sent chant never changes the book of whoever opens it.
 - Sing it, Skip and counting never change a circle's saved words or goal, in any tab.
+- If Hint's search can finish a tray chant, it sends the player back only for a gold star that they lack, and says so.
 
 These settle what the spec leaves open:
 
@@ -35,7 +36,8 @@ These settle what the spec leaves open:
 - **Choose a job, and pick words** from the tray. The number beside a letter is how many steps it is from the arrow. A longer word goes round again.
 - **Your goal** is the job that you last chose or spelled in that circle, or its first job until then. Choosing one rubs out a finished chant, which the book has. A mystery job's clue stays up while it's the goal, until it has been spelled.
 - **If a letter leaves your goal,** the remark gives the fewest words to take back, and any other job that the letters begin, without naming a mystery.
-- **Change your mind.** Take a word back, remove any word, or drag them into another order. The count starts again from the first change. Hint goes on from your chant toward your goal. In a tray chant, it has you take back more than the fewest words if those left would lead to a dead end.
+- **Change your mind.** Take a word back, remove any word, or drag them into another order. The count starts again from the first change.
+- **Hint** goes on from your chant toward your goal. In a tray chant, it has you take back more than the fewest words if those left would lead to a dead end. If the job has a tick and no star, it goes after a rhyme, and says that it's for the gold star when that takes back more.
 - **Rub out** clears the chant. It asks first if the chant hasn't spelled a job and has a word of your own, and declining or Escape changes nothing. Take back and removing one word never ask.
 - **End on a rhyme** for a gold star: the last word of a tray chant has to rhyme with an earlier one. Words that count as rhymes share a color.
 - **There are twelve circles,** each with two named jobs and a mystery job that has only a clue. A chant that spells one is saved at once, in a book in this browser that can sing it again.
@@ -92,6 +94,7 @@ These are only tested, whichever rule they serve:
 | Listening never changes the saved words or goal | Nothing saves them but editing the chant, choosing a job, or singing from the book, so Sing it, Skip and counting don't (app.stet) | That the count is saved apart from them, and that only the player's own presses make those changes |
 | Rub out asks before it loses your own words | A chant has words to lose just when it hasn't spelled a job and has a word that isn't in the tray (round.stet) | That Rub out asks just then, and heeds the answer |
 | A hint goes on from the tray chant so far | The words that a hint considers next are exactly the unused tiles that would knock out the next letter (hint.stet) | Which one it picks, spotting a dead end, and that hints lead to the goal. After 5,000 tries the search gives up, and has you take a word back |
+| Hint sends you back only for a star that you lack, and says so | Unless a tray chant's hint is marked as for the star, it takes back no word that the search can go on from. It's marked so only when a rhyme was asked for (hint.stet) | That the search's answers are right, that a rhyme is asked for just when the job has a tick and no star, that the mark is used only when the rhyme costs more words, and what the hint says |
 | An own chant has no dead end, and its hint is the shortest length | An own chant is never called a dead end. The length that's found for a letter knocks it out, and no shorter one does (hint.stet) | That the letter is the goal's next and is still standing, and how many words to take back |
 | A link gives exactly the words that were sent | A winning chant is packed into a code of letters, digits, - and _. Unpacked in the same circle, it gives exactly the same words and job (link.stet). Words from a link are accepted just when they could have won in that circle (round.stet) | That the link has the right code and opens the same circle, and that a code that's cut short gives nothing |
 | A sent chant never changes the book | The step that records a win leaves the book as it was if the chant was sent (round.stet), and the book's function for writing a chant is called from nowhere else (app.stet). No edit changes a sent chant, and no edit or counting makes it yours (round.stet) | That the page changes the book in no other way, and never copies a sent chant's words into your own. Also that your goal and unfinished chant are kept |

@@ -55,5 +55,7 @@ fn whisper(hint: Hint) -> Text {
     :add(word) => "Psst! Try “{word}”."
     :write(length) => "Psst! Try a word of {length.with_noun("letter", "letters")}."
     :take_back(count) => "Psst! Take back {count.with_noun("word", "words")}, and try another way."
+    :take_back_for_star(count) =>
+      "Psst! Take back {count.with_noun("word", "words")}, and try another way for the gold star."
   }
 }

@@ -64,6 +64,18 @@ test "once a job has its star, a hint doesn't take back a word for a rhyme" {
     == ["✈️ PILOT ★", "Magpie,", "In your cherry pie!"]
 }
 
+test "a hint for the gold star goes once another tab has won it" {
+  tab = open_tab("/")
+  pick(tab, "greedy in your cherry bee")
+  tab.click("Take back")
+  tab.click("Hint")
+  expect remark_of(tab).contains("gold star")
+  other = open_tab("/")
+  other.click("Rub out")
+  pick(other, "magpie in your cherry pie")
+  expect remark_of(tab) == "PILO… Now knock out T."
+}
+
 test "the coach says how many words have to go" {
   tab = open_tab("/")
   pick(tab, "in magpie bee your")

@@ -178,11 +178,13 @@ pub fn move(word: Text, to: Size) { edit_chant((edit it) => it.move(word, to)) }
 pub fn take_back() { edit_chant((edit it) => it.take_back()) }
 pub fn clear() { edit_chant((edit it) => it.clear()) }
 
-// Someone who has spelled this job from the tray must be after its gold star.
-pub fn ask_for_hint() { @advice = hint_for(@round, fortune_for(@goal) is not none) }
+// Someone who has a job's tick, and not its gold star, must be after the star.
+live wants_star = fortune_for(@goal) is some(fortune) and not fortune.has_star()
+
+pub fn ask_for_hint() { @advice = hint_for(@round, @wants_star) }
 
 task forget_hint {
-  restart on @words, @goal, @circle.id
+  restart on @words, @goal, @circle.id, @wants_star
 
   @advice = none
 }

@@ -5,7 +5,11 @@ import ./round { Round }
 import ./rule
 import ./word { length_of }
 
-pub type Hint = add(word: Text) | write(length: Size) | take_back(count: Size)
+pub type Hint =
+  | add(word: Text)
+  | write(length: Size)
+  | take_back(count: Size)
+  | take_back_for_star(count: Size)
 
 // A job such as AAAAAAAB has billions of chants to try, so a search gives up after this many. Real
 // jobs need a few hundred, and BOOKKEEPER has been seen to need 3,500.
@@ -13,15 +17,39 @@ const most_tries = 5000
 
 // A rhyming chant is preferred. With `needs_rhyme`, one is worth taking words back for.
 pub fn hint_for(round: Round, needs_rhyme: Bool) -> Hint? {
+  // Unless it says that it's for the star, a hint takes back no word that the search can go on
+  // from.
+  claim if result is some(:take_back_for_star(_)) { needs_rhyme and not round.chant.is_own() }
+  claim if result is some(:take_back(count)) and not round.chant.is_own() {
+    every kept in 0..=round.chant.words.size {
+      kept + count <= round.chant.words.size or not can_go_on(round, kept)
+    }
+  }
+
   if round.is_won() { return none }
   if round.chant.is_own() { return own_hint(round) }
   (letters, job, words) = (round.circle.puzzle.letters, round.goal(), round.chant.words)
+  var is_for_star = false
   for kept in reverse 0..=min(round.words_on_track(), words.size) {
-    whole = finish(letters, job, words[..kept], needs_rhyme) else continue
-    return if kept == words.size { :add(whole[kept]) } else { :take_back(words.size - kept) }
+    whole = finish(letters, job, words[..kept], is_for_star) else continue
+    if needs_rhyme and not ends_on_rhyme(whole) {
+      is_for_star = true
+      continue
+    }
+
+    if kept == words.size { return :add(whole[kept]) }
+    count = words.size - kept
+    return if is_for_star { :take_back_for_star(count) } else { :take_back(count) }
   }
 
   none
+}
+
+// Whether the search can finish the chant from its first `kept` words, with or without a rhyme.
+spec fn can_go_on(round: Round, kept: Size) -> Bool {
+  kept <= min(round.words_on_track(), round.chant.words.size)
+    and finish(round.circle.puzzle.letters, round.goal(), round.chant.words[..kept], false)
+      is not none
 }
 
 // A player who writes their own words can have any length, so there's nothing to search for.
@@ -52,7 +80,7 @@ pub fn is_dead_end(round: Round) -> Bool {
     and next_words(round.circle.puzzle.letters, round.goal(), words).is_empty()
 }
 
-// A whole chant for the job that begins with `start`.
+// A whole chant for the job that begins with `start`, and a rhyming one if that can be found.
 fn finish(letters: [Char], job: Job, start: [Text], needs_rhyme: Bool) -> List<Text>? {
   if job.known.words.starts_with(start) { return job.known.words }
   var tries = 0

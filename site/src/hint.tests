@@ -13,7 +13,13 @@ test "a hint goes on from the player's own words, and finds them a rhyme" {
 test "words are taken back for a rhyme only if one is needed" {
   round = teatime("greedy in your cherry")
   expect hint_for(round, false) == :add("pie")
-  expect hint_for(round, true) == :take_back(1)
+  expect hint_for(round, true) == :take_back_for_star(1)
+}
+
+test "a wrong word is taken back for the star only if a right one has to go with it" {
+  expect hint_for(teatime("magpie in your bee"), true) == :take_back(1)
+  expect hint_for(teatime("greedy in your cherry flea"), false) == :take_back(1)
+  expect hint_for(teatime("greedy in your cherry flea"), true) == :take_back_for_star(2)
 }
 
 pub fn follow_hints(edit round: Round, needs_rhyme: Bool) {
@@ -21,7 +27,7 @@ pub fn follow_hints(edit round: Round, needs_rhyme: Bool) {
     match hint_for(round, needs_rhyme) else return {
       :add(word) => round.add(word)
       :write(_) => panic("a tray chant's hints are from the tray")
-      :take_back(count) => for _ in 0..count { round.take_back() }
+      :take_back(count) | :take_back_for_star(count) => for _ in 0..count { round.take_back() }
     }
   }
 }

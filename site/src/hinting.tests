@@ -41,14 +41,15 @@ fn win(tab: BrowserTab, words: [Text]) {
 
 test "Hint takes back more than it has to only for a gold star that's lacking, and says so" {
   set_time_limit(120s)
-  circle = playground[each(0, 2, 3)]
+  circle = playground[each(0, 4, 6)]
   (puzzle, job) = (circle.puzzle, circle.puzzle.jobs[0].name)
   wins = wins_from(puzzle, job, [])
   (rhyming, plain) = (wins.filter(ends_on_rhyme), wins.filter(it => not ends_on_rhyme(it)))
 
-  // A chant that's one word from a plain win is the likeliest to have no rhyme ahead of it.
+  // In these circles, some chants are one word from a win and have no rhyme ahead of them.
+  rhymeless = plain.filter(it => fewest_to_take_back(it[..it.size - 1], rhyming) > 0)
   var rng = random.new(wins.size), chants = List<List<Text>>()
-  for whole in rng.sample(plain, 3) + rng.sample(rhyming, 1) {
+  for whole in rng.sample(rhymeless, 2) + rng.sample(plain, 1) + rng.sample(rhyming, 1) {
     start = whole[..1 + rng.below(whole.size - 2)]
     chants.push(whole[..whole.size - 1])
     chants.push(start + rng.sample(puzzle.tray.filter(word => not start.has(word)), 1))

@@ -29,8 +29,101 @@ async function hintCanBeTapped(page, width, first) {
   await page.waitUntil(`document.querySelector(".coach").innerText.startsWith("Psst!")`);
 }
 
+// This runs in the page. It scrolls to each control as a finger could, and lists those that then
+// stick out of the screen, can't be touched, or are one of the chant's buttons and too small for
+// its label.
+function controlsOutOfReach(width) {
+  const top = [...document.querySelectorAll("dialog[open]")].at(-1) ?? document;
+  const controls = [...top.querySelectorAll("button, input, textarea")]
+    .filter((it) => it.checkVisibility() && !it.closest("[inert]"));
+  const middle = (it) => {
+    const box = it.getBoundingClientRect();
+    return [box.x + box.width / 2, box.y + box.height / 2];
+  };
+  return controls.filter((control) => {
+    for (let holder = control.parentElement; holder !== document.body; holder = holder.parentElement) {
+      const { overflowX, overflowY } = getComputedStyle(holder);
+      const [across, down] = middle(control).map((at, axis) => at - middle(holder)[axis]);
+      holder.scrollBy(/auto|scroll/.test(overflowX) ? across : 0, /auto|scroll/.test(overflowY) ? down : 0);
+    }
+    scrollBy(0, middle(control)[1] - 400);
+    const box = control.getBoundingClientRect();
+    const isTouched = control.disabled || control.contains(document.elementFromPoint(...middle(control)));
+    const spills = control.closest(".controls") && control.scrollWidth > control.clientWidth;
+    return box.left < 0 || box.right > width || box.top < 0 || box.bottom > 800 || !isTouched || spills;
+  }).map((it) => it.ariaLabel ?? it.innerText.replaceAll("\n", " "));
+}
+
+async function write(page, words) {
+  for (const word of words.split(" ")) {
+    await page.run(`document.querySelector("#pencil").focus()`);
+    await page.send("Input.insertText", { text: word });
+    await page.click(".submit");
+  }
+}
+
+// The layout changes at 34, 56 and 76 times the font's size, and is tightest just past each.
+async function allCanBeReached(page, screen) {
+  const faults = [];
+  for (const fontSize of [16, 18, 20, 22, 24]) {
+    for (const width of [320, 340, 360, 390, 430, 480, 34 * fontSize + 1, 56 * fontSize + 1, 76 * fontSize + 1]) {
+      await setScreen(page, width, fontSize);
+      const names = await page.run(`(${controlsOutOfReach})(${width})`);
+      if (await page.run(`document.documentElement.scrollWidth > ${width}`)) names.push("the page's edge");
+      if (names.length > 0) faults.push(`${screen}, ${width} wide with text of ${fontSize}: ${names.join("; ")}`);
+    }
+  }
+  return faults;
+}
+
+// Each step leads to another of the page's screens, with the longest labels that it can have.
+const tour = {
+  "an empty chant": () => {},
+  "a rewrite": async (page) => {
+    await write(page, "a shiny satellite whizzed into the silver characteristically");
+    await page.click(".sing");
+    await page.click(".sung li:last-child .rewrite");
+  },
+  "Rub out's question": (page) => page.click(".controls :nth-child(3)"),
+  "a fortune": async (page) => {
+    await page.send("Input.dispatchKeyEvent", { type: "keyDown", key: "Escape", windowsVirtualKeyCode: 27 });
+    await page.click(".controls :nth-child(2)");
+    await write(page, "twinkling Christmas");
+    await page.click(".sing");
+    await page.waitUntil(`document.querySelector(".fortune")`);
+  },
+  "the book": (page) => page.click("[aria-label='My chant book']"),
+  "a link to copy": (page) => page.click(".album .send"),
+  "a sent chant": async (page) => {
+    await page.send("Page.navigate", { url: await page.run(`document.querySelector("textarea").value`) });
+    await page.waitUntil(`document.querySelector(".envelope")`);
+  },
+  "How to play": (page) => page.click("[aria-label='How to play']"),
+  "Make a circle": async (page) => {
+    await page.click(".help .primary");
+    await page.click(".make");
+  },
+  "a homemade circle": async (page) => {
+    await page.send("Page.navigate", { url: page.url.replace("=12", "=lumberjack-physicist-7") });
+    await page.waitUntil(`document.querySelector(".share")`);
+  },
+};
+
+function refuseToCopy() {
+  navigator.clipboard.writeText = () => Promise.reject(new DOMException("No", "NotAllowedError"));
+}
+
 await withBrowser(async (open) => {
   const home = await open(() => {});
+  const tourist = await open(refuseToCopy, `${home.url}?circle=12`);
+  await tourist.send("Emulation.setEmulatedMedia", { features: [{ name: "prefers-reduced-motion", value: "reduce" }] });
+  const faults = [];
+  for (const [screen, goThere] of Object.entries(tour)) {
+    await goThere(tourist);
+    faults.push(...await allCanBeReached(tourist, screen));
+  }
+  assert.equal(faults.join("\n"), "");
+
   for (const circle of [1, 12]) {
     for (const [width, fontSize] of [[390, 24], [320, 24], [360, 20]]) {
       const page = await open(() => {}, `${home.url}?circle=${circle}`);

@@ -69,7 +69,8 @@ async function allCanBeReached(page, screen) {
     for (const width of [320, 340, 360, 390, 430, 480, 34 * fontSize + 1, 56 * fontSize + 1, 76 * fontSize + 1]) {
       await setScreen(page, width, fontSize);
       const names = await page.run(`(${controlsOutOfReach})(${width})`);
-      if (await page.run(`document.documentElement.scrollWidth > ${width}`)) names.push("the page's edge");
+      const isTooWide = `[...document.querySelectorAll("html, dialog")].some((it) => it.scrollWidth > it.clientWidth)`;
+      if (await page.run(isTooWide)) names.push("it scrolls sideways");
       if (names.length > 0) faults.push(`${screen}, ${width} wide with text of ${fontSize}: ${names.join("; ")}`);
     }
   }

@@ -27,3 +27,8 @@ footer button.primary { flex: 0 1 auto; white-space: normal; line-height: 1.1; b
   .buttons :global(button) { padding-inline: 0.6rem; font-size: 0.9rem; }
   .mark { font-size: 0.8rem; }
 }
+
+/* With large text, Send goes above the other button. */
+@media (width < 20rem) {
+  .buttons { flex-wrap: wrap; justify-content: end; }
+}

@@ -16,3 +16,9 @@
   .hopscotch :global([role="tab"]) { min-height: 2.4rem; }
   .numeral { font-size: 0.95rem; }
 }
+
+/* With large text, the squares go in two rows of six. */
+@media (max-width: 16rem) {
+  .hopscotch { flex-wrap: wrap; }
+  .hopscotch :global([role="tab"]) { flex-basis: 16.6%; }
+}

@@ -33,5 +33,11 @@ h2 { margin: 0; }
   .lines p { flex-shrink: 1; font-size: 0.9rem; }
   .sung { flex-wrap: nowrap; }
   .controls { position: fixed; z-index: 2; inset: auto 0 0; padding: 0.4rem 0.5rem; background: #1c212a; }
-  .controls button { flex: auto; gap: 0.2rem; padding-inline: 0.2rem; font-size: 0.8rem; }
+  .controls button { flex: auto; gap: 0.2rem; padding-inline: 0.2rem; font-size: 0.8rem; line-height: 1.1; white-space: normal; }
+}
+
+/* With large text, a phone has room for the buttons' words but not their pictures. */
+@media (width < 20rem) {
+  .controls button { flex: 1; min-width: 0; }
+  .controls :global(svg) { display: none; }
 }

@@ -8,8 +8,8 @@ async function setTheme(page, scheme) {
   await page.send("Emulation.setEmulatedMedia", { features: [{ name: "prefers-reduced-motion", value: "reduce" }, ...forced] });
 }
 
-// This runs in the page. For each box it gives the luminance of what's behind, which is most of the
-// box, and the contrast between that and the box's boldest pixel.
+// This runs in the page. For each box it gives the luminance of what's behind, which is the
+// commonest, and the contrast between that and the box's boldest pixel.
 async function measure(png, boxes) {
   const picture = await createImageBitmap(new Blob([Uint8Array.from(atob(png), (c) => c.charCodeAt(0))]));
   const pen = new OffscreenCanvas(picture.width, picture.height).getContext("2d", { willReadFrequently: true });
@@ -19,7 +19,8 @@ async function measure(png, boxes) {
     const { data } = pen.getImageData(...[x, y, width, height].map((length) => Math.round(length * devicePixelRatio)));
     const lights = Float64Array.from({ length: data.length / 4 }, (_, at) =>
       0.05 + 0.2126 * linear(data[4 * at]) + 0.7152 * linear(data[4 * at + 1]) + 0.0722 * linear(data[4 * at + 2])).sort();
-    const behind = lights[lights.length >> 1];
+    const shades = [...Map.groupBy(lights, (light) => light.toFixed(2)).values()];
+    const behind = shades.reduce((most, shade) => (shade.length > most.length ? shade : most)).at(-1);
     return { name, behind, contrast: Math.max(lights.at(-1) / behind, behind / lights[0]) };
   });
 }
@@ -57,7 +58,106 @@ async function twoWordsStandOut(page, scheme) {
   }
 }
 
+// This runs in the page. It finds every word, number, chalk letter, icon and drag handle in sight.
+function legibleParts() {
+  const top = [...document.querySelectorAll("dialog[open]")].at(-1) ?? document.body;
+  const parts = [...top.querySelectorAll(".glyph, button svg, .sticker svg, .sung li > button, input")]
+    .map((it) => [it, it, it.closest("[aria-label]")?.ariaLabel]);
+  const texts = document.createTreeWalker(top, NodeFilter.SHOW_TEXT);
+  for (let text; (text = texts.nextNode());) {
+    const range = new Range();
+    range.selectNode(text);
+    if (/[\w✓★]/.test(text.data)) parts.push([text.parentElement, range, text.data]);
+  }
+  return parts.flatMap(([element, shape, name]) => {
+    const { x, y, width, height } = shape.getBoundingClientRect();
+    const front = document.elementFromPoint(x + width / 2, y + height / 2);
+    const isInSight = width > 1 && element.checkVisibility({ opacityProperty: true }) && !element.closest(".sr-only")
+      && (element.contains(front) || element.closest("svg, button, .sticker")?.parentElement.contains(front));
+
+    // The rim of some text's box is left out, since what's round it would pass for ink.
+    const rim = shape === element ? 0 : 0.15;
+    const middle = { x: x + rim * width, y: y + rim * height, width: (1 - 2 * rim) * width, height: (1 - 2 * rim) * height };
+    return isInSight ? [{ name: `${element.localName} “${name}”`, ...middle }] : [];
+  });
+}
+
+async function harderToRead(page, screen) {
+  await setTheme(page);
+  const usual = await look(page, `(${legibleParts})()`);
+  assert.ok(usual.length >= 4, screen);
+  const faults = [];
+  for (const scheme of ["light", "dark"]) {
+    await setTheme(page, scheme);
+    const forced = await look(page, `(${legibleParts})()`);
+    assert.deepEqual(forced.map((part) => part.name), usual.map((part) => part.name));
+    for (const [at, { name, contrast }] of forced.entries()) {
+      if (contrast >= usual[at].contrast) continue;
+      faults.push(`${screen}, ${scheme}: ${name} has ${contrast.toFixed(1)}, and usually ${usual[at].contrast.toFixed(1)}`);
+    }
+  }
+  return faults;
+}
+
+async function pickAndSkip(page, words) {
+  await page.pick(words);
+  await page.click(".sing");
+}
+
+async function type(page, text) {
+  await page.run(`document.querySelector("#pencil").focus()`);
+  await page.send("Input.insertText", { text });
+}
+
+// Each step leads to another of the page's screens.
+const tour = {
+  "an empty chant": () => {},
+  "a wrong letter": (page) => pickAndSkip(page, "magpie in bee"),
+  "a rewrite": async (page) => {
+    await page.click(".sung li:last-child .rewrite");
+    await type(page, "very");
+  },
+  "Rub out's question": async (page) => {
+    await page.click(".submit");
+    await page.click(".sing");
+    await page.click(".controls :nth-child(3)");
+  },
+  "an own chant's fortune": async (page) => {
+    await page.click("dialog button");
+    await pickAndSkip(page, "cherry pie");
+  },
+  "a gold star": async (page) => {
+    await page.click(".controls :nth-child(3)");
+    await pickAndSkip(page, "magpie in your cherry pie");
+  },
+  "the book": (page) => page.click("[aria-label='My chant book']"),
+  "How to play": async (page) => {
+    await page.click(".album button");
+    await page.click("[aria-label='How to play']");
+  },
+  "Make a circle": async (page) => {
+    await page.click(".help button");
+    await page.click(".make");
+  },
+  "a sent chant": async (page) => {
+    const code = Buffer.from(`["bee","in","your","cherry","tea"]`).toString("base64url");
+    await page.send("Page.navigate", { url: `${page.url}?circle=1&chant=${code}` });
+    await page.waitUntil(`document.querySelector(".envelope")`);
+  },
+};
+
 await withBrowser(async (open) => {
+  const faults = [];
+  for (const width of [1000, 390]) {
+    const tourist = await openAt(open, width);
+    for (const [screen, goThere] of Object.entries(tour)) {
+      await goThere(tourist);
+      faults.push(...await harderToRead(tourist, `${screen} at ${width}`));
+    }
+    await tourist.close();
+  }
+  assert.ok(faults.length === 0, faults.join("\n"));
+
   const page = await openAt(open, 1000);
   await page.pick("magpie in");
   await page.waitUntil(`document.querySelector(".stage").ariaLabel.endsWith("Fallen: PI.")`);

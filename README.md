@@ -47,6 +47,8 @@ These settle what the spec leaves open:
 
 On a phone of 390 by 800, each of the twelve circles is in sight together with all its words, the field for your own, and the end of your chant, which scrolls sideways. After a rewrite, the chant shows the rewritten word. A smaller screen, larger text, a big homemade tray or a very long verse may need scrolling. From 320 wide, with text of up to 24 pixels, the chant's four buttons are all within the screen's width, and every other control can be scrolled to.
 
+In a high-contrast theme, light or dark, the whole page takes the theme's colors on a plain ground, and the chosen job and circle are filled in. Rhymes then have no colors of their own.
+
 Backspace takes a word back, S sings or skips, H gives a hint, and M turns the sound off or on. None of them does so while you're typing a word.
 
 ### Your own words
@@ -101,7 +103,7 @@ These are only tested, whichever rule they serve:
 
 A tile's number is its size in bytes, so tests check that every tile is plain letters. A proof says nothing about a call that panics, and the claims in app.stet, game.stet and music.stet also rest on Stet's experimental model of a page.
 
-layout.tests measures what a phone shows in each of the twelve circles, that no number touches a letter's ring, that the longest words fit, and that a fortune is in sight for both its sender and their friend. It does so in Chromium with the fonts at hand, and a phone's own may be wider. It can't raise a phone's keyboard. test/large-text.mjs looks for every control on each screen, at nine widths and five sizes of text. The page has no font of its own, so an own word is in the device's handwriting font, or else in italics.
+layout.tests measures what a phone shows in each of the twelve circles, that no number touches a letter's ring, that the longest words fit, and that a fortune is in sight for both its sender and their friend. It does so in Chromium with the fonts at hand, and a phone's own may be wider. It can't raise a phone's keyboard. test/large-text.mjs looks for every control on each screen, at nine widths and five sizes of text. test/contrast.mjs checks that words, numbers, letters and icons have at least their usual contrast, in Chromium's light and dark high-contrast themes. The page has no font of its own, so an own word is in the device's handwriting font, or else in italics.
 
 The sound is tested at each stage on its way to the loudspeaker, though nobody has yet judged it by ear.
 

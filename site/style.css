@@ -54,6 +54,25 @@ dialog { border: 2px solid rgb(255 255 255 / 0.5); border-radius: var(--wobbly);
 dialog h2 { margin: 0; font-size: 1.5rem; }
 [role="alertdialog"] h2 { margin-block-end: 1rem; }
 
+/* A high-contrast theme recolors text and boxes, but not drawings or the asphalt. So the drawings
+   take the theme's colors too, on a plain ground. */
+@media (forced-colors: active) {
+  html { background: Canvas; }
+  .stage, .writing {
+    --asphalt: Canvas;
+    --chalk: CanvasText;
+    --faint: CanvasText;
+    --pink: CanvasText;
+    --yellow: CanvasText;
+    --mint: CanvasText;
+    --blue: CanvasText;
+    --lilac: CanvasText;
+    mask-image: none;
+  }
+  .paper { outline: 2px solid; }
+  button:disabled { color: GrayText; opacity: 1; }
+}
+
 @media (prefers-reduced-motion: reduce) {
   * { animation: none !important; transition: none !important; }
 }

@@ -3,3 +3,7 @@
 h2 { margin: 0; font-size: 1.3rem; }
 p { margin: 0; line-height: 2.75rem; }
 button.primary { min-height: 2.75rem; padding-inline: 1.5rem; border-color: var(--asphalt); outline-color: var(--asphalt); }
+
+@media (forced-colors: active) {
+  .envelope > :global(svg) { color: CanvasText; }
+}

@@ -32,3 +32,8 @@ footer button.primary { flex: 0 1 auto; white-space: normal; line-height: 1.1; b
 @media (width < 20rem) {
   .buttons { flex-wrap: wrap; justify-content: end; }
 }
+
+/* The browser would put a plate behind the star, over the end of the job's name. */
+@media (forced-colors: active) {
+  .sticker, .sticker.pencilled { color: CanvasText; text-shadow: none; forced-color-adjust: none; }
+}

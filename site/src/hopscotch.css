@@ -22,3 +22,9 @@
   .hopscotch { flex-wrap: wrap; }
   .hopscotch :global([role="tab"]) { flex-basis: 16.6%; }
 }
+
+@media (forced-colors: active) {
+  .hopscotch :global([aria-selected="true"]) { border-color: Highlight; outline-color: CanvasText; background: Highlight; color: HighlightText; forced-color-adjust: none; }
+  .pip { border: 1px solid; background: none; forced-color-adjust: preserve-parent-color; }
+  .spelled { background: currentColor; }
+}

@@ -25,3 +25,10 @@ header p { margin: 0; color: var(--faint); }
   header:has(:global(button)) { margin-block-end: 0.6rem; }
   header > :is(h2, p) { display: none; }
 }
+
+@media (forced-colors: active) {
+  .job[aria-pressed="true"] { border-color: Highlight; outline-color: CanvasText; background: Highlight; color: HighlightText; forced-color-adjust: none; }
+  /* The mystery job's question mark is white. */
+  .picture { filter: drop-shadow(0 0 1px CanvasText); forced-color-adjust: none; }
+  .won, .pencil-mark { outline: 2px solid; background: Canvas; color: CanvasText; }
+}

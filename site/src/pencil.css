@@ -19,3 +19,7 @@ strong { color: var(--pink); }
   input { font-size: 1rem; }
   button { min-height: 2.25rem; padding-inline: 0.6rem; font-size: 0.9rem; }
 }
+
+@media (forced-colors: active) {
+  .input :global(svg) { color: CanvasText; }
+}

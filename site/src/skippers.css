@@ -25,3 +25,7 @@ text { text-anchor: middle; }
 .future { fill: var(--chalk); font-size: 66px; transform-origin: 0 -84px; animation: appear 0.6s cubic-bezier(0.3, 1.8, 0.5, 1); }
 
 @keyframes appear { 0% { transform: scale(0) rotate(-40deg); } }
+
+@media (forced-colors: active) {
+  .lyric:not(.done) { fill: GrayText; }
+}

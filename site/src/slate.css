@@ -41,3 +41,9 @@ h2 { margin: 0; }
   .controls button { flex: 1; min-width: 0; }
   .controls :global(svg) { display: none; }
 }
+
+@media (forced-colors: active) {
+  .sung { --faint: CanvasText; }
+  .sung :global(li) { outline: 1px solid; }
+  .word .rewrite[aria-pressed="true"] { --tone: CanvasText; outline: 3px solid Highlight; background: none; color: CanvasText; }
+}

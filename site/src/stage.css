@@ -26,3 +26,9 @@
 @media (max-width: 34rem) {
   .stage { position: absolute; height: 100%; max-height: none; }
 }
+
+@media (forced-colors: active) {
+  .place:not(.counted) circle { fill-opacity: 0; }
+  .slot { color: GrayText; }
+  .slot :global(.glyph) { stroke-width: 0.6; }
+}

@@ -30,3 +30,7 @@ h3 { margin: 0; color: var(--faint); font-size: 0.85rem; font-weight: 400; }
   h2, h3 { position: absolute; clip-path: inset(50%); }
   .tile { min-height: 2.25rem; padding-inline: 0.45rem 0.25rem; gap: 0.3rem; font-size: 1rem; }
 }
+
+@media (forced-colors: active) {
+  .tile[aria-disabled="true"] { color: GrayText; opacity: 1; }
+}

@@ -41,7 +41,7 @@ These settle what the spec leaves open:
 - **Rub out** clears the chant. It asks first if the chant hasn't spelled a job and has a word of your own, and declining or Escape changes nothing. Take back and removing one word never ask.
 - **End on a rhyme** for a gold star: the last word of a tray chant has to rhyme with an earlier one. Words that count as rhymes share a color.
 - **There are twelve circles,** each with two named jobs and a mystery job that has only a clue. A chant that spells one is saved at once, in a book in this browser that can sing it again.
-- **Come back later.** Each circle keeps its goal and its unfinished chant, and the book asks before it sings over one. A page that Back or Forward returns to shows the saved chant and goal.
+- **Come back later.** Each circle keeps its goal and its unfinished chant, within the limits below, and the book asks before it sings over one. A page that Back or Forward returns to shows the saved chant and goal.
 - **Two tabs don't follow each other,** and the later change is kept. Changing the words in one saves them with the goal that it shows. Choosing a job leaves the other's words alone.
 - **Make a circle** for any two or three jobs of 3 to 10 letters, and send its link to a friend. A circle holds up to 18 letters. If you leave it, the browser's Back button returns to it.
 
@@ -67,7 +67,16 @@ Backspace takes a word back, S sings or skips, H gives a hint, and M turns the s
 - **The link opens its circle, and waits for one press,** since a browser makes no sound before that. Hear it, Sing it or S starts the count. The chant can be skipped or sung again, but not changed, and no card is chosen meanwhile.
 - **It's the sender's win.** Its fortune names the job, gets the plain fanfare and has no Send. It earns no mark, doesn't go in the book, and leaves a mystery job's card a mystery.
 - **Have a go puts it away,** and brings back your own goal and unfinished chant in that circle. So does choosing a job or another circle, or singing from the book. Until then a reload brings it back, and afterward neither a reload nor Back does.
-- **A bad link sings nothing.** That's one that was cut short, or whose words couldn't have been played in its circle, or don't end by spelling a job. The page says so once, and opens as usual.
+- **A bad link sings nothing.** That's one that was cut partway through its chant, or whose words couldn't have been played in its circle, or don't end by spelling a job. The page says so once, and opens as usual.
+
+## Limits
+
+- "A" or "an" goes by spelling, so you may be "an UROLOGIST".
+- A link that's cut before its chant begins is taken as a circle's link.
+- A reload may finish a count in silence.
+- An unwon homemade circle is found again only by its link or the browser's history.
+- Full storage loses an unfinished chant unannounced, and an unreadable book starts afresh.
+- Other pages on the same site share its storage.
 
 ## The rules, and how they're checked
 
@@ -93,7 +102,7 @@ These are only tested, whichever rule they serve:
 | The book never loses a job or a gold star | A chant that's written in the book is kept, unless that would cost its job a star. No other job's chant changes, in any circle (book.stet). A tray chant earns a star just when its last word rhymes with an earlier one (rhyme.stet) | That a win is written at once, and that no job's name has a slash, which the proof assumes |
 | Only a tray chant earns a tick or a star, and an own chant never replaces one | A win is your own chant just when one of its words isn't in the tray, and then it has no star (round.stet). Neither kind of chant ever replaces the other in the book (book.stet) | That ticks come from tray chants alone |
 | An unfinished chant is there when you come back | Given what was saved of it, the game restores all its words, its goal and how far it was counted, in any circle. Even a damaged save gives a chant that keeps the rules above (round.stet) | |
-| Listening never changes the saved words or goal | Nothing saves them but editing the chant, choosing a job, or singing from the book, so Sing it, Skip and counting don't (app.stet) | That the count is saved apart from them, and that only the player's own presses make those changes |
+| Listening never changes the saved words or goal | The functions that save them are reached only by editing the chant, choosing a job, or singing from the book (app.stet) | That Sing it, Skip and counting do none of those, and that the count is saved apart from the words and the goal |
 | Rub out asks before it loses your own words | A chant has words to lose just when it hasn't spelled a job and has a word that isn't in the tray (round.stet) | That Rub out asks just then, and heeds the answer |
 | A hint goes on from the tray chant so far | The words that a hint considers next are exactly the unused tiles that would knock out the next letter (hint.stet) | Which one it picks, spotting a dead end, and that hints lead to the goal. After 5,000 tries the search gives up, and has you take a word back |
 | Hint sends you back only for a star that you lack, and says so | Unless a tray chant's hint is marked as for the star, it takes back no word that the search can go on from. It's marked so only when a rhyme was asked for (hint.stet) | That the search's answers are right, that a rhyme is asked for just when the job has a tick and no star, that the mark is used only when the rhyme costs more words, and what the hint says |

@@ -102,7 +102,7 @@ These are only tested, whichever rule they serve:
 | The book never loses a job or a gold star | A chant that's written in the book is kept, unless that would cost its job a star. No other job's chant changes, in any circle (book.stet). A tray chant earns a star just when its last word rhymes with an earlier one (rhyme.stet) | That a win is written at once, and that no job's name has a slash, which the proof assumes |
 | Only a tray chant earns a tick or a star, and an own chant never replaces one | A win is your own chant just when one of its words isn't in the tray, and then it has no star (round.stet). Neither kind of chant ever replaces the other in the book (book.stet) | That ticks come from tray chants alone |
 | An unfinished chant is there when you come back | Given what was saved of it, the game restores all its words, its goal and how far it was counted, in any circle. Even a damaged save gives a chant that keeps the rules above (round.stet) | |
-| Listening never changes the saved words or goal | The functions that save them are reached only by editing the chant, choosing a job, or singing from the book (app.stet) | That Sing it, Skip and counting do none of those, and that the count is saved apart from the words and the goal |
+| Listening never changes the saved words or goal | The functions that save them are reached only by editing the chant, choosing a job, or singing from the book (app.stet). Sing it, Skip and counting save nothing, other than by the function that saves how far the count has got (game.stet) | That this function leaves the words and the goal alone, and that nothing else edits the chant as a count goes on |
 | Rub out asks before it loses your own words | A chant has words to lose just when it hasn't spelled a job and has a word that isn't in the tray (round.stet) | That Rub out asks just then, and heeds the answer |
 | A hint goes on from the tray chant so far | The words that a hint considers next are exactly the unused tiles that would knock out the next letter (hint.stet) | Which one it picks, spotting a dead end, and that hints lead to the goal. After 5,000 tries the search gives up, and has you take a word back |
 | Hint sends you back only for a star that you lack, and says so | Unless a tray chant's hint is marked as for the star, it takes back no word that the search can go on from. It's marked so only when a rhyme was asked for (hint.stet) | That the search's answers are right, that a rhyme is asked for just when the job has a tick and no star, that the mark is used only when the rhyme costs more words, and what the hint says |

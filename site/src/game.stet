@@ -87,6 +87,8 @@ task keep_count {
   run while not @is_sent
   restart on @draft.words, @draft.heard
 
+  claim never uses Storage.set except [progress.set_heard]
+
   progress.set_heard(@circle.id, @draft.words, @draft.heard)
 }
 
@@ -190,6 +192,8 @@ task forget_hint {
 }
 
 pub fn sing_or_skip() {
+  claim never uses Storage.set
+
   if @awaits_press {
     @has_pressed = true
   } else if @is_counting {
@@ -201,6 +205,8 @@ pub fn sing_or_skip() {
 
 task count_aloud {
   run while @is_counting
+
+  claim never uses Storage.set
 
   // The page's own handlers don't hear a drag, or a click that closes a dialog.
   await music.wake_speaker()

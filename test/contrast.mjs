@@ -101,12 +101,7 @@ async function harderToRead(page, screen) {
 
 async function pickAndSkip(page, words) {
   await page.pick(words);
-  await page.click(".sing");
-}
-
-async function type(page, text) {
-  await page.run(`document.querySelector("#pencil").focus()`);
-  await page.send("Input.insertText", { text });
+  await page.skip();
 }
 
 // Each step leads to another of the page's screens.
@@ -115,11 +110,11 @@ const tour = {
   "a wrong letter": (page) => pickAndSkip(page, "magpie in bee"),
   "a rewrite": async (page) => {
     await page.click(".sung li:last-child .rewrite");
-    await type(page, "very");
+    await page.type("very");
   },
   "Rub out's question": async (page) => {
     await page.click(".submit");
-    await page.click(".sing");
+    await page.skip();
     await page.click(".controls :nth-child(3)");
   },
   "an own chant's fortune": async (page) => {

@@ -56,8 +56,7 @@ function controlsOutOfReach(width) {
 
 async function write(page, words) {
   for (const word of words.split(" ")) {
-    await page.run(`document.querySelector("#pencil").focus()`);
-    await page.send("Input.insertText", { text: word });
+    await page.type(word);
     await page.click(".submit");
   }
 }
@@ -82,7 +81,7 @@ const tour = {
   "an empty chant": () => {},
   "a rewrite": async (page) => {
     await write(page, "a shiny satellite whizzed into the silver characteristically");
-    await page.click(".sing");
+    await page.skip();
     await page.click(".sung li:last-child .rewrite");
   },
   "Rub out's question": (page) => page.click(".controls :nth-child(3)"),
@@ -90,7 +89,7 @@ const tour = {
     await page.send("Input.dispatchKeyEvent", { type: "keyDown", key: "Escape", windowsVirtualKeyCode: 27 });
     await page.click(".controls :nth-child(2)");
     await write(page, "twinkling Christmas");
-    await page.click(".sing");
+    await page.skip();
     await page.waitUntil(`document.querySelector(".fortune")`);
   },
   "the book": (page) => page.click("[aria-label='My chant book']"),
@@ -130,7 +129,7 @@ await withBrowser(async (open) => {
       const page = await open(() => {}, `${home.url}?circle=${circle}`);
       await setScreen(page, width, fontSize);
       await hintCanBeTapped(page, width, "Sing it");
-      await page.pick(circle === 1 ? "magpie in your cherry" : "a shiny satellite whizzed");
+      await page.pick(circle === 1 ? "magpie in your cherry settee greedy flea" : "a shiny satellite whizzed into the silver");
       await hintCanBeTapped(page, width, "Skip");
       await page.close();
     }

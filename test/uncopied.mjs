@@ -16,8 +16,7 @@ const circle = "aaaaaaaaaa-aab-3";
 const words = [..."ABCDEFGHIJ"].map((initial) => `${initial}wwwwwwww’WWWWWWWWW`);
 
 async function write(page, word) {
-  await page.run(`document.querySelector("#pencil").focus()`);
-  await page.send("Input.insertText", { text: word });
+  await page.type(word);
   await page.click(".submit");
 }
 

@@ -65,12 +65,20 @@ async function openPage(sendToBrowser, url, prepare) {
     for (const word of words.split(" ")) await click(`[aria-label^='${word},']`);
   }
 
+  async function type(text) {
+    await run(`document.querySelector("#pencil").focus()`);
+    await send("Input.insertText", { text });
+  }
+
+  // On a slow machine the count may have ended, and then the same button would start it again.
+  const skip = () => run(`[...document.querySelectorAll(".sing")].find((it) => it.innerText === "Skip")?.click()`, true);
+
   await send("Page.enable");
   await send("Page.addScriptToEvaluateOnNewDocument", { source: `(${prepare})()` });
   await send("Page.navigate", { url });
   await waitUntil(`document.querySelector(".tile")`);
   const close = () => sendToBrowser("Target.disposeBrowserContext", { browserContextId });
-  return { url, send, run, waitUntil, click, pick, close };
+  return { url, send, run, waitUntil, click, pick, type, skip, close };
 }
 
 // Calls `check` with a function that opens the site, or a link to it, and closes the browser

@@ -1,7 +1,7 @@
 import random
 import test_tabs { css, open_tab }
 import ./circles { playground, spelled_by_hand }
-import ./player { Ear, pick, pick_quickly, remark_of, tile }
+import ./player { Ear, card, pick, pick_quickly, remark_of, tile }
 import ./speaker { Speaker }
 
 with test_tabs, Speaker = Ear {}
@@ -101,7 +101,7 @@ test "once the letters leave the goal, the remark has the fewest words to go, an
   (puzzle, tab) = (playground[at].puzzle, open_tab("/?circle={at + 1}"))
   var rng = random.new(at)
   for (aim, start) in [(0, 0), (0, 1), (0, 2), (1, 0), (1, 1), (1, 2), (2, 0), (2, 1), (2, 2)] {
-    tab.click(css(".job:nth-child({aim + 1})"))
+    tab.click(card(aim))
     (goal, known) = (puzzle.jobs[aim].name, puzzle.jobs[start].known.words)
     var words = copy known[..1 + rng.below(known.size - 1)]
     words.append(rng.sample(puzzle.tray.filter(word => not known.has(word)), rng.below(3)))

@@ -1,17 +1,13 @@
 // Opening a chant that a friend has sent.
-import test_tabs { BrowserTab, css, open_tab, wait }
+import test_tabs { css, open_tab, wait }
 import ./link { code_for }
-import ./player { Ear, chant_of, goal_of, hear, pen, pick, remark_of, stage_of, sung, verse_of }
+import ./player {
+  Ear, chant_of, goal_of, hear, link_to, pen, pick, remark_of, square, stage_of, sung, verse_of,
+}
 import ./rhyme { words_in }
 import ./speaker { Speaker }
 
 with test_tabs, Speaker = Ear {}
-
-fn link_to(circle: Str, words: Str) -> Text {
-  "/?circle={circle}&chant={code_for(words_in(words))}"
-}
-
-fn square(number: Int) -> Text { css("[role=tab]:nth-child({number})") }
 
 const pilot = "magpie in your cherry pie"
 const all_standing = "In counting order: R L B T A P E I K O. Fallen: none."

@@ -1,5 +1,5 @@
 import test_tabs { css, open_blank_tab, open_tab, wait }
-import ./player { Ear, chant_of, pick, pick_quickly }
+import ./player { Ear, chant_of, goal_of, pick, pick_quickly, square }
 import ./speaker { Speaker }
 
 with test_tabs, Speaker = Ear {}
@@ -17,7 +17,7 @@ test "the fortune waits for the last beat, and sets a rhyming chant out as a cou
     "It rhymes! Have a gold star.",
   ]
   tab.click("Now try BAKER")
-  expect chant_of(tab) == "" and tab.texts(css(".job[aria-pressed=true] .name")) == ["BAKER"]
+  expect chant_of(tab) == "" and goal_of(tab) == "BAKER"
 }
 
 test "the fortune stays for an encore, and goes when the chant is changed" {
@@ -51,7 +51,7 @@ test "a chant that spells a job is kept, even if the player doesn't wait for the
   wait(1s)
   match Leaving.all[each(0..Leaving.all.size)] {
     :other_job => tab.click("PILOT")
-    :other_circle => tab.click(css("[role=tab]:nth-child(2)"))
+    :other_circle => tab.click(square(2))
     :rub_out => tab.click("Rub out")
     :reload => tab.reload()
   }

@@ -1,10 +1,8 @@
 import test_tabs { css, open_tab, wait }
-import ./player { Ear, chant_of, pick, pick_quickly, stage_of }
+import ./player { Ear, chant_of, pick, pick_quickly, square, stage_of }
 import ./speaker { Speaker }
 
 with test_tabs, Speaker = Ear {}
-
-fn square(number: Int) -> Text { css("[role=tab]:nth-child({number})") }
 
 test "hopping to another circle in the middle of a count stops the count" {
   tab = open_tab("/")

@@ -1,5 +1,5 @@
 import test_tabs { css, open_tab, role, wait }
-import ./player { Ear, chant_of, pick, stage_of }
+import ./player { Ear, chant_of, copied_address, pick, square, stage_of }
 import ./speaker { Speaker }
 
 with test_tabs, Speaker = Ear {}
@@ -12,8 +12,7 @@ test "a homemade circle can be won, and its link opens the same circle for a fri
   tab.click("Chalk it")
   expect tab.texts(css(".job .name")) == ["OGRE", "MERMAID"]
   tab.click("Copy link")
-  (_, query) = (tab.copied() else "").cut('?')
-  friend = open_tab("/?{query else ""}", browser: "friend")
+  friend = open_tab(copied_address(tab), browser: "friend")
   expect stage_of(friend) == stage_of(tab)
   expect friend.texts(css(".tile")) == tab.texts(css(".tile"))
   for _ in 0..4 {
@@ -50,7 +49,7 @@ test "Surprise me fills in three jobs that make a circle" {
 test "the keyboard can get back to the hopscotch from a homemade circle" {
   tab = open_tab("/?circle=dragon-wizard-42")
   tab.press("tab")
-  expect tab.is_focused(css("[role=tab]:first-child"))
+  expect tab.is_focused(square(1))
 }
 
 test "a link that was cut short says so" {

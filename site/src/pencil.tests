@@ -1,6 +1,8 @@
 // The player's own words, as the ticket's cases have them.
 import test_tabs { BrowserTab, becomes_true, css, open_tab, wait }
-import ./player { Ear, chant_of, goal_of, pen, pick, remark_of, stage_of, sung, tile, write }
+import ./player {
+  Ear, chant_of, enter, goal_of, pen, pick, remark_of, square, stage_of, sung, tile, write,
+}
 import ./speaker { Speaker }
 
 with test_tabs, Speaker = Ear {}
@@ -15,7 +17,7 @@ test "an own chant wins a fortune and a pencil mark, and names a mystery, but le
   expect tab.texts(css(".fortune strong")) == ["PILOT!"]
   expect tab.texts(css(".fortune .primary")) == ["Now try PILOT with the tray"]
   expect pencilled_jobs(tab) == ["PILOT"] and tab.count(css(".won, .pip.spelled")) == 0
-  expect tab.name_of(css("[role=tab]:first-child")).ends_with("Teatime, 0 of 3 jobs")
+  expect tab.name_of(square(1)).ends_with("Teatime, 0 of 3 jobs")
 
   tab.click("Rub out")
   write(tab, "Sophie will always dazzle")
@@ -58,8 +60,7 @@ test "what isn't a word is refused with the reason, and stays to be corrected" {
     (" ", "Type a word first."),
   )
   tab = open_tab("/")
-  tab.type(pen, text)
-  tab.press("enter")
+  enter(tab, text)
   wait(10s)
   expect tab.texts(css(".pencil [role=alert]")) == [reason] and tab.value(pen) == text
   expect chant_of(tab) == "" and sung() == ""
@@ -80,8 +81,7 @@ test "a refusal doesn't outlast a change to the chant" {
 
 test "an apostrophe gets no beat, and either kind makes the same word" {
   tab = open_tab("/")
-  tab.type(pen, "you’ll")
-  tab.press("enter")
+  enter(tab, "you’ll")
   expect becomes_true(2s, () => sung() == "youl")
   expect tab.texts(css(".lyric tspan")) == ["you’l", "l"]
   wait(2s)
@@ -104,8 +104,7 @@ test "typing sets off no shortcut" {
 test "a fortune doesn't take the keys from someone who is still typing" {
   tab = open_tab("/")
   write(tab, "Granny is very speedy")
-  tab.type(pen, "too")
-  tab.press("enter")
+  enter(tab, "too")
   tab.press("s")
   wait(5s)
   expect outlook_of(tab) == "This chant is over. Rewrite a word, or take one back."

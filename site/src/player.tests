@@ -1,5 +1,6 @@
 // What the page tests do and read, as a player would.
 import test_tabs { BrowserTab, css, wait }
+import ./link { code_for }
 import ./rhyme { words_in }
 import ./speaker { Speaker }
 import ./synth { Note, Sound }
@@ -26,6 +27,12 @@ pub fn sung() -> Text { notes().map(note => note.letter).utf8_lossy() }
 
 pub fn tile(word: Str) -> Text { "{word}, {word.size.with_noun("letter", "letters")}" }
 
+// The hopscotch square that shows this number.
+pub fn square(number: Int) -> Text { css("[role=tab]:nth-child({number})") }
+
+// The card of the job at this place in the circle's list, which starts at 0, or a part of the card.
+pub fn card(at: Int, part: Str = "") -> Text { css(".job:nth-child({at + 1}) {part}".trim()) }
+
 // Picks words, and waits while they're counted.
 pub fn pick(tab: BrowserTab, words: Str) {
   pick_quickly(tab, words)
@@ -38,12 +45,20 @@ pub fn pick_quickly(tab: BrowserTab, words: Str) {
 
 pub const pen = "Write your own word"
 
+pub fn enter(tab: BrowserTab, typed: Str) {
+  tab.type(pen, typed)
+  tab.press("enter")
+}
+
+// Empties the field and moves the focus out of it, so that keys are shortcuts again.
+pub fn leave_field(tab: BrowserTab) {
+  tab.press("escape")
+  tab.focus(css(".lines"))
+}
+
 // Types words and enters each, and waits while they're counted.
 pub fn write(tab: BrowserTab, words: Str) {
-  for word in words_in(words) {
-    tab.type(pen, word)
-    tab.press("enter")
-  }
+  for word in words_in(words) { enter(tab, word) }
 
   wait(420ms * words.size + 100ms)
 }
@@ -72,4 +87,9 @@ pub fn hear(tab: BrowserTab, button: Str) -> Text {
 pub fn copied_address(tab: BrowserTab) -> Text {
   (_, query) = (tab.copied() else panic("a link was copied")).cut('?')
   "/?{query else panic("a link names its circle")}"
+}
+
+// The address at which these words arrive as a sent chant.
+pub fn link_to(circle: Str, words: Str) -> Text {
+  "/?circle={circle}&chant={code_for(words_in(words))}"
 }

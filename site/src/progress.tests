@@ -2,7 +2,7 @@
 import test_tabs { css, open_blank_tab, open_tab, wait }
 import ./circles { playground }
 import ./homemade { circle_from_id }
-import ./player { Ear, chant_of, goal_of, pick, pick_quickly, remark_of, stage_of, write }
+import ./player { Ear, chant_of, goal_of, pick, pick_quickly, remark_of, square, stage_of, write }
 import ./speaker { Speaker }
 
 with test_tabs, Speaker = Ear {}
@@ -14,7 +14,7 @@ test "an unfinished chant outlasts a reload, or a look at the next circle" {
   if each(true, false) {
     tab.reload()
   } else {
-    tab.press_in(css("[role=tab]:first-child"), "right")
+    tab.press_in(square(1), "right")
     expect chant_of(tab) == ""
     tab.press("left")
   }
@@ -37,7 +37,7 @@ test "a homemade circle's chant comes back after a reload, or a hop and Back" {
   if each(true, false) {
     tab.reload()
   } else {
-    tab.click(css("[role=tab]:nth-child(2)"))
+    tab.click(square(2))
     tab.back()
   }
 
@@ -49,7 +49,8 @@ const homemade_ids: List<Text> = ["dragon-wizard-42", "lumberjack-physicist-7"]
 test "in every circle, a chant and its goal outlast a reload, and a hop away and back" {
   set_time_limit(120s)
   ids = playground.map(circle => copy circle.id) + homemade_ids
-  id = ids[each(0..ids.size)]
+  at = each(0..ids.size)
+  id = ids[at]
   puzzle = (circle_from_id(id) else panic("it's a circle")).puzzle
   known = puzzle.jobs[0].known.words
   tab = open_tab("/?circle={id}")
@@ -60,9 +61,9 @@ test "in every circle, a chant and its goal outlast a reload, and a hop away and
 
   tab.reload()
   expect (chant_of(tab), stage_of(tab), goal_of(tab)) == left
-  tab.click(css("[role=tab]:nth-child({if id == "1" { 2 } else { 1 }})"))
+  tab.click(square(if id == "1" { 2 } else { 1 }))
   expect chant_of(tab) == ""
-  if homemade_ids.has(id) { tab.back() } else { tab.click(css("[role=tab]:nth-child({id})")) }
+  if homemade_ids.has(id) { tab.back() } else { tab.click(square(at + 1)) }
   expect (chant_of(tab), stage_of(tab), goal_of(tab)) == left
 }
 
@@ -70,8 +71,8 @@ test "a count that was left halfway goes on from its next beat" {
   tab = open_tab("/")
   pick_quickly(tab, "magpie in")
   wait(760ms)
-  tab.click(css("[role=tab]:nth-child(2)"))
-  tab.click(css("[role=tab]:first-child"))
+  tab.click(square(2))
+  tab.click(square(1))
   wait(5s)
   expect stage_of(tab).ends_with("Fallen: PI.") and Speaker.play.calls.size == 8
 }
@@ -80,9 +81,9 @@ test "two tabs that count at once keep both chants, and an idle tab erases neith
   (first, second, idle) = (open_tab("/?circle=1"), open_tab("/?circle=2"), open_tab("/?circle=1"))
   pick_quickly(first, "magpie in")
   pick(second, "baboon and")
-  idle.click(css("[role=tab]:nth-child(2)"))
+  idle.click(square(2))
   expect chant_of(idle) == "baboon and"
-  idle.click(css("[role=tab]:first-child"))
+  idle.click(square(1))
   expect chant_of(idle) == "magpie in"
 }
 
@@ -91,14 +92,14 @@ test "the book asks before it sings over an unfinished chant, even one in anothe
   pick(tab, "bee in your cherry tea")
   tab.click("Now try PILOT")
   pick(tab, "magpie in")
-  if each(true, false) { tab.click(css("[role=tab]:nth-child(2)")) }
+  if each(true, false) { tab.click(square(2)) }
   tab.click("My chant book")
   tab.click("Sing BAKER")
   expect tab.is_visible("Rub out your unfinished chant?")
   (answer, words) = each(("Keep it", "magpie in"), ("Rub out and sing", "bee in your cherry tea"))
   tab.click(answer)
   if answer == "Keep it" { tab.click("Close") }
-  tab.click(css("[role=tab]:first-child"))
+  tab.click(square(1))
   expect chant_of(tab) == words
 }
 
@@ -108,8 +109,8 @@ test "Back returns to a homemade circle" {
   tab.click("Surprise me")
   tab.click("Chalk it")
   made = stage_of(tab)
-  tab.click(css("[role=tab]:nth-child(2)"))
-  tab.click(css("[role=tab]:nth-child(3)"))
+  tab.click(square(2))
+  tab.click(square(3))
   tab.back()
   expect stage_of(tab) == made
   tab.forward()
@@ -184,7 +185,7 @@ test "an older tab that's finishing its count leaves the newer chant" {
 test "Back shows the saved chant and goal, even if it stays in the same circle" {
   tab = open_tab("/?circle=dragon-wizard-42")
   pick(tab, "with big knee one pineapple agree")
-  tab.click(css("[role=tab]:first-child"))
+  tab.click(square(1))
   tab.click("My chant book")
   tab.click("Sing DRAGON")
   other = open_tab("/?circle=dragon-wizard-42")

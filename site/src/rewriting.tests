@@ -1,6 +1,8 @@
 // Typing over a word of the chant.
 import test_tabs { css, open_blank_tab, open_tab, wait }
-import ./player { Ear, chant_of, pen, pick, pick_quickly, rewrite, stage_of, sung, tile, write }
+import ./player {
+  Ear, chant_of, pen, pick, pick_quickly, rewrite, square, stage_of, sung, tile, write,
+}
 import ./speaker { Speaker }
 
 with test_tabs, Speaker = Ear {}
@@ -98,7 +100,7 @@ test "a rewrite follows its word as the chant changes, and ends if the word goes
   tab.click("Rewrite")
   expect chant_of(tab) == "sat down now"
   tab.click("Rewrite now")
-  button = each("Take back", "Rub out", css("[role=tab]:nth-child(2)"))
+  button = each("Take back", "Rub out", square(2))
   tab.click(button)
   if button == "Rub out" { tab.click("Rub it out") }
   expect tab.value(pen) == "" and not tab.is_visible("Cancel")

@@ -1,11 +1,11 @@
 // Sending a chant to a friend in another browser, as the ticket's cases have it.
 import test_tabs { BrowserTab, css, open_tab, wait }
-import ./player { Ear, chant_of, copied_address, hear, pick, stage_of, sung, verse_of, write }
+import ./player {
+  Ear, chant_of, copied_address, hear, pick, square, stage_of, sung, verse_of, write,
+}
 import ./speaker { Speaker }
 
 with test_tabs, Speaker = Ear {}
-
-const first_square = "[role=tab]:first-child"
 
 fn send_to_friend(tab: BrowserTab, button: Str) -> BrowserTab {
   tab.click(button)
@@ -26,7 +26,7 @@ test "a friend hears a tray chant and gains nothing by it, and can then win with
   ]
   expect friend.texts(css(".fortune button")) == ["Have a go"]
   expect friend.count(css(".won, .pencil-mark")) == 0
-  expect friend.name_of(css(first_square)).ends_with("Teatime, 0 of 3 jobs")
+  expect friend.name_of(square(1)).ends_with("Teatime, 0 of 3 jobs")
   friend.click("My chant book")
   expect friend.has_text(css(".tally"), "It's empty so far.")
   friend.click("Close")
@@ -67,7 +67,7 @@ test "the book sends a chant in its own circle, wherever the sender is" {
   pick(tab, "with big knee one pineapple agree")
   tab.click("Rub out")
   write(tab, "Bill ate some hot chocolate today")
-  tab.click(css(first_square))
+  tab.click(square(1))
   tab.click("My chant book")
   (button, words) = each(
     ("Send my own DRAGON", "Bill ate some hot chocolate today"),

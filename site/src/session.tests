@@ -2,7 +2,9 @@
 import random { Rng }
 import test_tabs { BrowserTab, css, open_tab, wait }
 import ./circles { playground }
-import ./player { Ear, chant_of, goal_of, pen, remark_of, rewrite, stage_of, tile }
+import ./player {
+  Ear, card, chant_of, enter, goal_of, leave_field, pen, remark_of, rewrite, square, stage_of, tile,
+}
 import ./speaker { Speaker }
 
 with test_tabs, Speaker = Ear {}
@@ -113,7 +115,7 @@ fn take_step(tab: BrowserTab, step: Step, edit model: Model, edit rng: Rng) {
     :choose => {
       if model.is_won() { model.rub_out() }
       model.goal = rng.below(3)
-      tab.click(css(".job:nth-child({model.goal + 1})"))
+      tab.click(card(model.goal))
     }
     :remove => if not model.words.is_empty() {
       at = rng.below(model.words.size)
@@ -142,12 +144,10 @@ fn take_step(tab: BrowserTab, step: Step, edit model: Model, edit rng: Rng) {
     }
     :write => {
       text = typings[rng.below(typings.size)]
-      tab.type(pen, text)
-      tab.press("enter")
+      enter(tab, text)
       expect (tab.value(pen) == "") == model.can_add(word_typed(text))
       model.add(word_typed(text))
-      tab.press("escape")
-      tab.focus(css(".lines"))
+      leave_field(tab)
     }
     :mend => if not model.words.is_empty() { mend(tab, edit model, edit rng) }
   }
@@ -175,9 +175,9 @@ fn mend(tab: BrowserTab, edit model: Model, edit rng: Rng) {
 
 fn leave_and_return(tab: BrowserTab, edit rng: Rng) {
   is_hop = rng.below(2) == 0
-  if is_hop { tab.click(css("[role=tab]:nth-child({3 + rng.below(10)})")) }
+  if is_hop { tab.click(square(3 + rng.below(10))) }
   if not is_hop or rng.below(2) == 0 { tab.reload() }
-  if is_hop { tab.click(css("[role=tab]:nth-child(2)")) }
+  if is_hop { tab.click(square(2)) }
 }
 
 fn pick(tab: BrowserTab, edit model: Model, word: Text) {
@@ -205,14 +205,13 @@ test "the circle shows just what has been sung, whenever the chant is changed" {
   for _ in 0..64 {
     take_step(tab, steps[rng.below(steps.size)], edit model, edit rng)
     expect chant_of(tab) == model.words.join(" ") and stage_of(tab) == model.stage()
-    expect tab.attribute(css(".job:nth-child({model.goal + 1})"), "aria-pressed") == "true"
+    expect tab.attribute(card(model.goal), "aria-pressed") == "true"
     expect remark_of(tab).contains("Rich man, poor man") == (goal_of(tab) == "Mystery job")
     if model.heard == model.letters().size {
       expect tab.is_visible(css(".fortune")) == model.is_won()
       for job in 0..3 {
-        expect tab.is_visible(css(".job:nth-child({job + 1}) .won")) == model.ticked.has(job)
-        expect tab.is_visible(css(".job:nth-child({job + 1}) .pencil-mark"))
-          == model.pencilled.has(job)
+        expect tab.is_visible(card(job, part: ".won")) == model.ticked.has(job)
+        expect tab.is_visible(card(job, part: ".pencil-mark")) == model.pencilled.has(job)
       }
     }
   }

@@ -2,9 +2,9 @@
 // the player made in any of them.
 import json
 import random { Rng }
-import test_tabs { BrowserTab, css, open_tab, wait }
+import test_tabs { BrowserTab, open_tab, wait }
 import ./circles { playground, spelled_by_hand }
-import ./player { Ear, chant_of, pen }
+import ./player { Ear, card, chant_of, enter, leave_field }
 import ./rhyme { words_in }
 import ./round { Draft }
 import ./speaker { Speaker }
@@ -33,14 +33,10 @@ fn work_saved(tab: BrowserTab) -> Work {
   Work { words: draft.words.join(" "), goal }
 }
 
-fn card(job: Int) -> Text { css(".job:nth-child({job + 1})") }
-
 // Typing a tray's word uses its tile.
-fn enter(tab: BrowserTab, word: Str) {
-  tab.type(pen, word)
-  tab.press("enter")
-  tab.press("escape")
-  tab.focus(css(".lines"))
+fn enter_and_leave(tab: BrowserTab, word: Str) {
+  enter(tab, word)
+  leave_field(tab)
 }
 
 type Step = go_on | write | take_back | choose | sing_or_skip | pause | reload
@@ -55,11 +51,11 @@ fn take_step(tab: BrowserTab, step: Step, edit saved: Work, edit rng: Rng) {
   match step {
     :go_on => for word in puzzle.jobs[0].known.words {
       if not chant_of(tab).contains(word) {
-        enter(tab, word)
+        enter_and_leave(tab, word)
         break
       }
     }
-    :write => enter(tab, own_words[rng.below(own_words.size)])
+    :write => enter_and_leave(tab, own_words[rng.below(own_words.size)])
     :take_back => tab.press("backspace")
     :choose => {
       saved.goal = rng.below(3)
@@ -89,8 +85,8 @@ test "what's saved is the player's last change, whatever any tab sings or counts
 // undo another's change.
 test "listening doesn't write at all where the words and the goal are kept" {
   tab = open_tab(address)
-  enter(tab, "Gran")
-  enter(tab, "baboon")
+  enter_and_leave(tab, "Gran")
+  enter_and_leave(tab, "baboon")
   drafts = tab.stored(:local, "drafts")
   expect drafts is some(text) and text.contains("baboon")
   always(

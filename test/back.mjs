@@ -2,7 +2,7 @@
 // Follows a friend's link, plays on, and goes Back and Forward. A real browser keeps the page that
 // was left and shows it again as it was, which no page test does.
 import assert from "node:assert/strict";
-import { withBrowser } from "./support/browser.mjs";
+import { chantLink, withBrowser } from "./support/browser.mjs";
 
 // This runs in the page.
 function noticeReturns() {
@@ -11,7 +11,6 @@ function noticeReturns() {
 }
 
 const pilot = "magpie in your cherry pie";
-const code = Buffer.from(JSON.stringify(pilot.split(" "))).toString("base64url");
 
 // Leaves by `go`, and waits until the next page is showing.
 async function leave(page, go, arrived) {
@@ -22,10 +21,9 @@ async function leave(page, go, arrived) {
 }
 
 const follow = (page) =>
-  leave(page, () => page.send("Page.navigate", { url: `${page.url}&chant=${code}` }), `document.querySelector(".envelope")`);
+  leave(page, () => page.send("Page.navigate", { url: chantLink(page.url, pilot) }), `document.querySelector(".envelope")`);
 const reload = (page) => leave(page, () => page.send("Page.reload"), "returns === 0");
 const travel = (page, steps) => leave(page, () => page.run(`history.go(${steps})`), "returns > 0");
-const choose = (page, card) => page.click(`.job:nth-child(${card})`);
 
 // The chant, the fallen letters and the goal, once the count has ended.
 async function shown(page) {
@@ -38,11 +36,11 @@ async function shown(page) {
 }
 
 async function backShowsTheNewerChant(page) {
-  await choose(page, 2);
+  await page.choose(2);
   await page.pick("bee in");
   await shown(page);
   await follow(page);
-  await choose(page, 2);
+  await page.choose(2);
   await page.pick("your");
   await shown(page);
   await travel(page, -1);
@@ -57,12 +55,12 @@ async function backShowsTheNewerChant(page) {
 async function eachPageShowsWhatTheOtherSaved(page) {
   await page.pick("magpie in your cherry");
   await follow(page);
-  await choose(page, 3);
+  await page.choose(3);
   await page.pick("pie");
   await travel(page, -1);
   assert.deepEqual(await shown(page), ["", "none", "PILOT"]);
   assert.equal(await page.run(`document.querySelector(".won").innerText`), "★");
-  await choose(page, 2);
+  await page.choose(2);
   await page.pick("bee");
   await travel(page, 1);
   assert.deepEqual(await shown(page), ["bee", "B", "BAKER"]);
@@ -71,7 +69,7 @@ async function eachPageShowsWhatTheOtherSaved(page) {
 async function aSentChantStaysUntilItsPutAway(page) {
   await follow(page);
   await travel(page, -1);
-  await choose(page, 2);
+  await page.choose(2);
   await page.pick("bee");
   await travel(page, 1);
   assert.deepEqual(await shown(page), [pilot, "none", "none"]);

@@ -1,7 +1,7 @@
 #!/usr/bin/env node
 // Turns on forced colors, which the page tests can't do, and measures the pixels that are drawn.
 import assert from "node:assert/strict";
-import { withBrowser } from "./support/browser.mjs";
+import { chantLink, withBrowser } from "./support/browser.mjs";
 
 async function setTheme(page, scheme) {
   const forced = scheme ? [{ name: "forced-colors", value: "active" }, { name: "prefers-color-scheme", value: scheme }] : [];
@@ -115,14 +115,14 @@ const tour = {
   "Rub out's question": async (page) => {
     await page.click(".submit");
     await page.skip();
-    await page.click(".controls :nth-child(3)");
+    await page.press("Rub out");
   },
   "an own chant's fortune": async (page) => {
     await page.click("dialog button");
     await pickAndSkip(page, "cherry pie");
   },
   "a gold star": async (page) => {
-    await page.click(".controls :nth-child(3)");
+    await page.press("Rub out");
     await pickAndSkip(page, "magpie in your cherry pie");
   },
   "the book": (page) => page.click("[aria-label='My chant book']"),
@@ -135,8 +135,7 @@ const tour = {
     await page.click(".make");
   },
   "a sent chant": async (page) => {
-    const code = Buffer.from(`["bee","in","your","cherry","tea"]`).toString("base64url");
-    await page.send("Page.navigate", { url: `${page.url}?circle=1&chant=${code}` });
+    await page.send("Page.navigate", { url: chantLink(`${page.url}?circle=1`, "bee in your cherry tea") });
     await page.waitUntil(`document.querySelector(".envelope")`);
   },
 };

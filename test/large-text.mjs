@@ -1,7 +1,7 @@
 #!/usr/bin/env node
 // Enlarges the browser's default font, which the page tests can't do, and looks for the controls.
 import assert from "node:assert/strict";
-import { withBrowser } from "./support/browser.mjs";
+import { refuseToCopy, withBrowser } from "./support/browser.mjs";
 
 async function setScreen(page, width, fontSize) {
   await page.send("Page.setFontSizes", { fontSizes: { standard: fontSize } });
@@ -54,13 +54,6 @@ function controlsOutOfReach(width) {
   }).map((it) => it.ariaLabel ?? it.innerText.replaceAll("\n", " "));
 }
 
-async function write(page, words) {
-  for (const word of words.split(" ")) {
-    await page.type(word);
-    await page.click(".submit");
-  }
-}
-
 // The layout changes at 34, 56 and 76 times the font's size, and is tightest just past each.
 async function allCanBeReached(page, screen) {
   const faults = [];
@@ -80,15 +73,15 @@ async function allCanBeReached(page, screen) {
 const tour = {
   "an empty chant": () => {},
   "a rewrite": async (page) => {
-    await write(page, "a shiny satellite whizzed into the silver characteristically");
+    await page.write("a shiny satellite whizzed into the silver characteristically");
     await page.skip();
     await page.click(".sung li:last-child .rewrite");
   },
-  "Rub out's question": (page) => page.click(".controls :nth-child(3)"),
+  "Rub out's question": (page) => page.press("Rub out"),
   "a fortune": async (page) => {
     await page.send("Input.dispatchKeyEvent", { type: "keyDown", key: "Escape", windowsVirtualKeyCode: 27 });
-    await page.click(".controls :nth-child(2)");
-    await write(page, "twinkling Christmas");
+    await page.press("Take back");
+    await page.write("twinkling Christmas");
     await page.skip();
     await page.waitUntil(`document.querySelector(".fortune")`);
   },
@@ -108,10 +101,6 @@ const tour = {
     await page.waitUntil(`document.querySelector(".share")`);
   },
 };
-
-function refuseToCopy() {
-  navigator.clipboard.writeText = () => Promise.reject(new DOMException("No", "NotAllowedError"));
-}
 
 await withBrowser(async (open) => {
   const home = await open(() => {});

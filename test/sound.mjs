@@ -24,7 +24,7 @@ async function everyLetterIsHeard(page) {
   await page.pick("magpie in your cherry pie");
   await page.waitUntil(`document.querySelector(".won")`);
   assert.equal(await page.run("audio.state"), "running");
-  await page.click("[role=tab]:nth-child(2)");
+  await page.hop(2);
   assert.equal(await page.run("location.href"), `${page.url}?circle=2`);
   assert.equal(await page.run("heard.length"), 21 + 1, "a beat for each letter, and the fanfare");
 }

@@ -2,23 +2,18 @@
 // Sends the longest chant there can be, on a phone whose clipboard can't be written. The page tests
 // have no way to refuse that.
 import assert from "node:assert/strict";
-import { withBrowser } from "./support/browser.mjs";
+import { refuseToCopy, withBrowser } from "./support/browser.mjs";
 
 // These run in the page. A site that's served over plain HTTP has no clipboard at all, and then
 // Stet tries the older command.
 const refusals = [
-  () => { navigator.clipboard.writeText = () => Promise.reject(new DOMException("No", "NotAllowedError")); },
+  refuseToCopy,
   () => { delete Navigator.prototype.clipboard; document.execCommand = () => false; },
 ];
 
 // A job has at most ten letters, and in this circle nearly any word knocks out an A.
 const circle = "aaaaaaaaaa-aab-3";
-const words = [..."ABCDEFGHIJ"].map((initial) => `${initial}wwwwwwww’WWWWWWWWW`);
-
-async function write(page, word) {
-  await page.type(word);
-  await page.click(".submit");
-}
+const words = [..."ABCDEFGHIJ"].map((initial) => `${initial}wwwwwwww’WWWWWWWWW`).join(" ");
 
 // The link has the focus, is selected, and is all on the screen.
 async function shownLink(page) {
@@ -44,7 +39,7 @@ await withBrowser(async (open) => {
     const home = await open(refuse);
     const page = await open(refuse, `${home.url}?circle=${circle}`);
     await page.send("Emulation.setDeviceMetricsOverride", { width: 390, height: 800, deviceScaleFactor: 1, mobile: true });
-    for (const word of words) await write(page, word);
+    await page.write(words);
     await page.click(".sing");
     await page.click(".fortune .send");
     const link = await shownLink(page);
@@ -56,7 +51,7 @@ await withBrowser(async (open) => {
     const friend = await open(refuse, link);
     await friend.click(".envelope button");
     await friend.click(".sing");
-    assert.equal(await friend.run(`document.querySelector("blockquote").innerText`), `${words.join(" ")}!`);
+    assert.equal(await friend.run(`document.querySelector("blockquote").innerText`), `${words}!`);
     for (const tab of [home, page, friend]) await tab.close();
   }
 });

@@ -70,6 +70,21 @@ async function openPage(sendToBrowser, url, prepare) {
     await send("Input.insertText", { text });
   }
 
+  async function write(words) {
+    for (const word of words.split(" ")) {
+      await type(word);
+      await click(".submit");
+    }
+  }
+
+  // Presses one of the buttons under the chant, such as "Rub out".
+  const press = (label) =>
+    run(`[...document.querySelectorAll(".controls button")].find((it) => it.innerText === "${label}").click()`, true);
+
+  // The hopscotch's squares and the jobs' cards are both counted from 1.
+  const hop = (square) => click(`[role=tab]:nth-child(${square})`);
+  const choose = (card) => click(`.job:nth-child(${card})`);
+
   // On a slow machine the count may have ended, and then the same button would start it again.
   const skip = () => run(`[...document.querySelectorAll(".sing")].find((it) => it.innerText === "Skip")?.click()`, true);
 
@@ -78,7 +93,16 @@ async function openPage(sendToBrowser, url, prepare) {
   await send("Page.navigate", { url });
   await waitUntil(`document.querySelector(".tile")`);
   const close = () => sendToBrowser("Target.disposeBrowserContext", { browserContextId });
-  return { url, send, run, waitUntil, click, pick, type, skip, close };
+  return { url, send, run, waitUntil, click, pick, type, write, press, hop, choose, skip, close };
+}
+
+// The link that sends these words, given the link to their circle.
+export const chantLink = (circleLink, words) =>
+  `${circleLink}&chant=${Buffer.from(JSON.stringify(words.split(" "))).toString("base64url")}`;
+
+// This runs in the page, and makes its clipboard refuse to be written.
+export function refuseToCopy() {
+  navigator.clipboard.writeText = () => Promise.reject(new DOMException("No", "NotAllowedError"));
 }
 
 // Calls `check` with a function that opens the site, or a link to it, and closes the browser

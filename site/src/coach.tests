@@ -1,27 +1,11 @@
+// What the remark says of a chant that has gone wrong, before any hint is asked for.
 import random
-import test_tabs { css, open_tab }
+import test_tabs { open_tab }
 import ./circles { playground, spelled_by_hand }
-import ./player { Ear, card, pick, pick_quickly, remark_of, tile }
+import ./player { Ear, card, pick, pick_quickly, remark_of }
 import ./speaker { Speaker }
 
 with test_tabs, Speaker = Ear {}
-
-test "a hint points to a word, and is forgotten when the chant changes" {
-  tab = open_tab("/")
-  tab.click("Hint")
-  expect remark_of(tab) == "Psst! Try “magpie”." and tab.name_of(css(".hinted")) == tile("magpie")
-  pick(tab, "in your")
-  expect tab.count(css(".hinted")) == 0
-  tab.click("Hint")
-  expect remark_of(tab) == "Psst! Take back 2 words, and try another way."
-}
-
-test "a hint for one job doesn't stay up for another" {
-  tab = open_tab("/")
-  tab.click("Hint")
-  tab.click("BAKER")
-  expect remark_of(tab).ends_with("Knock out B first.")
-}
 
 // Once the first S has fallen, the only A needs a word of 1 or 12 letters, and the tray has
 // neither.
@@ -32,48 +16,6 @@ test "the coach says when no word can reach the next letter" {
   tab.click("Take back")
   pick(tab, "salty")
   expect remark_of(tab) == "S… Now knock out A."
-}
-
-test "once a job has a tick, its hints lead to the gold star, and say so" {
-  tab = open_tab("/")
-  pick(tab, "greedy in your cherry")
-  tab.click("Hint")
-  expect remark_of(tab) == "Psst! Try “pie”."
-  pick(tab, "bee")
-  expect tab.texts(css(".won")) == ["✓"]
-  tab.click("Rub out")
-  pick(tab, "greedy in your cherry")
-  tab.click("Hint")
-  expect remark_of(tab) == "Psst! Take back 1 word, and try another way for the gold star."
-  tab.click("Take back")
-  tab.click("Hint")
-  expect remark_of(tab) == "Psst! Try “magpie”."
-}
-
-test "once a job has its star, a hint doesn't take back a word for a rhyme" {
-  tab = open_tab("/")
-  pick(tab, "magpie in your cherry pie")
-  tab.click("Rub out")
-  pick(tab, "greedy in your cherry")
-  tab.click("Hint")
-  expect remark_of(tab) == "Psst! Try “pie”."
-  pick(tab, "pie")
-  expect remark_of(tab) == "You'll be a PILOT!"
-  tab.click("My chant book")
-  expect tab.texts(css(".album h3, .album blockquote p"))
-    == ["✈️ PILOT ★", "Magpie,", "In your cherry pie!"]
-}
-
-test "a hint for the gold star goes once another tab has won it" {
-  tab = open_tab("/")
-  pick(tab, "greedy in your cherry bee")
-  tab.click("Take back")
-  tab.click("Hint")
-  expect remark_of(tab).contains("gold star")
-  other = open_tab("/")
-  other.click("Rub out")
-  pick(other, "magpie in your cherry pie")
-  expect remark_of(tab) == "PILO… Now knock out T."
 }
 
 test "the coach says how many words have to go" {

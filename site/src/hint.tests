@@ -1,3 +1,4 @@
+// Which hint is found for a chant. hinting.tests has what the page makes of it.
 import ./circles { playground, spelled_by_hand }
 import ./homemade { make_circle }
 import ./round { teatime }
@@ -22,7 +23,7 @@ test "a wrong word is taken back for the star only if a right one has to go with
   expect hint_for(teatime("greedy in your cherry flea"), true) == :take_back_for_star(2)
 }
 
-pub fn follow_hints(edit round: Round, needs_rhyme: Bool) {
+fn follow_hints(edit round: Round, needs_rhyme: Bool) {
   for _ in 0..30 {
     match hint_for(round, needs_rhyme) else return {
       :add(word) => round.add(word)
@@ -129,4 +130,12 @@ test "an own chant's hints are the shortest lengths that lead to the goal, with 
 
     expect round.spelling() == job.name
   }
+}
+
+test "hints finish even when nearly every word is right" {
+  var round = Round(make_circle(["AAAAAAAAAB", "AAAAAAAAAC", "BAAAAAAAAA"], 7))
+  word = copy round.chant.tray[each(1..6)]
+  round.add(word)
+  follow_hints(edit round, true)
+  expect round.is_won() and ends_on_rhyme(round.chant.words)
 }

@@ -1,14 +1,106 @@
-// Compares what Hint says with a list of every chant that wins, as a job gains its tick and its
-// star.
+// What Hint says on the page, and when it's forgotten.
 import random
 import test_tabs { BrowserTab, css, open_tab }
 import ./circles { playground, spelled_by_hand }
-import ./player { Ear, pick_quickly, remark_of }
+import ./player { Ear, chant_of, goal_of, pick, pick_quickly, remark_of, stage_of, tile, write }
 import ./puzzle { Puzzle }
 import ./rhyme { ends_on_rhyme }
 import ./speaker { Speaker }
 
 with test_tabs, Speaker = Ear {}
+
+test "a hint points to a word, and is forgotten when the chant changes" {
+  tab = open_tab("/")
+  tab.click("Hint")
+  expect remark_of(tab) == "Psst! Try “magpie”." and tab.name_of(css(".hinted")) == tile("magpie")
+  pick(tab, "in your")
+  expect tab.count(css(".hinted")) == 0
+  tab.click("Hint")
+  expect remark_of(tab) == "Psst! Take back 2 words, and try another way."
+}
+
+test "a hint for one job doesn't stay up for another" {
+  tab = open_tab("/")
+  tab.click("Hint")
+  tab.click("BAKER")
+  expect remark_of(tab).ends_with("Knock out B first.")
+}
+
+test "once a job has a tick, its hints lead to the gold star, and say so" {
+  tab = open_tab("/")
+  pick(tab, "greedy in your cherry")
+  tab.click("Hint")
+  expect remark_of(tab) == "Psst! Try “pie”."
+  pick(tab, "bee")
+  expect tab.texts(css(".won")) == ["✓"]
+  tab.click("Rub out")
+  pick(tab, "greedy in your cherry")
+  tab.click("Hint")
+  expect remark_of(tab) == "Psst! Take back 1 word, and try another way for the gold star."
+  tab.click("Take back")
+  tab.click("Hint")
+  expect remark_of(tab) == "Psst! Try “magpie”."
+}
+
+test "once a job has its star, a hint doesn't take back a word for a rhyme" {
+  tab = open_tab("/")
+  pick(tab, "magpie in your cherry pie")
+  tab.click("Rub out")
+  pick(tab, "greedy in your cherry")
+  tab.click("Hint")
+  expect remark_of(tab) == "Psst! Try “pie”."
+  pick(tab, "pie")
+  expect remark_of(tab) == "You'll be a PILOT!"
+  tab.click("My chant book")
+  expect tab.texts(css(".album h3, .album blockquote p"))
+    == ["✈️ PILOT ★", "Magpie,", "In your cherry pie!"]
+}
+
+test "a hint for the gold star goes once another tab has won it" {
+  tab = open_tab("/")
+  pick(tab, "greedy in your cherry bee")
+  tab.click("Take back")
+  tab.click("Hint")
+  expect remark_of(tab).contains("gold star")
+  other = open_tab("/")
+  other.click("Rub out")
+  pick(other, "magpie in your cherry pie")
+  expect remark_of(tab) == "PILO… Now knock out T."
+}
+
+test "a word that begins another job doesn't change the goal, or what Hint works toward" {
+  tab = open_tab("/?circle=12")
+  words = "a shiny satellite whizzed into the flew"
+  pick(tab, words)
+  expect goal_of(tab) == "ASTRONAUT"
+  tab.click("Hint")
+  expect remark_of(tab) == "Psst! Take back 1 word, and try another way."
+  tab.click("ASTRONOMER")
+  expect chant_of(tab) == words and remark_of(tab) == "ASTRONO… Now knock out M."
+}
+
+test "an own chant's hint is a length, or the words to take back" {
+  tab = open_tab("/")
+  write(tab, "Granny")
+  tab.click("Hint")
+  expect remark_of(tab) == "Psst! Try a word of 2 letters."
+  write(tab, "sat")
+  expect stage_of(tab).ends_with("Fallen: PK.")
+  tab.click("Hint")
+  expect remark_of(tab) == "Psst! Take back 1 word, and try another way."
+}
+
+test "a word of one's own gets past a dead end" {
+  tab = open_tab("/?circle=4")
+  pick(tab, "in")
+  expect goal_of(tab) == "SAILOR" and remark_of(tab).starts_with("S… but no word that's left")
+  tab.click("Hint")
+  expect remark_of(tab) == "Psst! Take back 1 word, and try another way."
+  write(tab, "a")
+  expect remark_of(tab) == "SA… Now knock out I."
+  tab.click("Hint")
+  expect remark_of(tab) == "Psst! Try a word of 3 letters."
+}
 
 fn wins_from(puzzle: Puzzle, job: Str, start: List<Text>) -> List<List<Text>> {
   if not job.starts_with(spelled_by_hand(puzzle.letters, start)) { return [] }
@@ -39,6 +131,7 @@ fn win(tab: BrowserTab, words: [Text]) {
   tab.click("Rub out")
 }
 
+// This compares Hint with a list of every chant that wins, as a job gains its tick and its star.
 test "Hint takes back more than it has to only for a gold star that's lacking, and says so" {
   set_time_limit(120s)
   circle = playground[each(0, 4, 6)]

@@ -1,7 +1,5 @@
 import ./circles { spelled_by_hand }
-import ./hint { follow_hints }
 import ./rhyme { ends_on_rhyme }
-import ./round { Round }
 
 expect make_circle(["vet", " ", ""], 1) fails Problem.too_few
 expect make_circle(["vet", "spy", "cook", "chef"], 1) fails Problem.too_many
@@ -45,12 +43,4 @@ const awkward: List<List<Text>> = [
 test "so do the most awkward jobs that are allowed" {
   jobs = awkward[each(0..4)]
   expect_solvable(make_circle(jobs, each(0..10)), jobs)
-}
-
-test "hints finish even when nearly every word is right" {
-  var round = Round(make_circle(awkward[2], 7))
-  word = copy round.chant.tray[each(1..6)]
-  round.add(word)
-  follow_hints(edit round, true)
-  expect round.is_won() and ends_on_rhyme(round.chant.words)
 }

@@ -7,16 +7,6 @@ with test_tabs, Speaker = Ear {}
 
 const astron = "a shiny satellite whizzed into the"
 
-test "a word that begins another job doesn't change the goal, or what Hint works toward" {
-  tab = open_tab("/?circle=12")
-  pick(tab, "{astron} flew")
-  expect goal_of(tab) == "ASTRONAUT"
-  tab.click("Hint")
-  expect remark_of(tab) == "Psst! Take back 1 word, and try another way."
-  tab.click("ASTRONOMER")
-  expect chant_of(tab) == "{astron} flew" and remark_of(tab) == "ASTRONO… Now knock out M."
-}
-
 test "spelling another job still wins, and makes that the goal" {
   tab = open_tab("/")
   pick(tab, "magpie flea")

@@ -1,8 +1,6 @@
 // The player's own words, as the ticket's cases have them.
 import test_tabs { BrowserTab, becomes_true, css, open_tab, wait }
-import ./player {
-  Ear, chant_of, enter, goal_of, pen, pick, remark_of, square, stage_of, sung, tile, write,
-}
+import ./player { Ear, chant_of, enter, pen, pick, remark_of, square, stage_of, sung, tile, write }
 import ./speaker { Speaker }
 
 with test_tabs, Speaker = Ear {}
@@ -120,25 +118,6 @@ test "typing tells the length and the letter, and counts nothing" {
   expect stage_of(tab).ends_with("Fallen: none.") and sung() == ""
   tab.press("enter")
   expect outlook_of(tab) == "" and tab.value(pen) == ""
-  wait(3s)
-  tab.click("Hint")
-  expect remark_of(tab) == "Psst! Try a word of 2 letters."
-  write(tab, "sat")
-  expect stage_of(tab).ends_with("Fallen: PK.")
-  tab.click("Hint")
-  expect remark_of(tab) == "Psst! Take back 1 word, and try another way."
-}
-
-test "a word of one's own gets past a dead end" {
-  tab = open_tab("/?circle=4")
-  pick(tab, "in")
-  expect goal_of(tab) == "SAILOR" and remark_of(tab).starts_with("S… but no word that's left")
-  tab.click("Hint")
-  expect remark_of(tab) == "Psst! Take back 1 word, and try another way."
-  write(tab, "a")
-  expect remark_of(tab) == "SA… Now knock out I."
-  tab.click("Hint")
-  expect remark_of(tab) == "Psst! Try a word of 3 letters."
 }
 
 test "an own chant comes back as it was typed, and is sung from the book" {

@@ -111,17 +111,6 @@ test "singing from the book puts it away" {
   expect tab.texts(css(".won")) == ["★"] and tab.address() == "/?circle=1"
 }
 
-test "what another tab plays while a sent chant is counted is kept" {
-  (listener, player) = (open_tab(link_to("1", pilot)), open_tab("/"))
-  listener.click("Hear it")
-  pick(player, "bee in your cherry tea")
-  player.click("Mystery job")
-  pick(player, "greedy")
-  listener.click("Have a go")
-  expect chant_of(listener) == "greedy" and goal_of(listener) == "Mystery job"
-  expect listener.texts(css(".job:has(.won) .name")) == ["BAKER"]
-}
-
 const bad_link_notice = "That link doesn't work, so there's no chant to sing."
 
 test "a bad link sings nothing, says so once, and opens as usual" {

@@ -69,13 +69,6 @@ test "nothing gives a win away until its last beat" {
   expect tab.count(css(".won, .pip.spelled")) == 2 and tab.screen().contains("POET")
 }
 
-test "two tabs that win at the same time keep both jobs" {
-  (first, second) = (open_tab("/"), open_tab("/"))
-  pick_quickly(first, "greedy in your cherry pie")
-  pick(second, "bee in your cherry tea")
-  expect first.texts(css(".won")) == ["✓", "★"]
-}
-
 test "the game can be played when its saved book is damaged, or can't be saved" {
   tab = open_blank_tab()
   tab.store(:local, "chant-book", "not a book")

@@ -1,12 +1,13 @@
 // The player's own words, as the ticket's cases have them.
 import test_tabs { BrowserTab, becomes_true, css, open_tab, wait }
-import ./player { Ear, chant_of, enter, pen, pick, remark_of, square, stage_of, sung, tile, write }
+import ./player {
+  Ear, chant_of, enter, pen, pencilled_jobs, pick, remark_of, square, stage_of, sung, tile, write,
+}
 import ./speaker { Speaker }
 
 with test_tabs, Speaker = Ear {}
 
 fn outlook_of(tab: BrowserTab) -> Text { tab.texts(css(".outlook")).join("") }
-fn pencilled_jobs(tab: BrowserTab) -> List<Text> { tab.texts(css(".job:has(.pencil-mark) .name")) }
 
 test "an own chant wins a fortune and a pencil mark, and names a mystery, but leaves the job to do" {
   tab = open_tab("/")
@@ -133,15 +134,6 @@ test "an own chant comes back as it was typed, and is sung from the book" {
   tab.click("Sing my own DRAGON")
   wait(15s)
   expect sung()[earlier..] == "Billatesomehotchocolatetoday" and sung().size - earlier == 28
-}
-
-test "two tabs that win one job at once, one from the tray and one not, keep both chants" {
-  (picker, writer) = (open_tab("/"), open_tab("/"))
-  write(writer, "Granny is very speedy")
-  for word in ["magpie", "in", "your", "cherry", "pie"] { picker.click(tile(word)) }
-  write(writer, "too")
-  wait(10s)
-  expect picker.texts(css(".won")) == ["★"] and pencilled_jobs(picker) == ["PILOT"]
 }
 
 test "the page invites a newcomer to write and rewrite, and How to play explains it" {

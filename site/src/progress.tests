@@ -2,7 +2,7 @@
 import test_tabs { css, open_blank_tab, open_tab, wait }
 import ./circles { playground }
 import ./homemade { circle_from_id }
-import ./player { Ear, chant_of, goal_of, pick, pick_quickly, remark_of, square, stage_of, write }
+import ./player { Ear, chant_of, goal_of, pick, pick_quickly, remark_of, square, stage_of }
 import ./speaker { Speaker }
 
 with test_tabs, Speaker = Ear {}
@@ -77,16 +77,6 @@ test "a count that was left halfway goes on from its next beat" {
   expect stage_of(tab).ends_with("Fallen: PI.") and Speaker.play.calls.size == 8
 }
 
-test "two tabs that count at once keep both chants, and an idle tab erases neither" {
-  (first, second, idle) = (open_tab("/?circle=1"), open_tab("/?circle=2"), open_tab("/?circle=1"))
-  pick_quickly(first, "magpie in")
-  pick(second, "baboon and")
-  idle.click(square(2))
-  expect chant_of(idle) == "baboon and"
-  idle.click(square(1))
-  expect chant_of(idle) == "magpie in"
-}
-
 test "the book asks before it sings over an unfinished chant, even one in another circle" {
   tab = open_tab("/")
   pick(tab, "bee in your cherry tea")
@@ -136,49 +126,12 @@ test "the goal outlasts a reload, even if there's no chant to come back to" {
   expect goal_of(tab) == "POET" and chant_of(tab) == ""
 }
 
-test "choosing a job in one tab keeps the chant that another has begun" {
-  (idle, busy) = (open_tab("/"), open_tab("/"))
-  if each(true, false) { pick(idle, "magpie in your cherry pie") }
-  pick(busy, "bee in")
-  idle.click("BAKER")
-  busy.reload()
-  expect chant_of(busy) == "bee in" and goal_of(busy) == "BAKER"
-}
-
 test "a saved draft opens aimed at the job that was chosen, whichever job its letters begin" {
   tab = open_blank_tab()
   tab.store(:local, "drafts", `{"1":{"words":["bee","in"],"wanted":"PILOT","heard":5}}`)
   tab.visit("/")
   expect chant_of(tab) == "bee in"
     and remark_of(tab) == "BA begins BAKER, not PILOT. Take back 2 words."
-}
-
-test "listening in an older tab leaves the newer chant and goal" {
-  older = open_tab("/?circle=1")
-  write(older, "Granny")
-  newer = open_tab("/?circle=1")
-  write(newer, "is very speedy")
-  newer.click("Mystery job")
-  newer.close()
-  older.click("Sing it")
-  wait(500ms)
-  if each(true, false) { older.click("Skip") } else { wait(5s) }
-  older.reload()
-  expect chant_of(older) == "Granny is very speedy" and goal_of(older) == "Mystery job"
-  expect stage_of(older).ends_with("Fallen: PILO.")
-}
-
-test "an older tab that's finishing its count leaves the newer chant" {
-  older = open_tab("/?circle=12")
-  pick_quickly(older, "a shiny satellite whizzed into the silver twinkling")
-  wait(1s)
-  newer = open_tab("/?circle=12")
-  newer.click("Rub out")
-  pick(newer, "sprite")
-  expect older.is_visible("Skip")
-  wait(20s)
-  newer.reload()
-  expect chant_of(newer) == "sprite" and stage_of(newer).ends_with("Fallen: S.")
 }
 
 // Singing from the book puts the homemade circle in two steps of the history, one after the other.

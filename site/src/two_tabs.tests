@@ -1,15 +1,91 @@
-// Several tabs play in one circle at random, and what's saved is compared with the last change that
-// the player made in any of them.
+// Several tabs of one browser, which share what's saved and don't follow each other.
 import json
 import random { Rng }
-import test_tabs { BrowserTab, open_tab, wait }
+import test_tabs { BrowserTab, css, open_tab, wait }
 import ./circles { playground, spelled_by_hand }
-import ./player { Ear, card, chant_of, enter, leave_field }
+import ./player {
+  Ear, card, chant_of, enter, goal_of, leave_field, link_to, pencilled_jobs, pick, pick_quickly,
+  square, stage_of, tile, write,
+}
 import ./rhyme { words_in }
 import ./round { Draft }
 import ./speaker { Speaker }
 
 with test_tabs, Speaker = Ear {}
+
+test "two tabs that count at once keep both chants, and an idle tab erases neither" {
+  (first, second, idle) = (open_tab("/?circle=1"), open_tab("/?circle=2"), open_tab("/?circle=1"))
+  pick_quickly(first, "magpie in")
+  pick(second, "baboon and")
+  idle.click(square(2))
+  expect chant_of(idle) == "baboon and"
+  idle.click(square(1))
+  expect chant_of(idle) == "magpie in"
+}
+
+test "choosing a job in one tab keeps the chant that another has begun" {
+  (idle, busy) = (open_tab("/"), open_tab("/"))
+  if each(true, false) { pick(idle, "magpie in your cherry pie") }
+  pick(busy, "bee in")
+  idle.click("BAKER")
+  busy.reload()
+  expect chant_of(busy) == "bee in" and goal_of(busy) == "BAKER"
+}
+
+test "listening in an older tab leaves the newer chant and goal" {
+  older = open_tab("/?circle=1")
+  write(older, "Granny")
+  newer = open_tab("/?circle=1")
+  write(newer, "is very speedy")
+  newer.click("Mystery job")
+  newer.close()
+  older.click("Sing it")
+  wait(500ms)
+  if each(true, false) { older.click("Skip") } else { wait(5s) }
+  older.reload()
+  expect chant_of(older) == "Granny is very speedy" and goal_of(older) == "Mystery job"
+  expect stage_of(older).ends_with("Fallen: PILO.")
+}
+
+test "an older tab that's finishing its count leaves the newer chant" {
+  older = open_tab("/?circle=12")
+  pick_quickly(older, "a shiny satellite whizzed into the silver twinkling")
+  wait(1s)
+  newer = open_tab("/?circle=12")
+  newer.click("Rub out")
+  pick(newer, "sprite")
+  expect older.is_visible("Skip")
+  wait(20s)
+  newer.reload()
+  expect chant_of(newer) == "sprite" and stage_of(newer).ends_with("Fallen: S.")
+}
+
+test "two tabs that win at the same time keep both jobs" {
+  (first, second) = (open_tab("/"), open_tab("/"))
+  pick_quickly(first, "greedy in your cherry pie")
+  pick(second, "bee in your cherry tea")
+  expect first.texts(css(".won")) == ["✓", "★"]
+}
+
+test "two tabs that win one job at once, one from the tray and one not, keep both chants" {
+  (picker, writer) = (open_tab("/"), open_tab("/"))
+  write(writer, "Granny is very speedy")
+  for word in ["magpie", "in", "your", "cherry", "pie"] { picker.click(tile(word)) }
+  write(writer, "too")
+  wait(10s)
+  expect picker.texts(css(".won")) == ["★"] and pencilled_jobs(picker) == ["PILOT"]
+}
+
+test "what another tab plays while a sent chant is counted is kept" {
+  (listener, player) = (open_tab(link_to("1", "magpie in your cherry pie")), open_tab("/"))
+  listener.click("Hear it")
+  pick(player, "bee in your cherry tea")
+  player.click("Mystery job")
+  pick(player, "greedy")
+  listener.click("Have a go")
+  expect chant_of(listener) == "greedy" and goal_of(listener) == "Mystery job"
+  expect listener.texts(css(".job:has(.won) .name")) == ["BAKER"]
+}
 
 const address = "/?circle=2"
 const puzzle = playground[1].puzzle
@@ -69,6 +145,7 @@ fn take_step(tab: BrowserTab, step: Step, edit saved: Work, edit rng: Rng) {
   if work_of(tab).words != before.words { saved = work_of(tab) }
 }
 
+// Three tabs play in one circle at random.
 test "what's saved is the player's last change, whatever any tab sings or counts" {
   set_time_limit(120s)
   tabs = [open_tab(address), open_tab(address), open_tab(address)]

@@ -1,20 +1,6 @@
 import ./careers { Career }
+import ./helpers { is_plain, spelled_by_hand }
 import ./rhyme { ends_on_rhyme }
-
-// This counts with a queue of letters, and shares no code with the ring.
-pub fn spelled_by_hand(letters: [Char], words: [Text]) -> Text {
-  var queue = letters.map(letter => letter), fallen = ""
-  for word in words {
-    for _ in 1..word.size {
-      front = queue.remove(0)
-      queue.push(front)
-    }
-
-    fallen.push_char(queue.remove(0))
-  }
-
-  fallen
-}
 
 test "every circle has three jobs, each with a prophecy and a rhyming chant that spells it" {
   expect playground.size == 12
@@ -35,5 +21,3 @@ test "every word and every circle is plain letters" {
     expect circle.puzzle.tray.all(word => is_plain(word))
   }
 }
-
-pub fn is_plain(word: Str) -> Bool { word.size > 0 and word.bytes.all(c => c is 'a'..='z') }

@@ -1,7 +1,8 @@
 // What the remark says of a chant that has gone wrong, before any hint is asked for.
 import random
 import test_tabs { open_tab }
-import ./circles { playground, spelled_by_hand }
+import ./circles { playground }
+import ./helpers { spelled_by_hand }
 import ./player { Ear, card, pick, pick_quickly, remark_of }
 import ./speaker { Speaker }
 

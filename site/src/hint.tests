@@ -1,7 +1,7 @@
 // Which hint is found for a chant. hinting.tests has what the page makes of it.
-import ./circles { playground, spelled_by_hand }
+import ./circles { playground }
+import ./helpers { spelled_by_hand, teatime }
 import ./homemade { make_circle }
-import ./round { teatime }
 
 expect hint_for(teatime(""), false) == :add("magpie")
 expect hint_for(teatime("magpie pie bee"), false) == :take_back(2)

@@ -1,7 +1,8 @@
 // What Hint says on the page, and when it's forgotten.
 import random
 import test_tabs { BrowserTab, css, open_tab }
-import ./circles { playground, spelled_by_hand }
+import ./circles { playground }
+import ./helpers { spelled_by_hand }
 import ./player { Ear, chant_of, goal_of, pick, pick_quickly, remark_of, stage_of, tile, write }
 import ./puzzle { Puzzle }
 import ./rhyme { ends_on_rhyme }

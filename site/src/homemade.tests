@@ -1,4 +1,4 @@
-import ./circles { spelled_by_hand }
+import ./helpers { spelled_by_hand }
 import ./rhyme { ends_on_rhyme }
 
 expect make_circle(["vet", " ", ""], 1) fails Problem.too_few

@@ -1,4 +1,5 @@
-import ./circles { is_plain, playground }
+import ./circles { playground }
+import ./helpers { is_plain }
 import ./rhyme { ends_on_rhyme, rhyme_of }
 
 test "the fillers are plain letters, all different, and have no rhyme that ends a line" {

@@ -1,4 +1,4 @@
-// The player's own words, as the ticket's cases have them.
+// Writing words of one's own. rewriting.tests has typing over a word of the chant.
 import test_tabs { BrowserTab, becomes_true, css, open_tab, wait }
 import ./player {
   Ear, chant_of, enter, pen, pencilled_jobs, pick, remark_of, square, stage_of, sung, tile, write,

@@ -1,13 +1,6 @@
 import ./circles { playground }
+import ./helpers { teatime }
 import ./rhyme { words_in }
-
-// The first circle is R L B T A P E I K O, and its jobs are PILOT, BAKER and POET.
-pub fn teatime(words: Str) -> Round {
-  var round = Round(playground[0])
-  for word in words_in(words) { round.add(word) }
-
-  round
-}
 
 test "the goal is the first job until another is chosen, wherever the chant goes" {
   expect teatime("").goal().name == "PILOT"

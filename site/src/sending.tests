@@ -1,4 +1,4 @@
-// Sending a chant to a friend in another browser, as the ticket's cases have it.
+// Sending a chant to a friend in another browser. envelope.tests has more on opening one.
 import test_tabs { BrowserTab, css, open_tab, wait }
 import ./player {
   Ear, chant_of, copied_address, hear, pick, square, stage_of, sung, verse_of, write,

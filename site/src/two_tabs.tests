@@ -2,7 +2,8 @@
 import json
 import random { Rng }
 import test_tabs { BrowserTab, css, open_tab, wait }
-import ./circles { playground, spelled_by_hand }
+import ./circles { playground }
+import ./helpers { spelled_by_hand }
 import ./player {
   Ear, card, chant_of, enter, goal_of, leave_field, link_to, pencilled_jobs, pick, pick_quickly,
   square, stage_of, tile, write,

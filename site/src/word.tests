@@ -15,7 +15,8 @@ expect [0, 3, 4, 5].map(count => sung_part("you’ll", count)) == ["", "you", "y
 expect are_same("you’ll", "YOU'LL")
 expect not are_same("we'll", each("well", "wel'l"))
 
-// This reads the ticket's words a character at a time, and shares nothing with the code.
+// A word is letters, with at most one apostrophe between two of them. This reads that rule a
+// character at a time, and shares nothing with the code.
 fn is_word_by_hand(pieces: [Text]) -> Bool {
   var apostrophes = 0
   for at, piece in pieces {
@@ -28,7 +29,7 @@ fn is_word_by_hand(pieces: [Text]) -> Bool {
   not pieces.is_empty() and apostrophes <= 1
 }
 
-test "every text of up to five characters is a word just when the ticket says so" {
+test "every text of up to five characters is a word just when the rule says so" {
   alphabet: List<Text> = ["a", "Z", "'", "’", " ", "2", "ë"]
   for size in 0..=5 {
     for code in 0..alphabet.size.pow(size) {

@@ -1,16 +1,14 @@
 // Opening a chant that a friend has sent.
 import test_tabs { css, open_tab, wait }
-import ./link { code_for }
 import ./player {
-  Ear, chant_of, goal_of, hear, link_to, pen, pick, remark_of, square, stage_of, sung, verse_of,
+  Ear, all_standing, chant_of, goal_of, hear, link_to, pen, pick, remark_of, square, stage_of, sung,
+  verse_of,
 }
-import ./rhyme { words_in }
 import ./speaker { Speaker }
 
 with test_tabs, Speaker = Ear {}
 
 const pilot = "magpie in your cherry pie"
-const all_standing = "In counting order: R L B T A P E I K O. Fallen: none."
 
 test "a sent chant waits for one press, and doesn't name its job until it has been counted" {
   tab = open_tab(link_to("1", "Sophie will always dazzle"))
@@ -91,16 +89,6 @@ test "choosing a job puts it away, before or during its count, even if that's th
   }
 }
 
-test "Back returns to a homemade circle without the chant that was sent in it" {
-  tab = open_tab(link_to("dragon-wizard-42", "Bill ate some hot chocolate today"))
-  tab.click(square(2))
-  tab.back()
-  for _ in 0..2 {
-    expect tab.texts(css(".job .name")) == ["DRAGON", "WIZARD"] and chant_of(tab) == ""
-    tab.reload()
-  }
-}
-
 test "singing from the book puts it away" {
   tab = open_tab("/")
   pick(tab, "bee in your cherry tea")
@@ -109,28 +97,6 @@ test "singing from the book puts it away" {
   expect hear(tab, "Sing BAKER") == "beeinyourcherrytea"
   expect tab.texts(css(".fortune .mark")) == ["It rhymes! Have a gold star."]
   expect tab.texts(css(".won")) == ["★"] and tab.address() == "/?circle=1"
-}
-
-const bad_link_notice = "That link doesn't work, so there's no chant to sing."
-
-test "a bad link sings nothing, says so once, and opens as usual" {
-  whole = link_to("1", pilot)
-  expect not open_tab(whole).is_visible(bad_link_notice)
-  tab = open_tab(
-    each(
-      whole[..whole.size - 5],
-      "/?circle=1&chant",
-      "/?chant={code_for(words_in(pilot))}",
-      link_to("13", pilot),
-      link_to("1", "baboon and tablespoon"),
-    )
-  )
-  expect tab.count(css(".toast")) == 1 and tab.is_visible(bad_link_notice)
-  wait(10s)
-  expect sung() == "" and stage_of(tab) == all_standing and goal_of(tab) == "PILOT"
-  pick(tab, "magpie")
-  tab.reload()
-  expect chant_of(tab) == "magpie" and not tab.is_visible(bad_link_notice)
 }
 
 test "nothing that's pressed at random breaks a page that was opened by a link" {

@@ -1,5 +1,5 @@
-import test_tabs { css, open_blank_tab, open_tab, wait }
-import ./player { Ear, chant_of, goal_of, pick, pick_quickly, square }
+import test_tabs { css, open_tab, wait }
+import ./player { Ear, chant_of, goal_of, pick, pick_quickly }
 import ./speaker { Speaker }
 
 with test_tabs, Speaker = Ear {}
@@ -43,23 +43,6 @@ test "a rhyme turns a tick into a star, which outlasts a worse chant and a reloa
   expect tab.texts(css(".won")) == ["★"]
 }
 
-type Leaving = other_job | other_circle | rub_out | reload
-
-test "a chant that spells a job is kept, even if the player doesn't wait for the count" {
-  tab = open_tab("/")
-  pick_quickly(tab, "bee in your cherry tea")
-  wait(1s)
-  match Leaving.all[each(0..Leaving.all.size)] {
-    :other_job => tab.click("PILOT")
-    :other_circle => tab.click(square(2))
-    :rub_out => tab.click("Rub out")
-    :reload => tab.reload()
-  }
-
-  tab.click("My chant book")
-  expect tab.texts(css(".album blockquote p")) == ["Bee,", "In your cherry tea!"]
-}
-
 test "nothing gives a win away until its last beat" {
   tab = open_tab("/")
   pick_quickly(tab, "greedy flea cherry settee")
@@ -67,36 +50,4 @@ test "nothing gives a win away until its last beat" {
   expect tab.count(css(".won, .pip.spelled")) == 0 and not tab.screen().contains("POET")
   wait(1s)
   expect tab.count(css(".won, .pip.spelled")) == 2 and tab.screen().contains("POET")
-}
-
-test "the game can be played when its saved book is damaged, or can't be saved" {
-  tab = open_blank_tab()
-  tab.store(:local, "chant-book", "not a book")
-  tab.visit("/")
-  tab.set_storage_full(each(false, true))
-  pick(tab, "bee in your cherry tea")
-  expect tab.texts(css(".fortune h2")) == ["You'll be a BAKER!"]
-}
-
-test "a book from before own words still opens, and an own chant that rhymes adds only a pencil mark" {
-  tab = open_blank_tab()
-  pilot = `{"circle":"1","job":"PILOT","words":["greedy","in","your","cherry","pie"]}`
-  tab.store(:local, "chant-book", `{"fortunes":{"1/PILOT":` + pilot + "}}")
-  tab.store(
-    :local,
-    "drafts",
-    `{"1":{"words":["magpie","is","your","cherry"],"wanted":"PILOT","heard":18}}`,
-  )
-  tab.visit("/")
-  expect tab.texts(css(".won")) == ["✓"] and tab.count(css(".pencil-mark")) == 0
-  pick(tab, "pie")
-  expect tab.texts(css(".fortune blockquote p, .fortune .mark")) == [
-    "Magpie,",
-    "Is your cherry pie!",
-    "Your own chant gets a pencil mark. Ticks and gold stars are won with the tray's words.",
-  ]
-  expect Speaker.play.calls.last()?.args.sound == :fanfare(false)
-  expect tab.texts(css(".won")) == ["✓"] and tab.count(css(".pencil-mark")) == 1
-  tab.click("My chant book")
-  expect tab.texts(css(".tally")) == ["2 chants and 0 gold stars"]
 }

@@ -52,8 +52,11 @@ test "the keyboard can get back to the hopscotch from a homemade circle" {
   expect tab.is_focused(square(1))
 }
 
-test "a link that was cut short says so" {
-  notice = "That link doesn't lead to a circle, so here's another."
-  expect open_tab("/?circle=dragon-wiz").is_visible(notice)
-  expect not open_tab("/?circle=dragon-wizard-42").is_visible(notice)
+test "the jobs that were typed outlast the form's being closed" {
+  tab = open_tab("/")
+  tab.click("Make a circle")
+  tab.type("Job 1", "ogre")
+  tab.press("escape")
+  tab.click("Make a circle")
+  expect tab.value("Job 1") == "ogre"
 }

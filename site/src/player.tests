@@ -69,6 +69,9 @@ pub fn rewrite(tab: BrowserTab, word: Str, typed: Str) {
   tab.press("enter")
 }
 
+// What `stage_of` gives for the first circle, before any letter has fallen.
+pub const all_standing = "In counting order: R L B T A P E I K O. Fallen: none."
+
 pub fn chant_of(tab: BrowserTab) -> Text { tab.texts(css(".word .text")).join(" ") }
 pub fn remark_of(tab: BrowserTab) -> Text { tab.texts(css(".coach")).join("") }
 pub fn stage_of(tab: BrowserTab) -> Text { tab.name_of(css(".stage")) }

@@ -1,7 +1,7 @@
 // Sending a chant to a friend in another browser. envelope.tests has more on opening one.
 import test_tabs { BrowserTab, css, open_tab, wait }
 import ./player {
-  Ear, chant_of, copied_address, hear, pick, square, stage_of, sung, verse_of, write,
+  Ear, all_standing, chant_of, copied_address, hear, pick, square, stage_of, sung, verse_of, write,
 }
 import ./speaker { Speaker }
 
@@ -35,7 +35,7 @@ test "a friend hears a tray chant and gains nothing by it, and can then win with
   friend.reload()
   wait(10s)
   expect sung().size == 21 + 21 and not friend.is_visible("Hear it")
-  expect stage_of(friend) == "In counting order: R L B T A P E I K O. Fallen: none."
+  expect stage_of(friend) == all_standing
   pick(friend, "magpie in your cherry pie")
   expect friend.texts(css(".fortune strong, .won")) == ["★", "PILOT!"]
 }

@@ -1,5 +1,5 @@
 import test_tabs { css, open_tab, wait }
-import ./player { Ear, chant_of, goal_of, pick, remark_of, stage_of, tile, write }
+import ./player { Ear, all_standing, chant_of, goal_of, pick, remark_of, stage_of, tile, write }
 import ./speaker { Speaker }
 
 with test_tabs, Speaker = Ear {}
@@ -64,7 +64,7 @@ test "Rub out asks before it loses words that the player made up" {
   tab.click("Rub it out")
   for _ in 0..2 {
     expect chant_of(tab) == "" and goal_of(tab) == "PILOT"
-    expect stage_of(tab) == "In counting order: R L B T A P E I K O. Fallen: none."
+    expect stage_of(tab) == all_standing
     tab.reload()
   }
 }

@@ -1,6 +1,6 @@
 #!/usr/bin/env node
-// Sends the longest chant there can be, on a phone whose clipboard can't be written. The page tests
-// have no way to refuse that.
+// Sends the longest chant there can be, and copies a circle's link, with a clipboard that can't be
+// written. The page tests have no way to refuse that.
 import assert from "node:assert/strict";
 import { refuseToCopy, withBrowser } from "./support/browser.mjs";
 
@@ -34,6 +34,14 @@ async function shownLink(page) {
   return link;
 }
 
+async function aCirclesLinkIsLeftInTheAddressBar(page) {
+  await page.click(".share");
+  await page.waitUntil(`document.querySelector(".toast")`);
+  assert.match(await page.run(`document.querySelector(".toast").innerText`), /^The link couldn't be copied, but it's in the address bar\.$/m);
+  assert.equal(await page.run(`document.querySelector("dialog[open]")`), null);
+  assert.equal(await page.run("location.href"), page.url);
+}
+
 await withBrowser(async (open) => {
   for (const refuse of refusals) {
     const home = await open(refuse);
@@ -52,6 +60,9 @@ await withBrowser(async (open) => {
     await friend.click(".envelope button");
     await friend.click(".sing");
     assert.equal(await friend.run(`document.querySelector("blockquote").innerText`), `${words}!`);
-    for (const tab of [home, page, friend]) await tab.close();
+
+    const maker = await open(refuse, `${home.url}?circle=dragon-wizard-42`);
+    await aCirclesLinkIsLeftInTheAddressBar(maker);
+    for (const tab of [home, page, friend, maker]) await tab.close();
   }
 });

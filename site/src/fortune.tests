@@ -1,4 +1,4 @@
-import test_tabs { css, open_tab, wait }
+import test_tabs { css, open_tab, role, wait }
 import ./player { Ear, chant_of, goal_of, pick, pick_quickly }
 import ./speaker { Speaker }
 
@@ -50,4 +50,17 @@ test "nothing gives a win away until its last beat" {
   expect tab.count(css(".won, .pip.spelled")) == 0 and not tab.screen().contains("POET")
   wait(1s)
   expect tab.count(css(".won, .pip.spelled")) == 2 and tab.screen().contains("POET")
+}
+
+test "a homemade circle's last fortune leads to Make a circle, and is still there after Cancel" {
+  tab = open_tab("/?circle=dragon-wizard-42")
+  pick(tab, "with big knee one pineapple agree")
+  tab.click("Now try WIZARD")
+  pick(tab, "a with air one butterscotch stair")
+  expect tab.texts(css(".fortune .primary")) == ["Make your own"]
+  tab.click("Make your own")
+  expect tab.is_visible(role(:dialog, "Make a circle"))
+  tab.click("Cancel")
+  expect tab.count(role(:dialog)) == 0 and tab.texts(css(".fortune strong")) == ["WIZARD!"]
+  expect chant_of(tab) == "a with air one butterscotch stair"
 }

@@ -1,9 +1,12 @@
 // What Hint says on the page, and when it's forgotten.
 import random
-import test_tabs { BrowserTab, css, open_tab }
+import test_tabs { BrowserTab, css, open_tab, wait }
 import ./circles { playground }
 import ./helpers { spelled_by_hand }
-import ./player { Ear, chant_of, goal_of, pick, pick_quickly, remark_of, stage_of, tile, write }
+import ./player {
+  Ear, chant_of, goal_of, pencilled_jobs, pick, pick_quickly, remark_of, rewrite, stage_of, tile,
+  write,
+}
 import ./puzzle { Puzzle }
 import ./rhyme { ends_on_rhyme }
 import ./speaker { Speaker }
@@ -101,6 +104,30 @@ test "a word of one's own gets past a dead end" {
   expect remark_of(tab) == "SA… Now knock out I."
   tab.click("Hint")
   expect remark_of(tab) == "Psst! Try a word of 3 letters."
+}
+
+test "a pencil mark isn't a tick, so it doesn't send Hint after the gold star" {
+  tab = open_tab("/")
+  write(tab, "Granny is very speedy too")
+  expect pencilled_jobs(tab) == ["PILOT"] and tab.count(css(".won")) == 0
+  tab.click("Rub out")
+  pick(tab, "cherry in your greedy")
+  tab.click("Hint")
+  expect remark_of(tab) == "Psst! Try “pie”."
+}
+
+test "Hint goes after the gold star only while the chant is wholly from the tray" {
+  tab = open_tab("/")
+  pick(tab, "greedy in your cherry bee")
+  expect tab.texts(css(".won")) == ["✓"]
+  tab.click("Rub out")
+  write(tab, "Granny in your cherry")
+  tab.click("Hint")
+  expect remark_of(tab) == "Psst! Try a word of 3 letters."
+  rewrite(tab, "Granny", "greedy")
+  wait(10s)
+  tab.click("Hint")
+  expect remark_of(tab) == "Psst! Take back 1 word, and try another way for the gold star."
 }
 
 fn wins_from(puzzle: Puzzle, job: Str, start: List<Text>) -> List<List<Text>> {

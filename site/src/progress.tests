@@ -1,9 +1,35 @@
 // What is found in storage still opens, even if it's from an older page or is damaged.
-import test_tabs { css, open_blank_tab }
-import ./player { Ear, chant_of, pick, remark_of }
+import test_tabs { css, open_blank_tab, open_tab, wait }
+import ./player { Ear, chant_of, pick, remark_of, square, stage_of, sung }
 import ./speaker { Speaker }
 
 with test_tabs, Speaker = Ear {}
+
+// If this changes, what people have already saved may no longer open.
+test "a draft and its count are stored under these keys, with these fields" {
+  tab = open_tab("/")
+  pick(tab, "magpie")
+  pick(tab, "in")
+  expect tab.stored(:local, "drafts")
+    == `{"1":{"words":["magpie","in"],"wanted":"PILOT","heard":6}}`
+  expect tab.stored(:local, "chant-counts") == `{"1":{"words":["magpie","in"],"heard":8}}`
+}
+
+test "a chant goes on from its saved count if that's of the same words, and else from its draft's" {
+  (stored, fallen, unsung) = each(
+    (some(`{"1":{"words":["magpie","in"],"heard":8}}`), "PI", ""),
+    (some(`{"1":{"words":["bee","your"],"heard":3}}`), "P", "in"),
+    (none, "P", "in"),
+  )
+  tab = open_blank_tab()
+  tab.store(:local, "drafts", `{"1":{"words":["magpie","in"],"wanted":"PILOT","heard":6}}`)
+  if stored is some(text) { tab.store(:local, "chant-counts", text) }
+  tab.visit("/?circle=2")
+  tab.click(square(1))
+  expect stage_of(tab).ends_with("Fallen: {fallen}.")
+  wait(5s)
+  expect sung() == unsung and stage_of(tab).ends_with("Fallen: PI.")
+}
 
 test "a saved draft opens aimed at the job that was chosen, whichever job its letters begin" {
   tab = open_blank_tab()

@@ -5,8 +5,8 @@ import test_tabs { BrowserTab, css, open_tab, wait }
 import ./circles { playground }
 import ./helpers { spelled_by_hand }
 import ./player {
-  Ear, card, chant_of, enter, goal_of, leave_field, link_to, pencilled_jobs, pick, pick_quickly,
-  square, stage_of, tile, write,
+  Ear, card, chant_of, enter, goal_of, hear, leave_field, link_to, pencilled_jobs, pick,
+  pick_quickly, square, stage_of, tile, write,
 }
 import ./rhyme { words_in }
 import ./round { Draft }
@@ -46,6 +46,40 @@ test "listening in an older tab leaves the newer chant and goal" {
   older.reload()
   expect chant_of(older) == "Granny is very speedy" and goal_of(older) == "Mystery job"
   expect stage_of(older).ends_with("Fallen: PILO.")
+}
+
+test "singing a win again in an older tab leaves the newer chant, goal and book" {
+  (older, newer) = (open_tab("/"), open_tab("/"))
+  write(older, "Granny is very speedy too")
+  write(newer, "Sophie is very clever now")
+  newer.click("Mystery job")
+  write(newer, "Sophie will")
+  expect hear(older, "Sing it") == "Grannyisveryspeedytoo"
+  older.reload()
+  expect chant_of(older) == "Sophie will" and goal_of(older) == "Mystery job"
+  expect stage_of(older).ends_with("Fallen: PO.")
+  older.click("My chant book")
+  expect older.texts(css(".album blockquote")) == ["Sophie is very clever now!"]
+}
+
+test "rubbing out a finished chant in an older tab leaves the newer chant and goal" {
+  (older, newer) = (open_tab("/"), open_tab("/"))
+  pick(older, "magpie in your cherry pie")
+  newer.click("Mystery job")
+  write(newer, "Sophie will")
+  older.click("Rub out")
+  expect chant_of(older) == ""
+  older.reload()
+  expect chant_of(older) == "Sophie will" and goal_of(older) == "Mystery job"
+}
+
+test "changing the words in an older tab saves them with the goal that it shows" {
+  older = open_tab("/")
+  pick(older, "magpie")
+  open_tab("/").click("BAKER")
+  pick(older, "in")
+  older.reload()
+  expect chant_of(older) == "magpie in" and goal_of(older) == "PILOT"
 }
 
 test "an older tab that's finishing its count leaves the newer chant" {

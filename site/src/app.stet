@@ -7,6 +7,7 @@ import widgets/tooltips
 import ./book { Book }
 import ./chalk { Writing }
 import ./coach { Coach }
+import ./counting  // Nothing calls its tasks, which start with the page.
 import ./envelope { Envelope }
 import ./fortune { FortuneNote }
 import ./game

@@ -2,6 +2,7 @@
 import ./careers { article_of, prophecy_of }
 import ./game
 import ./hint { Hint, is_dead_end }
+import ./hinting
 
 live is_astray = game.fallen_letters.size > game.words_on_track
 live is_stuck = not game.is_counting and is_dead_end(game.round)
@@ -19,7 +20,7 @@ fn remark() -> Text? {
   (fallen, goal) = (game.fallen_letters, game.goal)
   if game.is_foretold { return "You'll be {article_of(goal)} {goal}!" }
   if game.is_sent { return none }
-  if game.advice is some(hint) { return whisper(hint) }
+  if hinting.advice is some(hint) { return whisper(hint) }
   if @is_astray { return way_back(fallen) }
   if game.is_counting { return "What will I be? Count and see…" }
   if @is_stuck {

@@ -3,20 +3,14 @@ import router
 import widgets/toasts
 import ./book { Book, Fortune }
 import ./circles { Circle, playground }
-import ./hint { Hint, hint_for }
 import ./homemade { circle_from_id }
 import ./link { round_from }
 import ./music
 import ./progress
 import ./puzzle { fallen, ring_after }
 import ./round { Round }
-import ./tune
-
-// Each beat sounds this long after it's due, so a timer can be that late without its being heard.
-const leeway = 40ms
 
 pub var round = sent_round() else round_for(first_circle())
-pub var advice: Hint? = none
 
 // A browser makes no sound until something is pressed, so a sent chant waits for that.
 var has_pressed = false
@@ -180,17 +174,6 @@ pub fn move(word: Text, to: Size) { edit_chant((edit it) => it.move(word, to)) }
 pub fn take_back() { edit_chant((edit it) => it.take_back()) }
 pub fn clear() { edit_chant((edit it) => it.clear()) }
 
-// Someone who has a job's tick, and not its gold star, must be after the star.
-live wants_star = fortune_for(@goal) is some(fortune) and not fortune.has_star()
-
-pub fn ask_for_hint() { @advice = hint_for(@round, @wants_star) }
-
-task forget_hint {
-  restart on @words, @goal, @circle.id, @wants_star
-
-  @advice = none
-}
-
 pub fn sing_or_skip() {
   claim never uses Storage.set
 
@@ -200,30 +183,6 @@ pub fn sing_or_skip() {
     @round.skip_ahead()
   } else {
     @round.rewind()
-  }
-}
-
-task count_aloud {
-  run while @is_counting
-
-  claim never uses Storage.set
-
-  // The page's own handlers don't hear a drag, or a click that closes a dialog.
-  await music.wake_speaker()
-
-  var due = Clock.monotonic()
-  loop {
-    beat = @round.next_beat() else return
-
-    // After a long hold-up the rhythm starts afresh, so that the missed beats don't all come at
-    // once.
-    if Clock.monotonic() - due > leeway { due = Clock.monotonic() }
-    due += tune.wait_before(beat)
-    await sleep(due - Clock.monotonic())
-
-    // The chant may have been changed meanwhile.
-    if @round.next_beat() != beat { continue }
-    count_beat(due + leeway - Clock.monotonic())
   }
 }
 
@@ -244,10 +203,4 @@ task keep_win {
   on_exit(() => { @book_before_win = none })
   progress.record(@round)
   await until @shows_fortune
-}
-
-task celebrate {
-  run while @is_foretold
-
-  music.celebrate(@has_star)
 }

@@ -1,6 +1,7 @@
 // The keyboard's shortcuts.
 import widgets/shortcuts { Command }
 import ./game
+import ./hinting
 import ./music
 
 pub type Shortcut = take_back | sing | hint | mute
@@ -18,7 +19,7 @@ pub fn press(key: KeyEvent) {
   match @listener.press(key, commands) else return {
     :take_back => game.take_back()
     :sing => game.sing_or_skip()
-    :hint => game.ask_for_hint()
+    :hint => hinting.ask()
     :mute => music.toggle()
   }
 }

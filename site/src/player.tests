@@ -76,7 +76,11 @@ pub fn chant_of(tab: BrowserTab) -> Text { tab.texts(css(".word .text")).join(" 
 pub fn remark_of(tab: BrowserTab) -> Text { tab.texts(css(".coach")).join("") }
 pub fn stage_of(tab: BrowserTab) -> Text { tab.name_of(css(".stage")) }
 pub fn goal_of(tab: BrowserTab) -> Text { tab.texts(css(".job[aria-pressed=true] .name")).join("") }
-pub fn pencilled_jobs(tab: BrowserTab) -> List<Text> { tab.texts(css(".job:has(.pencil-mark) .name")) }
+
+pub fn pencilled_jobs(tab: BrowserTab) -> List<Text> {
+  tab.texts(css(".job:has(.pencil-mark) .name"))
+}
+
 pub fn verse_of(tab: BrowserTab) -> List<Text> { tab.texts(css(".fortune blockquote p")) }
 
 // Presses a button that starts a count, and returns the letters that are then sung.

@@ -4,6 +4,7 @@ import extra/sortable { Sortable }
 import widgets/dialog
 import ./chalk { ems_of }
 import ./game
+import ./hinting
 import ./pencil { Pencil }
 import ./tray { tone_of }
 
@@ -110,7 +111,7 @@ view Controls() {
     <button disabled={not @can_shorten} on.click={rub_out()}>
       <Icon name={icons.eraser}/>"Rub out"
     </button>
-    <button disabled={game.round.is_won()} on.click={game.ask_for_hint()}>
+    <button disabled={game.round.is_won()} on.click={hinting.ask()}>
       <Icon name={icons.lightbulb}/>"Hint"
     </button>
   </div>

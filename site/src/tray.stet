@@ -1,5 +1,6 @@
 // The words to choose from, with a shelf for each rhyme.
 import ./game
+import ./hinting
 import ./rhyme { Rhyme, rhyme_among, rhyme_of, shelves }
 
 live shelved = shelves(game.circle.puzzle.tray)
@@ -27,7 +28,7 @@ pub view Tray() {
 view Tile(word: Text) {
   <button
     class="tile tone-{tone_of(word)}"
-    class.hinted={game.advice == :add(word)}
+    class.hinted={hinting.advice == :add(word)}
     aria-label="{word}, {word.size.with_noun("letter", "letters")}"
     aria-disabled={game.words.has(word) or not game.has_room}
     on.click={game.add(word)}

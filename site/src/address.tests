@@ -1,6 +1,5 @@
 // What a link opens, and where Back and Forward lead.
 import test_tabs { css, open_tab, wait }
-import ./link { code_for }
 import ./player { Ear, all_standing, chant_of, goal_of, link_to, pick, square, stage_of, sung }
 import ./rhyme { words_in }
 import ./speaker { Speaker }

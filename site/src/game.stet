@@ -1,16 +1,14 @@
 // The game's state, and all that changes it.
-import router
-import widgets/toasts
+import ./address
 import ./book { Book, Fortune }
 import ./circles { Circle, playground }
 import ./homemade { circle_from_id }
-import ./link { round_from }
 import ./music
 import ./progress
 import ./puzzle { fallen, ring_after }
 import ./round { Round }
 
-pub var round = sent_round() else round_for(first_circle())
+pub var round = address.sent_round() else round_for(address.opening_circle())
 
 // A browser makes no sound until something is pressed, so a sent chant waits for that.
 var has_pressed = false
@@ -61,16 +59,6 @@ pub fn is_hidden(job: Str) -> Bool {
   @circle.mystery == job and fortune_for(job) is none and not has_pencil_mark(job)
 }
 
-// The page opens on the circle that its address names, or else the furthest that has had a win.
-fn first_circle() -> Circle {
-  if named_circle() is some(named) { return named }
-  playground.last_where(it => progress.book.has_circle(it.id)) else playground[0]
-}
-
-fn named_circle() -> Circle? { circle_from_id(try router.query("circle")) }
-
-fn sent_round() -> Round? { round_from(try named_circle(), try router.query("chant")) }
-
 fn round_for(next: Circle) -> Round {
   if progress.draft_for(next.id) is some(draft) { Round.resume(next, draft) } else { Round(next) }
 }
@@ -97,56 +85,20 @@ fn edit_chant(change: fn(edit Round)) {
   }
 }
 
-task explain_broken_link {
-  if router.query("chant") is not none and not @is_sent {
-    toasts.show("That link doesn't work, so there's no chant to sing.", kind: :warning)
-    router.replace("?circle={@circle.id}")
-  } else if router.query("circle") is not none and named_circle() is none {
-    toasts.show("That link doesn't lead to a circle, so here's another.", kind: :warning)
-  }
-}
+pub fn show_saved(next: Circle) { @round = round_for(next) }
 
 // The sent chant leaves the address too, so that neither a reload nor Back brings it back.
 pub fn put_away() {
   if not @is_sent { return }
-  router.replace("?circle={@circle.id}")
-  @round = round_for(@circle)
+  address.drop_chant()
+  show_saved(@circle)
 }
 
 pub fn open(next: Circle) {
   if next.id == @circle.id { return }
   put_away()
-
-  // A homemade circle has no square, so Back is the way to return to it.
-  if @square is none {
-    router.step("?circle={next.id}")
-  } else {
-    router.replace("?circle={next.id}")
-  }
-
-  @round = round_for(next)
-}
-
-// A sent chant stays until it's put away.
-fn show_what_is_saved() {
-  next = named_circle() else @circle
-  if not @is_sent or next.id != @circle.id { @round = round_for(next) }
-}
-
-task follow_back_and_forward {
-  loop {
-    await Window.wait_for(["popstate"])
-    show_what_is_saved()
-  }
-}
-
-// A browser may keep a page that's left for another, and show it again just as it was.
-task follow_return {
-  loop {
-    await Window.wait_for(["pagehide"])
-    await Window.wait_for(["pageshow"])
-    show_what_is_saved()
-  }
+  address.leave_for(next)
+  show_saved(next)
 }
 
 pub fn replay(fortune: Fortune) {

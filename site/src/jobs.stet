@@ -2,7 +2,7 @@
 import icons { Icon }
 import ./careers { picture_of }
 import ./game
-import ./maker { ShareButton }
+import ./sending { ShareButton }
 
 pub view Jobs() {
   <section class="jobs" aria-label="Jobs">

@@ -1,10 +1,8 @@
-// The form that makes a circle for any jobs, and the button that shares one.
+// The form that makes a circle for any jobs.
 import icons { Icon }
 import widgets/dialog
-import widgets/toasts
 import ./game
 import ./homemade { Problem, make_circle, most_jobs, surprise_jobs }
-import ./sending { link_to_circle }
 
 const seeds = 10_000
 const examples: List<Text> = ["dragon", "wizard", "optional"]
@@ -60,18 +58,4 @@ view JobsForm() {
       <button class="primary">"Chalk it"</button>
     </footer>
   </form>
-}
-
-action copy_link() {
-  skip if running
-
-  if await Clipboard.write(link_to_circle(game.circle.id)) {
-    toasts.show("The link to this circle is copied.", kind: :success)
-  } else {
-    toasts.show("The link couldn't be copied, but it's in the address bar.", kind: :warning)
-  }
-}
-
-pub view ShareButton() {
-  <button class="share" on.click={copy_link()}><Icon name={icons.link}/>"Copy link"</button>
 }

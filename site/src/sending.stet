@@ -1,22 +1,19 @@
-// The button that copies a chant's link, and the dialog that shows the link if that's refused.
+// The buttons that copy a link to a chant or a circle, and the dialog that shows a chant's link if
+// it can't be copied.
 import browser
 import icons { Icon }
 import widgets/dialog
 import widgets/toasts
+import ./address { link_to_chant, link_to_circle }
 import ./book { Fortune }
-import ./link { code_for }
+import ./game
 
 var uncopied: Text? = none
-
-// The site may be in any folder, even one whose name has an apostrophe.
-pub fn link_to_circle(id: Str) -> Text {
-  "{window.location.origin}{window.location.pathname.replace("'", "%27")}?circle={id}"
-}
 
 action send(fortune: Fortune) {
   skip if running
 
-  link = "{link_to_circle(fortune.circle)}&chant={code_for(fortune.words)}"
+  link = link_to_chant(fortune)
   if await Clipboard.write(link) {
     toasts.show("The link is copied. Paste it to a friend.", kind: :success)
   } else {
@@ -45,4 +42,18 @@ pub view UncopiedLink() {
       ></textarea>
     </dialog.Dialog>
   }
+}
+
+action copy_link() {
+  skip if running
+
+  if await Clipboard.write(link_to_circle(game.circle.id)) {
+    toasts.show("The link to this circle is copied.", kind: :success)
+  } else {
+    toasts.show("The link couldn't be copied, but it's in the address bar.", kind: :warning)
+  }
+}
+
+pub view ShareButton() {
+  <button class="share" on.click={copy_link()}><Icon name={icons.link}/>"Copy link"</button>
 }

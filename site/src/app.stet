@@ -18,6 +18,7 @@ import ./maker { Maker }
 import ./music
 import ./progress
 import ./round { Round }
+import ./saving
 import ./sending { UncopiedLink }
 import ./slate { Slate }
 import ./speaker { Speaker, WebAudio }
@@ -44,17 +45,11 @@ claim never uses Round.want except [game.want, game.round_for]
 
 // A circle's saved words and goal change only when the player edits the chant or chooses a job. So
 // Sing it, Skip and counting never change them, and nor does opening a circle.
-claim never uses progress.set_draft except [
-  game.add,
-  game.rewrite,
-  game.remove,
-  game.move,
-  game.take_back,
-  game.clear,
-  game.replay,
-]
+claim never uses progress.set_draft except [saving.keep_edit]
+claim never uses progress.set_goal except [saving.keep_edit, saving.keep_choice]
+claim never uses saving.keep_choice except [game.want]
 
-claim never uses progress.set_goal except [
+claim never uses saving.keep_edit except [
   game.add,
   game.rewrite,
   game.remove,
@@ -62,7 +57,6 @@ claim never uses progress.set_goal except [
   game.take_back,
   game.clear,
   game.replay,
-  game.want,
 ]
 
 // A chant is cleared only by Rub out or the book, which both ask if they need to, or by choosing a

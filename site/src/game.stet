@@ -1,12 +1,13 @@
-// The game's state, and all that changes it.
+// The round that's being played, what the page shows of it, and every move that changes it.
 import ./address
-import ./book { Book, Fortune }
+import ./book { Fortune }
 import ./circles { Circle, playground }
 import ./homemade { circle_from_id }
 import ./music
 import ./progress
 import ./puzzle { fallen, ring_after }
 import ./round { Round }
+import ./saving
 
 pub var round = address.sent_round() else round_for(address.opening_circle())
 
@@ -36,24 +37,11 @@ pub live has_star = @round.fortune().has_star() and not @is_sent
 pub live jobs_left =
   @circle.puzzle.jobs.map(job => job.name).filter(job => fortune_for(job) is none)
 
-// A win is saved at once, but isn't shown until it has been counted out.
-var book_before_win: Book? = none
-pub live shown_book = @book_before_win else progress.book
-
-// No job is ever spelled on the slate and missing from the book, so nothing done next can lose it.
-tested claim if @round.is_won() and not @is_sent {
-  if @round.chant.is_own() {
-    progress.book.find_own(@circle.id, @goal) is not none
-  } else {
-    progress.book.find(@circle.id, @goal) is not none
-  }
-}
-
 pub fn is_own(word: Text) -> Bool { not @circle.puzzle.tray.has(word) }
 
-pub fn fortune_for(job: Str) -> Fortune? { @shown_book.find(@circle.id, job) }
+pub fn fortune_for(job: Str) -> Fortune? { saving.shown_book.find(@circle.id, job) }
 
-pub fn has_pencil_mark(job: Str) -> Bool { @shown_book.find_own(@circle.id, job) is not none }
+pub fn has_pencil_mark(job: Str) -> Bool { saving.shown_book.find_own(@circle.id, job) is not none }
 
 pub fn is_hidden(job: Str) -> Bool {
   @circle.mystery == job and fortune_for(job) is none and not has_pencil_mark(job)
@@ -61,28 +49,6 @@ pub fn is_hidden(job: Str) -> Bool {
 
 fn round_for(next: Circle) -> Round {
   if progress.draft_for(next.id) is some(draft) { Round.resume(next, draft) } else { Round(next) }
-}
-
-live draft = @round.draft()
-
-task keep_count {
-  run while not @is_sent
-  restart on @draft.words, @draft.heard
-
-  claim never uses Storage.set except [progress.set_heard]
-
-  progress.set_heard(@circle.id, @draft.words, @draft.heard)
-}
-
-// An edit saves only what it changes, since another tab may have saved something newer.
-fn edit_chant(change: fn(edit Round)) {
-  before = copy @draft
-  change(edit @round)
-  if @draft.words != before.words {
-    progress.set_draft(@circle.id, @draft)
-  } else if @draft.wanted != before.wanted {
-    progress.set_goal(@circle.id, @draft.wanted)
-  }
 }
 
 pub fn show_saved(next: Circle) { @round = round_for(next) }
@@ -101,6 +67,25 @@ pub fn open(next: Circle) {
   show_saved(next)
 }
 
+pub fn want(job: Str) {
+  put_away()
+  @round.want(job)
+  saving.keep_choice()
+}
+
+fn edit_chant(change: fn(edit Round)) {
+  before = @round.draft()
+  change(edit @round)
+  saving.keep_edit(before)
+}
+
+pub fn add(word: Text) { edit_chant((edit it) => it.add(word)) }
+pub fn rewrite(at: Size, word: Text) { edit_chant((edit it) => it.rewrite(at, word)) }
+pub fn remove(word: Text) { edit_chant((edit it) => it.remove(word)) }
+pub fn move(word: Text, to: Size) { edit_chant((edit it) => it.move(word, to)) }
+pub fn take_back() { edit_chant((edit it) => it.take_back()) }
+pub fn clear() { edit_chant((edit it) => it.clear()) }
+
 pub fn replay(fortune: Fortune) {
   open(circle_from_id(fortune.circle) else return)
   put_away()
@@ -111,20 +96,6 @@ pub fn replay(fortune: Fortune) {
 
   @round.rewind()
 }
-
-// The goal is saved by itself, so that choosing one can't write over another tab's chant.
-pub fn want(job: Str) {
-  put_away()
-  @round.want(job)
-  progress.set_goal(@circle.id, job)
-}
-
-pub fn add(word: Text) { edit_chant((edit it) => it.add(word)) }
-pub fn rewrite(at: Size, word: Text) { edit_chant((edit it) => it.rewrite(at, word)) }
-pub fn remove(word: Text) { edit_chant((edit it) => it.remove(word)) }
-pub fn move(word: Text, to: Size) { edit_chant((edit it) => it.move(word, to)) }
-pub fn take_back() { edit_chant((edit it) => it.take_back()) }
-pub fn clear() { edit_chant((edit it) => it.clear()) }
 
 pub fn sing_or_skip() {
   claim never uses Storage.set
@@ -145,14 +116,4 @@ pub fn count_beat(delay: Duration) {
   beat = @round.next_beat() else panic("there's a beat to count")
   music.sing(@round, beat, delay)
   @round.hear_beat()
-}
-
-task keep_win {
-  run while @round.is_won() and not @is_sent
-  restart on @circle.id, @words
-
-  @book_before_win = progress.book
-  on_exit(() => { @book_before_win = none })
-  progress.record(@round)
-  await until @shows_fortune
 }

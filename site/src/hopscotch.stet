@@ -2,6 +2,7 @@
 import widgets/tabs
 import ./circles { playground }
 import ./game
+import ./saving
 
 const squares: List<Int> = List.filled_by(playground.size, at => at)
 
@@ -21,7 +22,7 @@ pub view Hopscotch() {
 // Under its number, a square has a pip for each job.
 view Square(at: Int) {
   live circle = playground[at]
-  live fortunes = @circle.puzzle.jobs.map(job => game.shown_book.find(@circle.id, job.name))
+  live fortunes = @circle.puzzle.jobs.map(job => saving.shown_book.find(@circle.id, job.name))
 
   <span class="numeral">{@circle.id}</span>
   <span class="pips" aria-hidden="true">

@@ -41,13 +41,13 @@ claim never uses music.sing except [game.count_beat]
 claim never uses Round.new except [game.round_for]
 
 // Only the player chooses a goal.
-claim never uses Round.want except [game.want, game.round_for]
+claim never uses Round.set_goal except [game.set_goal, game.round_for]
 
 // A circle's saved words and goal change only when the player edits the chant or chooses a job. So
 // Sing it, Skip and counting never change them, and nor does opening a circle.
 claim never uses progress.set_draft except [saving.keep_edit]
 claim never uses progress.set_goal except [saving.keep_edit, saving.keep_choice]
-claim never uses saving.keep_choice except [game.want]
+claim never uses saving.keep_choice except [game.set_goal]
 
 claim never uses saving.keep_edit except [
   game.add,
@@ -62,7 +62,7 @@ claim never uses saving.keep_edit except [
 // A chant is cleared only by Rub out or the book, which both ask if they need to, or by choosing a
 // job once it's finished.
 claim never uses game.clear except [slate.rub_out]
-claim never uses Round.clear except [game.clear, game.replay, Round.want]
+claim never uses Round.clear except [game.clear, game.replay, Round.set_goal]
 
 // The book is written only by the function that turns a sent chant away.
 claim never uses Book.write except [Round.write_in]

@@ -58,7 +58,7 @@ view Onward() {
   if game.is_sent {
     <button class="primary" autofocus on.click={game.put_away()}>"Have a go"</button>
   } else if game.jobs_left.first() is some(job) {
-    <button class="primary" autofocus={@takes_focus} on.click={game.want(job)}>
+    <button class="primary" autofocus={@takes_focus} on.click={game.set_goal(job)}>
       if game.is_hidden(job) {
         "Try the mystery job"
       } else if job == game.goal {

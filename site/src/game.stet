@@ -19,7 +19,7 @@ pub live awaits_press = @is_sent and not @has_pressed
 pub live circle = @round.circle
 pub live square = playground.find_where(it => it.id == @circle.id)
 pub live words = @round.chant.words
-pub live goal = @round.goal().name
+pub live goal = @round.goal
 pub live has_room = @round.has_room()
 pub live words_on_track = @round.words_on_track()
 
@@ -67,9 +67,9 @@ pub fn open(next: Circle) {
   show_saved(next)
 }
 
-pub fn want(job: Str) {
+pub fn set_goal(job: Str) {
   put_away()
-  @round.want(job)
+  @round.set_goal(job)
   saving.keep_choice()
 }
 

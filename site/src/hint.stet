@@ -28,7 +28,7 @@ pub fn hint_for(round: Round, needs_rhyme: Bool) -> Hint? {
 
   if round.is_won() { return none }
   if round.chant.is_own() { return own_hint(round) }
-  (letters, job, words) = (round.circle.puzzle.letters, round.goal(), round.chant.words)
+  (letters, job, words) = (round.circle.puzzle.letters, round.goal_job(), round.chant.words)
   var is_for_star = false
   for kept in reverse 0..=min(round.words_on_track(), words.size) {
     whole = finish(letters, job, words[..kept], is_for_star) else continue
@@ -48,7 +48,7 @@ pub fn hint_for(round: Round, needs_rhyme: Bool) -> Hint? {
 // Whether the search can finish the chant from its first `kept` words, with or without a rhyme.
 spec fn can_go_on(round: Round, kept: Size) -> Bool {
   kept <= min(round.words_on_track(), round.chant.words.size)
-    and finish(round.circle.puzzle.letters, round.goal(), round.chant.words[..kept], false)
+    and finish(round.circle.puzzle.letters, round.goal_job(), round.chant.words[..kept], false)
       is not none
 }
 
@@ -56,15 +56,15 @@ spec fn can_go_on(round: Round, kept: Size) -> Bool {
 fn own_hint(round: Round) -> Hint {
   (letters, words) = (round.circle.puzzle.letters, round.chant.words)
   if round.words_on_track() < words.size { return :take_back(words.size - round.words_on_track()) }
-  :write(shortest_length(letters, words, Char(round.goal().name[words.size])))
+  :write(shortest_length(letters, words, Char(round.goal[words.size])))
 }
 
-fn shortest_length(letters: [Char], words: [Text], wanted: Char) -> Size {
+fn shortest_length(letters: [Char], words: [Text], letter: Char) -> Size {
   spec line = rule.in_line(letters.size, rule.knocked_out(letters.size, words))
-  claim 1 <= result <= line.size and letters[rule.counted(line, result - 1)] == wanted
-  claim every shorter in 1..result { letters[rule.counted(line, shorter - 1)] != wanted }
+  claim 1 <= result <= line.size and letters[rule.counted(line, result - 1)] == letter
+  claim every shorter in 1..result { letters[rule.counted(line, shorter - 1)] != letter }
 
-  before = ring_after(letters.size, words).standing().find_where(place => letters[place] == wanted)
+  before = ring_after(letters.size, words).standing().find_where(place => letters[place] == letter)
     else panic("a circle has all of a job's letters")
   before + 1
 }
@@ -77,7 +77,7 @@ pub fn is_dead_end(round: Round) -> Bool {
   not round.chant.is_own()
     and round.words_on_track() == words.size
     and not round.is_won()
-    and next_words(round.circle.puzzle.letters, round.goal(), words).is_empty()
+    and next_words(round.circle.puzzle.letters, round.goal_job(), words).is_empty()
 }
 
 // A whole chant for the job that begins with `start`, and a rhyming one if that can be found.
@@ -131,8 +131,8 @@ fn next_words(letters: [Char], job: Job, start: [Text]) -> List<Text> {
   }
 
   standing = ring_after(letters.size, start).standing()
-  wanted = Char(job.name[start.size])
+  letter = Char(job.name[start.size])
   job.known.tray.filter(word => {
-    not start.has(word) and letters[standing[(length_of(word) - 1) % standing.size]] == wanted
+    not start.has(word) and letters[standing[(length_of(word) - 1) % standing.size]] == letter
   })
 }

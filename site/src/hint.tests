@@ -41,7 +41,7 @@ test "hints lead to the goal from any chant" (
 ) {
   var round = Round(playground[circle % 12])
   puzzle = copy round.circle.puzzle
-  round.want(puzzle.jobs[job % 3].name)
+  round.set_goal(puzzle.jobs[job % 3].name)
 
   // The picks stay on track for as long as they can, since that's how a player meets a dead end.
   for pick in picks {
@@ -50,14 +50,14 @@ test "hints lead to the goal from any chant" (
     choices = if is_stuck {
       puzzle.tray
     } else {
-      next_words(puzzle.letters, round.goal(), round.chant.words)
+      next_words(puzzle.letters, round.goal_job(), round.chant.words)
     }
 
     round.add(choices[pick % choices.size])
   }
 
   if round.is_won() { round.take_back() }
-  goal = copy round.goal().name
+  goal = copy round.goal
   follow_hints(edit round, needs_rhyme)
   expect round.spelling() == goal
   expect ends_on_rhyme(round.chant.words) or not needs_rhyme
@@ -66,14 +66,14 @@ test "hints lead to the goal from any chant" (
 test "a hint doesn't take back a word that leads to a rhyming chant" {
   circle = make_circle(["bookkeeper", "beekeeper", "zookeeper"], 1)
   var round = Round(circle)
-  round.want("BEEKEEPER")
+  round.set_goal("BEEKEEPER")
   round.add("marmalade")  // It goes on: gingerbread with on bippity prune gooseberry and moon.
   expect hint_for(round, true) is some(:add(_))
 }
 
 // This tries every chant, with no limit.
 fn can_finish(round: Round, start: [Text], needs_rhyme: Bool) -> Bool {
-  job = round.goal()
+  job = round.goal_job()
   if start.size == job.name.size { return ends_on_rhyme(start) or not needs_rhyme }
   next_words(round.circle.puzzle.letters, job, start)
     .any(word => can_finish(round, start + [word], needs_rhyme))
@@ -89,7 +89,7 @@ test "a hint adds a word just when the chant can be finished, and picks one that
   set_time_limit(120s)
   var empty = Round(make_circle(long_jobs[each(0..2)], each(0..5)))
   job = copy empty.circle.puzzle.jobs[each(0..3)]
-  empty.want(job.name)
+  empty.set_goal(job.name)
   for first in next_words(empty.circle.puzzle.letters, job, []) {
     var round = copy empty
     round.add(first)
@@ -117,7 +117,7 @@ test "an own chant's hints are the shortest lengths that lead to the goal, with 
   letters = circle.puzzle.letters
   for job in circle.puzzle.jobs {
     var round = Round(copy circle)
-    round.want(job.name)
+    round.set_goal(job.name)
     round.add(made_up(job.known.words[0].size, 0))
     for at in 1..job.name.size {
       shortest = List.filled_by(18, i => i + 1).first_where(length => {

@@ -21,7 +21,7 @@ view JobCard(name: Str) {
   live is_hidden = game.is_hidden(name)
   live is_chosen = game.goal == name and not game.is_sent
 
-  <button class="job" aria-pressed={@is_chosen} on.click={game.want(name)}>
+  <button class="job" aria-pressed={@is_chosen} on.click={game.set_goal(name)}>
     <span class="picture" aria-hidden="true">
       if @is_hidden { "❔" } else { {picture_of(name)} }
     </span>

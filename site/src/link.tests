@@ -8,7 +8,7 @@ fn expect_known_chants_to_arrive(circle: Circle) {
     found = circle_from_id(circle.id) else panic("it's a circle")
     round = round_from(found, code_for(job.known.words)) else panic("it spells a job")
     expect round.circle == circle and round.chant.words == job.known.words
-    expect round.goal().name == job.name
+    expect round.goal == job.name
   }
 }
 
@@ -28,7 +28,7 @@ test "a code keeps capitals, and each kind of apostrophe" {
 // Six letters stand before the last word, so it would knock out the same one with six fewer.
 test "a code that's cut short anywhere gives no chant" {
   code = code_for(words_in("magpie in your cherry pineapple"))
-  expect round_from(playground[0], code)?.goal().name == "PILOT"
+  expect round_from(playground[0], code)?.goal == "PILOT"
   for size in 0..code.size { expect round_from(playground[0], code[..size]) is none }
 }
 

@@ -45,8 +45,8 @@ pub fn set_heard(circle: Str, words: List<Text>, heard: Size) {
 }
 
 pub fn set_goal(circle: Str, job: Text) {
-  if draft_for(circle)?.wanted == job { return }
+  if draft_for(circle)?.goal == job { return }
   @drafts.change(all => {
-    all.get_or_insert(circle, Draft { words: [], wanted: job, heard: 0 }).wanted = job
+    all.get_or_insert(circle, Draft { words: [], goal: job, heard: 0 }).goal = job
   })
 }

@@ -13,7 +13,7 @@ import ./word { Refusal, are_same, fault_in }
 pub type Round {
   pub readonly circle: Circle,
   pub readonly chant: Chant,
-  wanted: Text,
+  pub readonly goal: Text,  // The job that was last chosen or spelled, or else the circle's first.
   heard: Size = 0,
   pub readonly is_encore: Bool = false,  // Whether a winning chant is being sung again.
   pub readonly is_sent: Bool = false,  // Whether it's someone else's win, which can only be heard.
@@ -25,19 +25,19 @@ pub type Round {
   // A chant is over as soon as it spells a job, so no word follows one.
   claim every count in 0..@chant.words.size { not @circle.puzzle.is_job(@chant.words[..count]) }
   claim @heard <= letters_in(@chant.words)
-  claim @circle.puzzle.has_job(@wanted)
+  claim @circle.puzzle.has_job(@goal)
   // The fortune that's told, and written in the book, is the job that was spelled.
   claim if @circle.puzzle.is_job(@chant.words) {
-    rule.spells(@circle.puzzle.letters, @chant.words, @wanted)
+    rule.spells(@circle.puzzle.letters, @chant.words, @goal)
   }
 
 pub fn Round.new(take circle: Circle) -> Round {
   claim result.circle == circle and result.chant.words.is_empty() and not result.is_sent
-  claim result.wanted == circle.puzzle.jobs[0].name
+  claim result.goal == circle.puzzle.jobs[0].name
 
   chant = Chant(circle.puzzle.tray)
-  wanted = copy circle.puzzle.jobs[0].name
-  Round { circle, chant, wanted }
+  goal = copy circle.puzzle.jobs[0].name
+  Round { circle, chant, goal }
 }
 
 // Words from a link are taken all or not at all, and only if they could have won in this circle.
@@ -50,36 +50,34 @@ pub fn Round.sent(take circle: Circle, words: [Text]) -> Round? {
   if words.size > circle.puzzle.letters.size { return none }
   chant = try Chant.of(copy circle.puzzle.tray, words)
   if circle.puzzle.words_to_end(words) < words.size { return none }
-  wanted = try circle.puzzle.job_spelled_by(words)
-  Round { circle, chant, wanted, is_sent: true }
+  goal = try circle.puzzle.job_spelled_by(words)
+  Round { circle, chant, goal, is_sent: true }
 }
 
 // A claim about the page's round needs to know that there is such a thing.
 pub spec fn first_round() -> Round { Round(playground[0]) }
 
 // A round as it's saved. A finished chant is in the book, so only its goal is kept here.
-pub data Draft { words: List<Text>, wanted: Text, heard: Size }
+pub data Draft { words: List<Text>, goal: Text, heard: Size }
 
-Draft is Json
+Draft is Json { goal as "wanted" }
 
 pub fn Round.draft(self) -> Draft {
-  claim result.wanted == @wanted
+  claim result.goal == @goal
   claim if @circle.puzzle.is_job(@chant.words) {
     result.words.is_empty() and result.heard == 0
   } else {
     result.words == @chant.words and result.heard == @heard
   }
 
-  if @is_won() { return Draft { words: [], wanted: @wanted, heard: 0 } }
-  Draft { words: @chant.words, wanted: @wanted, heard: @heard }
+  if @is_won() { return Draft { words: [], goal: @goal, heard: 0 } }
+  Draft { words: @chant.words, goal: @goal, heard: @heard }
 }
 
 // A saved draft may have been edited by hand, so its words are added by the usual rules.
 pub fn Round.resume(take circle: Circle, draft: Draft) -> Round {
   claim result.circle == circle and not result.is_sent
-  claim if circle.puzzle.has_job(draft.wanted) and not result.is_won() {
-    result.wanted == draft.wanted
-  }
+  claim if circle.puzzle.has_job(draft.goal) and not result.is_won() { result.goal == draft.goal }
 
   // Words that could have been picked or written in this circle all come back.
   claim if could_pick(circle.puzzle, draft.words) { result.chant.words == draft.words }
@@ -89,7 +87,7 @@ pub fn Round.resume(take circle: Circle, draft: Draft) -> Round {
   claim result.heard == min(draft.heard, letters_in(kept))
 
   var round = Round(circle)
-  if round.circle.puzzle.has_job(draft.wanted) { round.want(draft.wanted) }
+  if round.circle.puzzle.has_job(draft.goal) { round.set_goal(draft.goal) }
   for word in draft.words { round.add(word) }
 
   round.heard = min(draft.heard, shared_beats(round.chant.words, draft.words))
@@ -108,7 +106,7 @@ pub proof fn comes_back_whole(round: Round) {
 
   claim if Round.resume(round.circle, round.draft()) returns resumed {
     resumed.chant.words == round.chant.words
-      and resumed.wanted == round.wanted
+      and resumed.goal == round.goal
       and resumed.heard == round.heard
   }
 }
@@ -134,23 +132,23 @@ pub fn Round.has_words_to_lose(self) -> Bool {
   @chant.is_own() and not @is_won()
 }
 
-// The job that the player last chose or spelled, or the circle's first until then.
-pub fn Round.goal(self) -> Job {
-  claim @circle.puzzle.jobs.has(result) and result.name == @wanted
+// The goal's job, which has its known chant.
+pub fn Round.goal_job(self) -> Job {
+  claim @circle.puzzle.jobs.has(result) and result.name == @goal
 
-  @circle.puzzle.job_named(@wanted) else panic("the goal is one of the circle's jobs")
+  @circle.puzzle.job_named(@goal) else panic("the goal is one of the circle's jobs")
 }
 
 // What's told, and written in the book, once the chant is won.
 pub fn Round.fortune(self) -> Fortune {
-  claim result.circle == @circle.id and result.job == @wanted and result.words == @chant.words
+  claim result.circle == @circle.id and result.job == @goal and result.words == @chant.words
 
   // Only a chant that's wholly from the tray is written as one, or has a star.
   spec is_from_tray = every word in @chant.words { @circle.puzzle.tray.has(word) }
   claim result.is_own == not is_from_tray
   claim is_from_tray or not result.has_star()
 
-  Fortune { circle: @circle.id, job: @wanted, words: @chant.words, is_own: @chant.is_own() }
+  Fortune { circle: @circle.id, job: @goal, words: @chant.words, is_own: @chant.is_own() }
 }
 
 // A sent chant is the sender's win, so it never changes the book of whoever opens it.
@@ -165,10 +163,10 @@ pub fn Round.words_on_track(self) -> Size {
   // So the rest are the fewest that can be taken back to leave the start of the goal.
   spec letters = @spelling().bytes
   claim every kept in 0..=letters.size {
-    letters[..kept].is_prefix_of(@wanted.bytes) == (kept <= result)
+    letters[..kept].is_prefix_of(@goal.bytes) == (kept <= result)
   }
 
-  shared_letters(@goal().name, @spelling())
+  shared_letters(@goal, @spelling())
 }
 
 fn shared_letters(a: Str, b: Str) -> Size {
@@ -184,9 +182,9 @@ fn shared_letters(a: Str, b: Str) -> Size {
 }
 
 // Aims for a job. A finished chant is rubbed out, since the book has it.
-pub fn Round.want(edit self, job: Str) {
+pub fn Round.set_goal(edit self, job: Str) {
   require @circle.puzzle.has_job(job) and not @is_sent
-  claim @wanted == job
+  claim @goal == job
 
   // An unfinished chant loses no word, and isn't counted again.
   claim if (old self).is_won() {
@@ -200,7 +198,7 @@ pub fn Round.want(edit self, job: Str) {
   prove not @circle.puzzle.is_job([])
 
   if @is_won() { @clear() }
-  @wanted = job
+  @goal = job
 }
 
 pub fn Round.has_room(self) -> Bool {
@@ -222,7 +220,7 @@ pub fn Round.add(edit self, word: Text) {
 
   if not @has_room() { return }
   _ = @chant.add(word)
-  @wanted = @circle.puzzle.job_spelled_by(@chant.words) else @wanted
+  @goal = @circle.puzzle.job_spelled_by(@chant.words) else @goal
 }
 
 pub fn Round.rewrite(edit self, at: Size, word: Text) {
@@ -320,7 +318,7 @@ fn Round.change_to(edit self, take chant: Chant) {
   if @is_sent { return }
   chant.truncate(@circle.puzzle.words_to_end(chant.words))
   @heard = min(@heard, shared_beats(@chant.words, chant.words))
-  @wanted = @circle.puzzle.job_spelled_by(chant.words) else @wanted
+  @goal = @circle.puzzle.job_spelled_by(chant.words) else @goal
   @chant = chant
   @is_encore = false
 }
@@ -376,5 +374,5 @@ spec fn Round.keeps_chant_of(self, earlier: Round) -> Bool {
 
 // The goal is what it was, unless the chant spells a job, which is then the goal.
 spec fn Round.keeps_goal_of(self, earlier: Round) -> Bool {
-  @wanted == earlier.wanted or @circle.puzzle.is_job(@chant.words)
+  @goal == earlier.goal or @circle.puzzle.is_job(@chant.words)
 }

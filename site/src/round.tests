@@ -3,37 +3,37 @@ import ./helpers { teatime }
 import ./rhyme { words_in }
 
 test "the goal is the first job until another is chosen, wherever the chant goes" {
-  expect teatime("").goal().name == "PILOT"
+  expect teatime("").goal == "PILOT"
   var astray = teatime("bee in tea")
-  expect (astray.spelling(), astray.goal().name, astray.words_on_track()) == ("BAI", "PILOT", 0)
-  astray.want("BAKER")
-  expect (astray.goal().name, astray.words_on_track()) == ("BAKER", 2)
+  expect (astray.spelling(), astray.goal, astray.words_on_track()) == ("BAI", "PILOT", 0)
+  astray.set_goal("BAKER")
+  expect (astray.goal, astray.words_on_track()) == ("BAKER", 2)
 }
 
 test "an edit that spells another job makes that the goal, even once it's undone" {
   var round = teatime("magpie bee in your cherry tea")
   if each(true, false) { round.remove("magpie") } else { round.move("magpie", 5) }
   round.take_back()
-  expect round.goal().name == "BAKER"
+  expect round.goal == "BAKER"
 }
 
 test "asking for another job keeps the chant, whether or not it could lead there" {
   var round = teatime("magpie")
-  round.want("POET")
-  expect round.goal().name == "POET" and round.chant.words == ["magpie"]
-  round.want("BAKER")
-  expect round.goal().name == "BAKER" and round.chant.words == ["magpie"]
+  round.set_goal("POET")
+  expect round.goal == "POET" and round.chant.words == ["magpie"]
+  round.set_goal("BAKER")
+  expect round.goal == "BAKER" and round.chant.words == ["magpie"]
 }
 
 test "asking for the same job again loses nothing" {
   var round = teatime("bee in tea")
-  round.want("PILOT")
+  round.set_goal("PILOT")
   expect round.chant.words.size == 3
 }
 
 test "asking for a job that's just been spelled starts another try at it" {
   var round = teatime("greedy in your cherry pie")
-  round.want("PILOT")
+  round.set_goal("PILOT")
   expect round.chant.words.is_empty()
 }
 
@@ -73,13 +73,13 @@ test "an edit that spells a job partway through ends the chant there" {
 
 test "a draft gives back its round, and a damaged one gives a round that keeps the rules" {
   var round = teatime("magpie in")
-  round.want("PILOT")
+  round.set_goal("PILOT")
   round.hear_beat()
   expect Round.resume(playground[0], round.draft()) == round
-  damaged = Draft { words: words_in("bee bee z3bra MAGPIE in"), wanted: "KING", heard: 99 }
+  damaged = Draft { words: words_in("bee bee z3bra MAGPIE in"), goal: "KING", heard: 99 }
   resumed = Round.resume(playground[0], damaged)
   expect resumed.chant.words == words_in("bee in") and resumed.heard_beats().size == 3
-  expect resumed.goal().name == "PILOT"
+  expect resumed.goal == "PILOT"
 }
 
 test "typing gives the tile, or else the word as it was written, or the reason why not" {
@@ -137,7 +137,7 @@ test "a sent chant has to be one that could have won, with nothing after its job
 
 test "a sent chant is aimed at the job that it spells, and no edit changes it" {
   sent = Round.sent(playground[0], words_in("Sophie will always dazzle")) else panic("it's POET")
-  expect sent.goal().name == "POET" and sent.heard_beats().is_empty()
+  expect sent.goal == "POET" and sent.heard_beats().is_empty()
   var round = copy sent
   round.take_back()
   round.rewrite(0, "Rachel")

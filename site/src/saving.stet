@@ -13,13 +13,13 @@ live draft = game.round.draft()
 pub fn keep_edit(before: Draft) {
   if @draft.words != before.words {
     progress.set_draft(game.circle.id, @draft)
-  } else if @draft.wanted != before.wanted {
-    progress.set_goal(game.circle.id, @draft.wanted)
+  } else if @draft.goal != before.goal {
+    progress.set_goal(game.circle.id, @draft.goal)
   }
 }
 
 // The goal is saved by itself, so that choosing one can't write over another tab's chant.
-pub fn keep_choice() { progress.set_goal(game.circle.id, @draft.wanted) }
+pub fn keep_choice() { progress.set_goal(game.circle.id, @draft.goal) }
 
 task keep_count {
   run while not game.is_sent

@@ -140,7 +140,7 @@ fn work_of(tab: BrowserTab) -> Work {
 fn work_saved(tab: BrowserTab) -> Work {
   drafts = json.decode<Map<Text, Draft>>(tab.stored(:local, "drafts") else return Work {})
   draft = drafts.get("2") else return Work {}
-  goal = puzzle.jobs.find_where(job => job.name == draft.wanted) else panic("the goal is a job")
+  goal = puzzle.jobs.find_where(job => job.name == draft.goal) else panic("the goal is a job")
   Work { words: draft.words.join(" "), goal }
 }
 

@@ -1,8 +1,9 @@
 // What's saved in this browser: the chant book, and each circle's goal and unfinished chant.
-import json { Json }
+// saving.stet says when each is written.
 import storage
 import ./book { Book }
-import ./round { Draft, Round }
+import ./draft { Count, Draft }
+import ./round { Round }
 
 live saved = storage.slot("chant-book", Book {})
 pub live book = @saved.value
@@ -11,22 +12,11 @@ pub fn record(round: Round) { @saved.change(it => round.write_in(edit it)) }
 
 // These are saved too often for a notice. The book's says if saving fails.
 live drafts = storage.slot("drafts", Map<Text, Draft>(), shows_notice: false)
-
-// How far some words have been counted. It's kept apart from the drafts, since a browser has no
-// lock on its storage, and a tab that wrote there on each beat could undo another tab's edit.
-data Count { words: List<Text>, heard: Size }
-
-Count is Json
-
 live counts = storage.slot("chant-counts", Map<Text, Count>(), shows_notice: false)
 
 pub fn draft_for(circle: Str) -> Draft? {
   draft = try @drafts.value.get(circle)
-  if @counts.value.get(circle) is some(count) and count.words == draft.words {
-    return Draft { ..draft, heard: count.heard }
-  }
-
-  draft
+  if @counts.value.get(circle) is some(count) { draft.with_count(count) } else { draft }
 }
 
 pub fn has_unfinished_chant(circle: Str) -> Bool {
@@ -38,7 +28,7 @@ pub fn set_draft(circle: Str, draft: Draft) {
 }
 
 // An older tab may be counting words that have since been replaced, and that isn't worth keeping.
-pub fn set_heard(circle: Str, words: List<Text>, heard: Size) {
+pub fn set_count(circle: Str, words: List<Text>, heard: Size) {
   if draft_for(circle) is some(draft) and draft.words == words and draft.heard != heard {
     @counts.change(all => { all[circle] = Count { words, heard } })
   }

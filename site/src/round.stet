@@ -1,11 +1,11 @@
 // One go at a circle: the chant so far, the job that it's aiming for, and how many of its beats
 // have been heard.
-import json { Json }
 import unicode
 import ./beats { Beat, beats_of, letters_in, shared_beats, shared_words }
 import ./book { Book, Fortune }
 import ./chant { Chant, fits, is_chant, tile_for, with_moved, with_rewritten }
 import ./circles { Circle, playground }
+import ./draft { Draft }
 import ./puzzle { Job, Puzzle, ring_after, spelled }
 import ./rule
 import ./word { Refusal, are_same, fault_in }
@@ -57,11 +57,7 @@ pub fn Round.sent(take circle: Circle, words: [Text]) -> Round? {
 // A claim about the page's round needs to know that there is such a thing.
 pub spec fn first_round() -> Round { Round(playground[0]) }
 
-// A round as it's saved. A finished chant is in the book, so only its goal is kept here.
-pub data Draft { words: List<Text>, goal: Text, heard: Size }
-
-Draft is Json { goal as "wanted" }
-
+// A finished chant is in the book, so its draft has only its goal.
 pub fn Round.draft(self) -> Draft {
   claim result.goal == @goal
   claim if @circle.puzzle.is_job(@chant.words) {

@@ -2,9 +2,9 @@
 // saves only what it has changed, since another tab may have saved something newer. progress.stet
 // does the storing, and app.stet's claims say what may lead to each save.
 import ./book { Book }
+import ./draft { Draft }
 import ./game
 import ./progress
-import ./round { Draft }
 
 live draft = game.round.draft()
 
@@ -25,9 +25,9 @@ task keep_count {
   run while not game.is_sent
   restart on @draft.words, @draft.heard
 
-  claim never uses Storage.set except [progress.set_heard]
+  claim never uses Storage.set except [progress.set_count]
 
-  progress.set_heard(game.circle.id, @draft.words, @draft.heard)
+  progress.set_count(game.circle.id, @draft.words, @draft.heard)
 }
 
 // A win is saved at once, but isn't shown until it has been counted out.

@@ -3,13 +3,13 @@ import json
 import random { Rng }
 import test_tabs { BrowserTab, css, open_tab, wait }
 import ./circles { playground }
+import ./draft { Draft }
 import ./helpers { spelled_by_hand }
 import ./player {
   Ear, card, chant_of, enter, goal_of, hear, leave_field, link_to, pencilled_jobs, pick,
   pick_quickly, square, stage_of, tile, write,
 }
 import ./rhyme { words_in }
-import ./round { Draft }
 import ./speaker { Speaker }
 
 with test_tabs, Speaker = Ear {}

@@ -15,11 +15,12 @@ pub type Hint =
 // jobs need a few hundred, and BOOKKEEPER has been seen to need 3,500.
 const most_tries = 5000
 
-// A rhyming chant is preferred. With `needs_rhyme`, one is worth taking words back for.
-pub fn hint_for(round: Round, needs_rhyme: Bool) -> Hint? {
+// A tray chant's hint keeps as many of its words as can still win. If that win has no rhyme, and
+// the player is after the gold star, it keeps only as many as can win with one.
+pub fn hint_for(round: Round, wants_star: Bool) -> Hint? {
   // Unless it says that it's for the star, a hint takes back no word that the search can go on
   // from.
-  claim if result is some(:take_back_for_star(_)) { needs_rhyme and not round.chant.is_own() }
+  claim if result is some(:take_back_for_star(_)) { wants_star and not round.chant.is_own() }
   claim if result is some(:take_back(count)) and not round.chant.is_own() {
     every kept in 0..=round.chant.words.size {
       kept + count <= round.chant.words.size or not can_go_on(round, kept)
@@ -28,28 +29,39 @@ pub fn hint_for(round: Round, needs_rhyme: Bool) -> Hint? {
 
   if round.is_won() { return none }
   if round.chant.is_own() { return own_hint(round) }
-  (letters, job, words) = (round.circle.puzzle.letters, round.goal_job(), round.chant.words)
-  var is_for_star = false
-  for kept in reverse 0..=min(round.words_on_track(), words.size) {
-    whole = finish(letters, job, words[..kept], is_for_star) else continue
-    if needs_rhyme and not ends_on_rhyme(whole) {
-      is_for_star = true
-      continue
-    }
-
-    if kept == words.size { return :add(whole[kept]) }
-    count = words.size - kept
-    return if is_for_star { :take_back_for_star(count) } else { :take_back(count) }
+  size = round.chant.words.size
+  (kept, win) = try nearest_win(round)
+  if wants_star and not ends_on_rhyme(win) {
+    return :take_back_for_star(size - try kept_for_rhyme(round, kept))
   }
 
-  none
+  if kept == size { :add(win[kept]) } else { :take_back(size - kept) }
 }
 
 // Whether the search can finish the chant from its first `kept` words, with or without a rhyme.
 spec fn can_go_on(round: Round, kept: Size) -> Bool {
   kept <= min(round.words_on_track(), round.chant.words.size)
-    and finish(round.circle.puzzle.letters, round.goal_job(), round.chant.words[..kept], false)
-      is not none
+    and finish(round.circle.puzzle.letters, round.goal_job(), round.chant.words[..kept]) is not none
+}
+
+// The most words that can be kept, and a winning chant that begins with them.
+fn nearest_win(round: Round) -> (Size, List<Text>)? {
+  (letters, job, words) = (round.circle.puzzle.letters, round.goal_job(), round.chant.words)
+  for kept in reverse 0..=min(round.words_on_track(), words.size) {
+    if finish(letters, job, words[..kept]) is some(win) { return (kept, win) }
+  }
+
+  none
+}
+
+// The most words that can be kept for a win that rhymes, given that `too_many` leads to none.
+fn kept_for_rhyme(round: Round, too_many: Size) -> Size? {
+  (letters, job, words) = (round.circle.puzzle.letters, round.goal_job(), round.chant.words)
+  for kept in reverse 0..too_many {
+    if finish_on_rhyme(letters, job, words[..kept]) is not none { return kept }
+  }
+
+  none
 }
 
 // A player who writes their own words can have any length, so there's nothing to search for.
@@ -81,34 +93,38 @@ pub fn is_dead_end(round: Round) -> Bool {
 }
 
 // A whole chant for the job that begins with `start`, and a rhyming one if that can be found.
-fn finish(letters: [Char], job: Job, start: [Text], needs_rhyme: Bool) -> List<Text>? {
+fn finish(letters: [Char], job: Job, start: [Text]) -> List<Text>? {
+  if finish_on_rhyme(letters, job, start) is some(rhyming) { return rhyming }
+  var tries = 0
+  search(letters, job, start, false, edit tries)
+}
+
+// Every job's known chant rhymes, so that one needs no search.
+fn finish_on_rhyme(letters: [Char], job: Job, start: [Text]) -> List<Text>? {
   if job.known.words.starts_with(start) { return job.known.words }
   var tries = 0
-  if search(letters, job, start, true, edit tries) is some(rhyming) { return rhyming }
-  if needs_rhyme { return none }
-  tries = 0
-  search(letters, job, start, false, edit tries)
+  search(letters, job, start, true, edit tries)
 }
 
 fn search(
   letters: [Char],
   job: Job,
   start: [Text],
-  needs_rhyme: Bool,
+  must_rhyme: Bool,
   edit tries: Int,
 ) -> List<Text>? {
   tries += 1
   if tries > most_tries { return none }
   if start.size >= job.name.size {
-    if needs_rhyme and not ends_on_rhyme(start) { return none }
+    if must_rhyme and not ends_on_rhyme(start) { return none }
     return start
   }
 
   // Words of the same length and rhyme are alike to the search, so it tries only one of them.
   var tried = Set<(Int, Rhyme?)>()
   for word in next_words(letters, job, start) {
-    if not tried.add((word.size, if needs_rhyme { rhyme_of(word) } else { none })) { continue }
-    if search(letters, job, start + [word], needs_rhyme, edit tries) is some(whole) { return whole }
+    if not tried.add((word.size, if must_rhyme { rhyme_of(word) } else { none })) { continue }
+    if search(letters, job, start + [word], must_rhyme, edit tries) is some(whole) { return whole }
   }
 
   none

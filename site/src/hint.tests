@@ -11,7 +11,7 @@ test "a hint goes on from the player's own words, and finds them a rhyme" {
   expect hint_for(teatime("settee in your cherry"), false) == :add("bee")
 }
 
-test "words are taken back for a rhyme only if one is needed" {
+test "words are taken back for a rhyme only if the star is wanted" {
   round = teatime("greedy in your cherry")
   expect hint_for(round, false) == :add("pie")
   expect hint_for(round, true) == :take_back_for_star(1)
@@ -23,9 +23,9 @@ test "a wrong word is taken back for the star only if a right one has to go with
   expect hint_for(teatime("greedy in your cherry flea"), true) == :take_back_for_star(2)
 }
 
-fn follow_hints(edit round: Round, needs_rhyme: Bool) {
+fn follow_hints(edit round: Round, wants_star: Bool) {
   for _ in 0..30 {
-    match hint_for(round, needs_rhyme) else return {
+    match hint_for(round, wants_star) else return {
       :add(word) => round.add(word)
       :write(_) => panic("a tray chant's hints are from the tray")
       :take_back(count) | :take_back_for_star(count) => for _ in 0..count { round.take_back() }
@@ -37,7 +37,7 @@ test "hints lead to the goal from any chant" (
   circle: u8,
   job: u8,
   picks: List<u8>,
-  needs_rhyme: Bool,
+  wants_star: Bool,
 ) {
   var round = Round(playground[circle % 12])
   puzzle = copy round.circle.puzzle
@@ -58,9 +58,9 @@ test "hints lead to the goal from any chant" (
 
   if round.is_won() { round.take_back() }
   goal = copy round.goal
-  follow_hints(edit round, needs_rhyme)
+  follow_hints(edit round, wants_star)
   expect round.spelling() == goal
-  expect ends_on_rhyme(round.chant.words) or not needs_rhyme
+  expect ends_on_rhyme(round.chant.words) or not wants_star
 }
 
 test "a hint doesn't take back a word that leads to a rhyming chant" {
@@ -72,11 +72,11 @@ test "a hint doesn't take back a word that leads to a rhyming chant" {
 }
 
 // This tries every chant, with no limit.
-fn can_finish(round: Round, start: [Text], needs_rhyme: Bool) -> Bool {
+fn can_finish(round: Round, start: [Text], wants_star: Bool) -> Bool {
   job = round.goal_job()
-  if start.size == job.name.size { return ends_on_rhyme(start) or not needs_rhyme }
+  if start.size == job.name.size { return ends_on_rhyme(start) or not wants_star }
   next_words(round.circle.puzzle.letters, job, start)
-    .any(word => can_finish(round, start + [word], needs_rhyme))
+    .any(word => can_finish(round, start + [word], wants_star))
 }
 
 // Real jobs that are long and repeat their letters, so that they have the most chants to search.
@@ -93,11 +93,11 @@ test "a hint adds a word just when the chant can be finished, and picks one that
   for first in next_words(empty.circle.puzzle.letters, job, []) {
     var round = copy empty
     round.add(first)
-    for needs_rhyme in [false, true] {
-      if hint_for(round, needs_rhyme) is some(:add(word)) {
-        expect can_finish(round, [first, word], needs_rhyme)
+    for wants_star in [false, true] {
+      if hint_for(round, wants_star) is some(:add(word)) {
+        expect can_finish(round, [first, word], wants_star)
       } else {
-        expect not can_finish(round, [first], needs_rhyme)
+        expect not can_finish(round, [first], wants_star)
       }
     }
   }

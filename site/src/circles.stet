@@ -1,6 +1,6 @@
 // The twelve circles of the playground, easiest first. In the later ones, most of the ways to reach
 // the next letter lead to a dead end.
-import ./puzzle { Puzzle, letters_of }
+import ./puzzle { Puzzle, chars_of }
 import ./rhyme { words_in }
 
 // `id` names a circle in the page's address and in what's saved. The job that `mystery` names is
@@ -138,7 +138,7 @@ pub const playground: List<Circle> = List.filled_by(plans.size, at => chalk(at +
 
 fn chalk(number: Int, plan: Plan) -> Circle {
   chants = plan.chants.map(((name, words)) => (name, words_in(words)))
-  puzzle = Puzzle.from_chants(letters_of(plan.letters), chants)
+  puzzle = Puzzle.from_chants(chars_of(plan.letters), chants)
     else panic("a known chant doesn't spell its job")
   mystery = puzzle.jobs.last()?.name
   Circle { id: "{number}", title: plan.title, tip: plan.tip, puzzle, mystery }

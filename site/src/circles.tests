@@ -14,7 +14,8 @@ test "every circle has three jobs, each with a prophecy and a rhyming chant that
   }
 }
 
-// A tile's number is its size in bytes, which an accent or an apostrophe would add to.
+// The tests' `tile` and `spelled_by_hand` rely on this, since they take a word's size for its
+// length.
 test "every word and every circle is plain letters" {
   for circle in playground {
     expect circle.puzzle.letters.all(letter => letter is 'A'..='Z')

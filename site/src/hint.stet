@@ -123,7 +123,7 @@ fn search(
   // Words of the same length and rhyme are alike to the search, so it tries only one of them.
   var tried = Set<(Int, Rhyme?)>()
   for word in next_words(letters, job, start) {
-    if not tried.add((word.size, if must_rhyme { rhyme_of(word) } else { none })) { continue }
+    if not tried.add((length_of(word), if must_rhyme { rhyme_of(word) } else { none })) { continue }
     if search(letters, job, start + [word], must_rhyme, edit tries) is some(whole) { return whole }
   }
 

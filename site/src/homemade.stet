@@ -3,7 +3,7 @@
 import random
 import ./careers { Career }
 import ./circles { Circle, playground }
-import ./inventor { invent, letters_needed, most_letters }
+import ./inventor { invent, letters_needed, most_letters_in_circle }
 import ./puzzle { names_clash }
 
 pub const most_jobs = 3
@@ -36,7 +36,7 @@ fn problem_with(jobs: [Text]) -> Problem? {
   }
 
   if jobs.any(job => jobs.count(other => names_clash(job, other)) > 1) { return :too_alike }
-  if letters_needed(jobs).size > most_letters { return :too_big }
+  if letters_needed(jobs).size > most_letters_in_circle { return :too_big }
   none
 }
 

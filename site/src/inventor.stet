@@ -4,6 +4,7 @@ import random { Rng }
 import ./puzzle { Puzzle }
 import ./rhyme { Rhyme, words_in }
 import ./ring { Ring }
+import ./word { length_of }
 
 // The rhymes that end a couplet's lines. Adding one would change the circle that an old link opens.
 const line_ends: List<Rhyme> = [
@@ -17,7 +18,7 @@ const fillers = words_in(
     + " abracadabra gingerbread butterscotch"
 )
 
-pub const most_letters = 18
+pub const most_letters_in_circle = 18
 const decoys = 2
 const most_tries = 300
 
@@ -49,7 +50,7 @@ pub fn invent(jobs: [Text], seed: Int) -> Puzzle? {
 type Sketch { places: List<Char?>, unplaced: List<Char> }
 
 fn attempt(jobs: [Text], needed: [Char], edit rng: Rng) -> Puzzle? {
-  unplaced = needed + rng.sample(needed, (most_letters - needed.size).clamp(0, decoys))
+  unplaced = needed + rng.sample(needed, (most_letters_in_circle - needed.size).clamp(0, decoys))
   var sketch = Sketch { places: List.filled(unplaced.size, none), unplaced }
   var chants = List<(Text, List<Text>)>()
   for at, rhyme in rng.sample(line_ends, jobs.size) {
@@ -71,7 +72,7 @@ fn Sketch.write_chant(edit self, job: Str, rhyme: Rhyme, edit rng: Rng) -> List<
     var choices = (if ends_line { rhyme.words() } else { fillers }).filter(it => not words.has(it))
     rng.shuffle(edit choices)
     word = try @choose(choices, ring.standing(), letter)
-    _ = ring.count_out(word.size)
+    _ = ring.count_out(length_of(word))
     words.push(word)
   }
 
@@ -80,7 +81,7 @@ fn Sketch.write_chant(edit self, job: Str, rhyme: Rhyme, edit rng: Rng) -> List<
 
 // A word that lands on the letter, or else one that lands on a gap, where the letter is then put.
 fn Sketch.choose(edit self, choices: [Text], standing: [Int], letter: Char) -> Text? {
-  landings = choices.map(word => standing[(word.size - 1) % standing.size])
+  landings = choices.map(word => standing[(length_of(word) - 1) % standing.size])
   if landings.find_where(place => @places[place] == letter) is some(hit) { return choices[hit] }
   gap = try landings.find_where(place => @places[place] is none)
   spare = try @unplaced.find(letter)

@@ -122,7 +122,7 @@ fn spells(letters: [Char], words: [Text], job: Str) -> Bool {
   spelling == job
 }
 
-pub fn letters_of(text: Str) -> List<Char> { text.chars.list() }
+pub fn chars_of(text: Str) -> List<Char> { text.chars.list() }
 
 pub fn Puzzle.job_named(self, name: Str) -> Job? { @jobs.first_where(job => job.name == name) }
 

@@ -6,11 +6,11 @@ fn job(name: Str, words: Str) -> Job {
   Job { name, known: Chant.of(tray, words_in(words)) else panic("that isn't a chant") }
 }
 
-fn is_accepted(jobs: [Job]) -> Bool { Puzzle.of(letters_of("VETSPY"), tray, jobs) is not none }
+fn is_accepted(jobs: [Job]) -> Bool { Puzzle.of(chars_of("VETSPY"), tray, jobs) is not none }
 
-expect spelled(letters_of("ABCDE"), words_in("cat a banana")) == "CDB"
-expect spelled(letters_of("ABCDE"), words_in("I’ve a banana's")) == "CDE"
-expect spelled(letters_of("AB"), words_in("to cat too many")) == "BA"
+expect spelled(chars_of("ABCDE"), words_in("cat a banana")) == "CDB"
+expect spelled(chars_of("ABCDE"), words_in("I’ve a banana's")) == "CDE"
+expect spelled(chars_of("AB"), words_in("to cat too many")) == "BA"
 
 test "a puzzle needs two different jobs that its chants spell" {
   vet = job("VET", "a O I")
@@ -28,7 +28,7 @@ test "no job may be the start of another" {
 test "a known chant has to come from the puzzle's own tray" {
   words = words_in("frog a O")
   spy = Job { name: "SPY", known: Chant.of(words, words) else panic("that isn't a chant") }
-  expect spelled(letters_of("VETSPY"), words) == "SPY"
+  expect spelled(chars_of("VETSPY"), words) == "SPY"
   expect not is_accepted([job("VET", "a O I"), spy])
   expect not is_accepted([job("VET", "a O I"), job("SPY", "frog a O")])
 }

@@ -1,4 +1,5 @@
 // The rhyming words, and how a chant made of them is set out as a verse.
+import ./word { length_of }
 
 pub table Rhyme | sound: Str | spelled: Str {
   ee            | "ee"       | "me be tea sea bee tree knee flea three agree settee referee jubilee jamboree bumblebee chimpanzee"
@@ -95,5 +96,5 @@ pub fn shelves(tray: [Text]) -> List<Shelf> {
 
 fn shelf(tray: [Text], rhyme: Rhyme?) -> Shelf {
   words = tray.filter(word => rhyme_in(tray, word) == rhyme)
-  Shelf { rhyme, words: words.sorted_by(word => (word.size, word[..])) }
+  Shelf { rhyme, words: words.sorted_by(word => (length_of(word), word[..])) }
 }

@@ -9,7 +9,7 @@ expect verse(words_in("silly cat in a hat")) == ["silly cat,", "in a hat!"]
 expect verse(words_in("rat and cat in a hat")) == ["rat and cat,", "in a hat!"]
 expect verse(words_in("silly little cat")) == ["silly little cat!"]
 
-test "every word is plain letters, so that its size is its length, and has just one rhyme" {
+test "every word is plain letters, and has just one rhyme" {
   for rhyme in Rhyme.all {
     for word in rhyme.words() {
       expect word.size > 0 and word.bytes.all(c => c is 'a'..='z' | 'I' | 'O')

@@ -2,6 +2,7 @@
 import ./game
 import ./hinting
 import ./rhyme { Rhyme, rhyme_among, rhyme_of, shelves }
+import ./word { length_of }
 
 live shelved = shelves(game.circle.puzzle.tray)
 live own_words = game.round.chant.own_words()
@@ -29,15 +30,16 @@ view Tile(word: Text) {
   <button
     class="tile tone-{tone_of(word)}"
     class.hinted={hinting.advice == :add(word)}
-    aria-label="{word}, {word.size.with_noun("letter", "letters")}"
+    aria-label="{word}, {length_of(word).with_noun("letter", "letters")}"
     aria-disabled={game.words.has(word) or not game.has_room}
     on.click={game.add(word)}
   >
-    {word} <small>"{word.size}"</small>
+    {word} <small>"{length_of(word)}"</small>
   </button>
 }
 
-// Words that rhyme share a color. Tone 0 is the fillers' white, and 1 to 4 are the shelves'.
+// Words that rhyme share a color. Tone 0 is the fillers' white, 1 to 4 are the shelves', and 5 to 7
+// are for rhymes that the player's own words bring in, which have no shelf.
 pub fn tone_of(word: Text) -> Int {
   rhyme = rhyme_among(game.circle.puzzle.tray, @own_words, word) else return 0
   if @own_rhymes.find(rhyme) is some(at) { return at % 3 + 5 }

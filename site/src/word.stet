@@ -1,7 +1,7 @@
 // What may be written as a word, which of its characters are counted, and when two are the same.
 import ./rule
 
-const most_letters = 18
+const most_letters_in_word = 18
 
 pub table Refusal | advice: Str {
   blank           | "Type a word first."
@@ -52,6 +52,6 @@ pub fn fault_in(word: Str) -> Refusal? {
   if plain.bytes.count(c => c == '\'') > 1 { return :apostrophes }
   if plain.starts_with("'") or plain.ends_with("'") { return :loose_end }
   if length_of(word) == 0 { return :blank }
-  if length_of(word) > most_letters { return :too_long }
+  if length_of(word) > most_letters_in_word { return :too_long }
   none
 }

@@ -86,9 +86,7 @@ pub fn Chant.rewrite(edit self, at: Size, word: Text) {
 
 // Takes a word out, and closes the gap.
 pub fn Chant.remove(edit self, word: Text) {
-  claim @tray == old @tray and not @words.has(word)
-  claim every other in old @words { other == word or @words.has(other) }
-  claim @words == (old @words).filter(other => other != word)
+  claim @tray == old @tray and @words == (old @words).filter(other => other != word)
 
   at = @words.find(word) else return
   _ = @words.remove(at)
@@ -104,20 +102,13 @@ pub spec fn with_moved(words: [Text], word: Text, to: Int) -> [Text] {
 
 // Moves a word so that `to` others come before it, or to the end if there aren't that many.
 pub fn Chant.move(edit self, word: Text, to: Size) {
-  claim @tray == old @tray and @words.size == old @words.size
-  claim is_permutation(@words, old @words)
-  claim @words == with_moved(old @words, word, to)
-
-  // The other words keep their order.
-  claim @words.filter(other => other != word) == (old @words).filter(other => other != word)
+  claim @tray == old @tray and @words == with_moved(old @words, word, to)
 
   from = @words.find(word) else return
   moved = @words.remove(from)
   spec others = @words
   prove others == (old @words).filter(other => other != word)
-  prove others.filter(other => other != word) == others
   @words.insert(min(to, @words.size), moved)
-  prove @words.filter(other => other != word) == others.filter(other => other != word)
 }
 
 // Keeps the first `count` words, and takes the rest out.

@@ -14,8 +14,7 @@ test "every circle has three jobs, each with a prophecy and a rhyming chant that
   }
 }
 
-// The tests' `tile` and `spelled_by_hand` rely on this, since they take a word's size for its
-// length.
+// The helpers `tile` and `spelled_by_hand` rely on this, as they take a word's size for its length.
 test "every word and every circle is plain letters" {
   for circle in playground {
     expect circle.puzzle.letters.all(letter => letter is 'A'..='Z')

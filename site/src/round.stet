@@ -54,7 +54,8 @@ pub fn Round.sent(take circle: Circle, words: [Text]) -> Round? {
   Round { circle, chant, goal, is_sent: true }
 }
 
-// A claim about the page's round needs to know that there is such a thing.
+// Nothing calls this, but game.count_beat's claim about the beat that's sung needs it. That claim
+// reads the page's round, so the prover has to be shown a Round that keeps the type's claims.
 pub spec fn first_round() -> Round { Round(playground[0]) }
 
 // A finished chant is in the book, so its draft has only its goal.

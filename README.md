@@ -1,75 +1,99 @@
 # What Will I Be
 
-A playground fortune that you get to rig. Letters stand in a chalk circle, and each word of a skipping chant counts round by its length and knocks one out. Pick words, or write your own, so that the fallen letters spell the job you want. The page synthesizes the singsong, the slap of the rope and the bells itself.
+This game is a playground fortune that you get to rig. Letters stand in a chalk circle, and each word of a skipping chant counts round by its length and knocks one out. You pick words, or write your own, so that the fallen letters spell the job you want. The page synthesizes the singsong, the slap of the rope and the bells itself.
 
-It's written in Stet, whose pages are experimental. It has been tried only in Chromium.
+It's written in Stet, whose pages are experimental, and it has been tried only in Chromium.
 
-    stet run --watch                # serves the page, with Node 22.15 or later
+## Run it, and win a first job
+
+    stet run --watch                # serves http://127.0.0.1:8080, with Node 22.15 or later
     stet prove --thorough           # proves the claims
     stet test --thorough --scripts  # runs the tests, some of them in Chromium
     stet release                    # writes the site to site/dist, to serve from any folder
 
-## The owner's rules
+On a first visit the goal is PILOT, and the circle reads R L B T A P E I K O, clockwise from the arrow. Pick these five words from the tray.
 
-These must always hold:
+| Pick | It counts | Fallen so far |
+|-|-|-|
+| magpie | R L B T A P | P |
+| in | E I | PI |
+| your | K O R L | PIL |
+| cherry | B T A E K O | PILO |
+| pie | R B T | PILOT |
 
-- Choosing a job never changes an unfinished chant, so it needn't ask first.
-- The goal changes only when the player chooses a job or spells one.
-- An unfinished chant comes back whole, with its goal, in any circle.
-- Only a chant made wholly of its tray's words earns a tick or a gold star, and the player's own chant never replaces one in the book.
-- No word is in a chant twice, whether picked or typed.
-- Every letter that the player writes is counted by the usual rule and gets one beat, and an apostrophe gets none.
-- A link gives exactly the words that were sent, with their capitals and apostrophes, in the same circle, and they spell the same job.
-- A sent chant never changes the book of whoever opens it.
-- Sing it, Skip and counting never change a circle's saved words or goal, in any tab.
-- If Hint's search can finish a tray chant, it sends the player back only for a gold star that they lack, and says so.
+When the count ends, the page says "You'll be a PILOT!" You get a gold star too, because "pie" rhymes with "magpie".
 
-These settle what the spec leaves open:
+## The rules
 
-- Skip knocks the remaining letters out with no beats. Like mute, it's the player's own choice not to hear them.
-- While the browser withholds the sound, as in a phone call, the count goes on in silence, and the missed beats aren't played afterward. A count waits up to three seconds for the sound before it starts.
-- The book keeps up to two chants for each job: the newest tray chant, unless that would cost a star, and the player's newest own chant.
-- When an edit spells a job partway, the chant ends there, and the later words go back to the tray, or are gone if they were the player's own.
+The rules in bold are the owner's, and must always hold.
 
-## How to play
+### Counting and sound
 
-- **Choose a job, and pick words** from the tray. The number beside a letter is how many steps it is from the arrow. A longer word goes round again.
-- **Your goal** is the job that you last chose or spelled in that circle, or its first job until then. Choosing one rubs out a finished chant, which the book has. A mystery job's clue stays up while it's the goal, until it has been spelled.
-- **If a letter leaves your goal,** the remark gives the fewest words to take back, and any other job that the letters begin, without naming a mystery.
-- **Change your mind.** Take a word back, remove any word, or drag them into another order. The count starts again from the first change.
-- **Hint** goes on from your chant toward your goal. In a tray chant, it has you take back more than the fewest words if those left would lead to a dead end. If the job has a tick and no star, it goes after a rhyme, and says that it's for the gold star when that takes back more.
-- **Rub out** clears the chant. It asks first if the chant hasn't spelled a job and has a word of your own, and declining or Escape changes nothing. Take back and removing one word never ask.
-- **End on a rhyme** for a gold star: the last word of a tray chant has to rhyme with an earlier one. Words that count as rhymes share a color.
-- **There are twelve circles,** each with two named jobs and a mystery job that has only a clue. A chant that spells one is saved at once, in a book in this browser that can sing it again.
-- **Come back later.** Each circle keeps its goal and its unfinished chant, within the limits below, and the book asks before it sings over one. A page that Back or Forward returns to shows the saved chant and goal.
-- **Two tabs don't follow each other,** and the later change is kept. Changing the words in one saves them with the goal that it shows. Choosing a job leaves the other's words alone.
-- **Make a circle** for any two or three jobs of 3 to 10 letters, and send its link to a friend. A circle holds up to 18 letters. If you leave it, the browser's Back button returns to it.
+- Counting skips the letters that are out, and resumes just after the last one that fell. The number beside a letter is its steps from the arrow, and a longer word goes round again.
+- **Every letter of a word, picked or written, is counted in this way and gets one beat. An apostrophe gets none.**
+- Skip knocks the remaining letters out with no beats, which is your own choice, as mute is.
+- A count waits up to three seconds for the sound. While the browser withholds it, as in a phone call, the count goes on in silence, and the missed beats aren't played afterward.
 
-On a phone of 390 by 800, each of the twelve circles is in sight together with all its words, the field for your own, and the end of your chant, which scrolls sideways. After a rewrite, the chant shows the rewritten word. A smaller screen, larger text, a big homemade tray or a very long verse may need scrolling. From 320 wide, with text of up to 24 pixels, the chant's four buttons are all within the screen's width, and every other control can be scrolled to.
+### Circles and goals
 
-In a high-contrast theme, light or dark, the whole page takes the theme's colors on a plain ground, and the chosen job and circle are filled in. Rhymes then have no colors of their own.
+- There are twelve circles, each with two named jobs and a mystery job that has only a clue. The clue stays up while that job is the goal, until it has been spelled.
+- You can make a circle of up to 18 letters for two or three jobs of 3 to 10 letters, and send its link to a friend. If you leave it, Back returns to it.
+- Every circle has a known chant for at least two jobs, and no job is the start of another.
+- Your goal in a circle starts as its first job. **It changes only when you choose a job or spell one,** and singing from the book counts as spelling one.
+- **Choosing a job never changes an unfinished chant, so it needn't ask first.** It rubs out a finished chant, which the book has.
 
-Backspace takes a word back, S sings or skips, H gives a hint, and M turns the sound off or on. None of them does so while you're typing a word.
+### Changing a chant
+
+- **No word is in a chant twice, whether picked or typed.** Words that differ only in capitals or the kind of apostrophe are the same, though "well" and "we'll" aren't.
+- You can take a word back, remove any word, drag words into another order, or press one to rewrite it, even in a finished chant. The count starts again from the first word that changed. Cancel or Escape gives up a rewrite.
+- A chant is over as soon as it spells a job. If an edit spells one partway, the later tiles go back to the tray, and later words of your own are gone.
+- Rub out clears the chant. It asks first if the chant has a word of your own and hasn't spelled a job, and declining or Escape changes nothing. Take back and removing one word never ask.
+- Backspace takes a word back, S sings or skips, H gives a hint, and M turns the sound off or on, except while you're typing a word.
 
 ### Your own words
 
-- **Write a word** in the field under your chant, wherever you could pick a tile. As you type, you're told how many letters it has and which letter it would knock out.
-- **Rewrite a word** by pressing it, even in a finished chant. The count starts again from there, unless the word is just as it was. Cancel or Escape changes nothing.
-- **A word** has 1 to 18 letters from A to Z, and keeps its capitals. It may have one apostrophe, ' or ’, between two letters. Spaces around it are ignored. Anything else is refused with the reason, and stays in the field.
-- **Once each.** Words that differ only in capitals or in the kind of apostrophe are the same, though "well" and "we'll" aren't. Typing a word that's in the tray uses its tile. Any other is your own word, which looks handwritten and is gone when it leaves the chant.
-- **Rhymes can't be told from spelling,** so your word rhymes only if it's one of those in site/src/rhyme.stet, whatever its capitals. "Sky" rhymes with "pie", but "July" doesn't. A known word is sung, colored and set out as a rhyme, and so is a tile that rhymes with it.
-- **A chant with an own word is your own chant.** Spelling a job with it gets the fortune, the plain fanfare and a pencil mark, and names a mystery job. It earns no tick or star, and the job is still left to do, so the fortune's button may offer it again "with the tray". It does count as a win when the page opens on the furthest circle that has had one.
-- **It's never a dead end.** While its letters begin the goal, Hint gives the shortest length that knocks out the next letter, and otherwise the fewest words to take back.
+- You can write a word in the field under your chant wherever you could pick a tile. As you type, you're told its length and the letter that it would knock out.
+- A word has 1 to 18 letters from A to Z, and keeps its capitals. It may have one apostrophe, ' or ’, between two letters, and spaces around it are ignored. Anything else is refused with the reason, and stays in the field.
+- Typing a word that's in the tray uses its tile. Any other is your own word, which looks handwritten, makes the chant your own chant, and is gone once it leaves the chant.
+- Your word rhymes only if it's in site/src/rhyme.stet, whatever its capitals, so "Sky" rhymes with "pie" and "July" doesn't. It's then sung, colored and set out as a rhyme, and so is a tile that rhymes with it.
+
+### Winning, and the book
+
+- Spelling a job earns a tick, or a gold star if the last word rhymes with an earlier one. Words that count as rhymes share a color.
+- **Only a chant made wholly of its tray's words earns a tick or a star, and your own chant never replaces one in the book.**
+- Your own chant gets the fortune, the plain fanfare and a pencil mark, and names a mystery job. The job is still left to do, so the fortune's button may offer it again "with the tray".
+- A win is saved at once in this browser's book, which can sing it again and never loses a job or a star. For each job it keeps your newest own chant, and the newest tray chant unless that would cost a star.
+
+### Remarks and hints
+
+- If a letter leaves your goal, the remark gives the fewest words to take back, and any other job that the letters begin, without naming a mystery.
+- Hint goes on from your chant toward your goal. In a tray chant it takes back more than the fewest words if those left would lead to a dead end, or if its search gives up, which it does after 5,000 tries.
+- **If the search can finish a tray chant, Hint sends you back only for a gold star that you lack, and says so.** It goes after a rhyme just when the job has a tick and no star, and mentions the star just when that takes back more.
+- Your own chant is never a dead end. While its letters begin the goal, Hint gives the shortest length that knocks out the next letter, and otherwise the fewest words to take back.
+
+### Coming back
+
+- **An unfinished chant comes back whole, with its goal, in any circle.** A circle with no chant keeps its goal too, and a page that Back or Forward returns to shows what's saved. The book asks before it sings over an unfinished chant.
+- Unless its address names a circle, the page opens on the furthest that has had a win, even by your own chant.
+- Two tabs don't follow each other, and the later change is kept. Changing the words in one saves them with the goal that it shows, while choosing a job leaves the other's words alone.
+- **Sing it, Skip and counting never change a circle's saved words or goal, in any tab.**
 
 ### Sending a chant
 
-- **Send** is on your fortune, and on each chant in the book. It copies a link, or shows it if it can't be copied. The link has no spaces or apostrophes, and doesn't show the words or the job.
-- **The link opens its circle, and waits for one press,** since a browser makes no sound before that. Hear it, Sing it or S starts the count. The chant can be skipped or sung again, but not changed, and no card is chosen meanwhile.
-- **It's the sender's win.** Its fortune names the job, gets the plain fanfare and has no Send. It earns no mark, doesn't go in the book, and leaves a mystery job's card a mystery.
-- **Have a go puts it away,** and brings back your own goal and unfinished chant in that circle. So does choosing a job or another circle, or singing from the book. Until then a reload brings it back, and afterward neither a reload nor Back does.
-- **A bad link sings nothing.** That's one that was cut partway through its chant, or whose words couldn't have been played in its circle, or don't end by spelling a job. The page says so once, and opens as usual.
+- Send is on your fortune, and on each chant in the book. It copies a link, or shows it if it can't be copied. The link has no spaces or apostrophes, and doesn't show the words or the job.
+- **A link gives exactly the words that were sent, with their capitals and apostrophes, in the same circle, and they spell the same job.**
+- The chant waits for Hear it, Sing it or S, since a browser makes no sound before a press. It can be skipped or sung again, but not changed, and no job's card is chosen meanwhile.
+- **A sent chant never changes the book of whoever opens it.** Its fortune names the job, gets the plain fanfare and has no Send. It earns no mark, and a mystery job's card stays a mystery.
+- Have a go puts it away, and brings back your own goal and unfinished chant. So does choosing a job or another circle, or singing from the book. Until then a reload brings it back, and afterward neither a reload nor Back does.
+- A link sings nothing if it was cut partway through its chant, or if its words couldn't have been played in its circle or don't end by spelling a job. The page says so once, and opens as usual.
 
-## Limits
+### Screens
+
+- A phone of 390 by 800 shows each of the twelve circles together with all its words, the field for your own, and the end of your chant, which scrolls sideways. After a rewrite, the chant shows the rewritten word.
+- From 320 wide, with text of up to 24 pixels, the chant's four buttons are within the screen's width, and every other control can be scrolled to.
+- In a light or dark high-contrast theme, the page takes the theme's colors on a plain ground, and the chosen job and circle are filled in. Rhymes then have no colors of their own.
+
+### Limits
 
 - "A" or "an" goes by spelling, so you may be "an UROLOGIST".
 - A link that's cut before its chant begins is taken as a circle's link.
@@ -77,63 +101,63 @@ Backspace takes a word back, S sings or skips, H gives a hint, and M turns the s
 - An unwon homemade circle is found again only by its link or the browser's history.
 - Full storage loses an unfinished chant unannounced, and an unreadable book starts afresh.
 - Other pages on the same site share its storage.
+- A smaller phone, larger text, a big homemade tray or a very long verse may need scrolling.
+- The page has no font of its own, so your own word is in the device's handwriting font, or else in italics.
 
-## The rules, and how they're checked
+## What's proved, and what's only tested
 
-The proofs cover the game's logic. "The counting rule" below means rule.stet, a few lines that share nothing with the code, so read it as part of the proofs.
+The proofs cover the game's logic, and measure it against rule.stet, a few lines that share nothing with the code. They say nothing about a call that panics, and the claims about the page rest on Stet's experimental model of one.
 
-These are only tested, whichever rule they serve:
+Three things are only tested, whichever rule they serve. The first is that each control does what was meant, and that the page shows the right things. The second is storing and loading. The third is whether a word is well formed, is the same as another, matches a tile or rhymes, which the proofs take on trust.
 
-- **The controls and the picture:** that each button, key and drag does what was meant, and that the page shows the right letters, numbers, marks and remarks.
-- **Saving and loading:** that the book, the goal and an unfinished chant are saved, and found again after a reload, a hop or Back. sharing.tests has three tabs play at random, and test/back.mjs goes Back and Forward in Chromium.
-- **Looking at a word:** whether it's well formed, whether two words differ only in capitals or the kind of apostrophe, which tile a typed word matches, and which words rhyme. The proofs take these answers on trust.
-
-| Rule | Proved | Also only tested |
+| Subject | This is proved | This is only tested |
 |-|-|-|
-| Counting skips letters that are out, and resumes just after the last one removed | A word counts the standing letters clockwise, from the top or from just after the last that fell. The last one counted falls, and none falls twice. The standing letters are listed in that order (ring.stet). A whole chant spells just what the counting rule says (puzzle.stet) | That a letter falls only once its word has been sung |
-| No word is in a chant twice, whether picked or typed | No edit puts a word in twice. Any other tile or well-formed word can be added, until a job is spelled or the letters run out. Removing, moving or rewriting a word keeps the others in order, and loses none, unless a job is then spelled partway (chant.stet, round.stet) | |
-| A typed word is taken, or refused with the reason | It's refused just when it's badly formed, is elsewhere in the chant, or would follow the chant's end. A word that's taken has 1 to 18 letters, and is either a matching tile or just what was typed, less the spaces round it. The letter that it's said to knock out follows the counting rule (word.stet, round.stet) | That a word that's in the tray uses its tile, and which reason is given |
-| A chant is over as soon as it spells a job | No word ever follows a job, and an edit cuts a chant short only at a job. A finished chant's goal is the job that it spelled (round.stet) | |
-| Choosing a job never changes an unfinished chant | It sets the goal, keeps the words, and has nothing counted again. It rubs out only a finished chant (round.stet) | |
-| The goal changes only when you choose a job or spell one | The goal starts as the circle's first job. No edit or counting changes it, unless the chant then spells a job (round.stet). Singing from the book counts as spelling one | That only the job cards and the fortune's button choose a job |
-| The remark gives the fewest words to take back | The game finds exactly how many of the chant's first letters match the goal (round.stet) | Turning that into a number of words, and naming other jobs that the letters begin |
-| Every counted letter gets one audible beat | Each letter of a word has one beat, in order, and an apostrophe has none. Each beat lands where the counting rule says, and only a word's last knocks a letter out (beats.stet). After an edit, the count starts again from the first changed word (round.stet). Each beat that's counted goes to the speaker exactly once, unless you skip or the sound is off (app.stet, game.stet, music.stet) | That the page keeps counting, and that the speaker makes a beat audible, as described below |
-| Each circle has a known chant for at least two different jobs | No circle can exist without them, since they're checked by the counting rule whenever one is made. The twelve are made during the build. The check refuses only too few jobs, a chant that isn't from the tray or doesn't spell its job, or a job that's the start of another (puzzle.stet) | That Make a circle finds one for the jobs that it accepts, and that every known chant rhymes |
-| The book never loses a job or a gold star | A chant that's written in the book is kept, unless that would cost its job a star. No other job's chant changes, in any circle (book.stet). A tray chant earns a star just when its last word rhymes with an earlier one (rhyme.stet) | That a win is written at once, and that no job's name has a slash, which the proof assumes |
-| Only a tray chant earns a tick or a star, and an own chant never replaces one | A win is your own chant just when one of its words isn't in the tray, and then it has no star (round.stet). Neither kind of chant ever replaces the other in the book (book.stet) | That ticks come from tray chants alone |
-| An unfinished chant is there when you come back | Given what was saved of it, the game restores all its words, its goal and how far it was counted, in any circle. Even a damaged save gives a chant that keeps the rules above (round.stet) | |
-| Listening never changes the saved words or goal | The functions that save them are reached only by editing the chant, choosing a job, or singing from the book (app.stet). Sing it, Skip and counting save nothing, other than by the function that saves how far the count has got (game.stet) | That this function leaves the words and the goal alone, and that nothing else edits the chant as a count goes on |
-| Rub out asks before it loses your own words | A chant has words to lose just when it hasn't spelled a job and has a word that isn't in the tray (round.stet) | That Rub out asks just then, and heeds the answer |
-| A hint goes on from the tray chant so far | The words that a hint considers next are exactly the unused tiles that would knock out the next letter (hint.stet) | Which one it picks, spotting a dead end, and that hints lead to the goal. After 5,000 tries the search gives up, and has you take a word back |
-| Hint sends you back only for a star that you lack, and says so | Unless a tray chant's hint is marked as for the star, it takes back no word that the search can go on from. It's marked so only when a rhyme was asked for (hint.stet) | That the search's answers are right, that a rhyme is asked for just when the job has a tick and no star, that the mark is used only when the rhyme costs more words, and what the hint says |
-| An own chant has no dead end, and its hint is the shortest length | An own chant is never called a dead end. The length that's found for a letter knocks it out, and no shorter one does (hint.stet) | That the letter is the goal's next and is still standing, and how many words to take back |
-| A link gives exactly the words that were sent | A winning chant is packed into a code of letters, digits, - and _. Unpacked in the same circle, it gives exactly the same words and job (link.stet). Words from a link are accepted just when they could have won in that circle (round.stet) | That the link has the right code and opens the same circle, and that a code that's cut short gives nothing |
-| A sent chant never changes the book | The step that records a win leaves the book as it was if the chant was sent (round.stet), and the book's function for writing a chant is called from nowhere else (app.stet). No edit changes a sent chant, and no edit or counting makes it yours (round.stet) | That the page changes the book in no other way, and never copies a sent chant's words into your own. Also that your goal and unfinished chant are kept |
+| Counting (ring, puzzle) | A chant spells just what rule.stet says, no letter falls twice, and the standing letters are listed in counting order. | A letter falls only once its word has been sung. |
+| Beats (beats, round, game, music, app) | Each letter has one beat, in the right order and place, and only a word's last knocks a letter out. An edit counts again from its first change. Each counted beat goes to the speaker once, unless it's skipped or muted. | The page keeps counting, and each beat is audible and on time. |
+| Circles (puzzle) | Known chants are checked whenever a circle is made. The check refuses only too few jobs, a wrong chant or a job that starts another. | Make a circle finds a circle for the jobs that it accepts, and every known chant rhymes. |
+| The goal (round) | It starts as the first job, and an edit or a count changes it only to a job that's spelled. A finished chant's goal is its job. Choosing one keeps an unfinished chant and its count. | Only the cards and the fortune's button choose a job. |
+| Edits (chant, round) | No word is repeated or follows a job, and any other tile or well-formed word can be added while there's room. An edit keeps the other words in order, and cuts them short only at a job. The game knows just which chants Rub out has to ask about. | Rub out asks just then, and heeds the answer. |
+| Typing (word, round) | A word is refused just when it's badly formed, is repeated or has no room. Otherwise it has 1 to 18 letters, and is a matching tile or what was typed. The letter that's foretold is right. | A tray's word uses its tile, and the right reason is given. |
+| The book (book, rhyme, round) | Writing a chant keeps it unless that costs a star, and touches no other job or kind of chant. A win is your own just when a word isn't in the tray, and has a star just when it's a tray chant that ends on a rhyme. | A win is written at once, and only tray chants give ticks. No job's name has a slash, which the proof assumes. |
+| Remarks and hints (round, hint) | The game finds how many letters match the goal, and exactly which tiles would knock out the next. A hint takes back no word that the search can go on from, unless a star was wanted and it's marked so. An own chant is never called a dead end, and the length that's found for a letter is the shortest. | The search is right, dead ends are spotted, and hints lead to the goal. The star is wanted and mentioned at the right times, and the wording and numbers are right. |
+| Saving (round, saving, game, counting, app) | What was saved gives back the words, the goal and the count, and even a damaged save gives a chant that keeps the rules. Only an edit, a choice of job or singing from the book reaches the functions that save words or a goal. Sing it, Skip and counting save nothing, other than by the function that saves the count. | That function leaves the words and the goal alone, and nothing edits the chant as it's counted. |
+| Sending (link, round, app) | A winning chant's code has only letters, digits, - and _, and gives the same words and job in the same circle. Words are accepted just when they could have won there. No edit or count changes a sent chant or makes it yours, and the one step that writes a win in the book leaves a sent chant out. | A link has the right code and circle, and a cut code gives nothing. Nothing else changes the book, a sent chant's words never become yours, and your goal and chant are kept. |
 
-A tile's number is its size in bytes, so tests check that every tile is plain letters. A proof says nothing about a call that panics, and the claims in app.stet, game.stet and music.stet also rest on Stet's experimental model of a page.
-
-layout.tests measures what a phone shows in each of the twelve circles, that no number touches a letter's ring, that the longest words fit, and that a fortune is in sight for both its sender and their friend. It does so in Chromium with the fonts at hand, and a phone's own may be wider. It can't raise a phone's keyboard. test/large-text.mjs looks for every control on each screen, at nine widths and five sizes of text. test/contrast.mjs checks that words, numbers, letters and icons have at least their usual contrast, in Chromium's light and dark high-contrast themes. The page has no font of its own, so an own word is in the device's handwriting font, or else in italics.
-
-The sound is tested at each stage on its way to the loudspeaker, though nobody has yet judged it by ear.
-
-- **The synthesizer's samples** are in tune, loud enough and unclipped (synth.tests).
-- **The page** sends each beat once and on time, and every way of starting a count wakes the speaker (music.tests, timing.tests). session.tests plays at random, and compares what's shown and sung with a plain model.
-- **A recording** of the built site's Web Audio has one chant's rhythm, to within 10 ms, and its tune, even when timers are late. After a long hold-up the missed beats come one at a time. Under random presses it never clips, and is silent while the sound is off. A fanfare gives way to the next sound (test/recording.mjs).
-- **Real Web Audio** gets every beat, one at a time, even if it's slow to wake, or the chant has come in a link. If the browser suspends the sound, as a phone does for a call, the count goes on in silence until a click or a key wakes it, and the missed beats aren't played (test/sound.mjs).
+The screens are only tested, in Chromium with the fonts at hand. A phone's fonts may be wider, and no test can raise its keyboard. The sound is tested to be in tune, loud enough and unclipped, from its samples to real Web Audio, but nobody has yet judged it by ear.
 
 ## The code
 
-It's all in site/src, where x.tests and x.css go with x.stet.
+The code is in site/src, where x.css and x.tests go with x.stet.
 
-| | |
+| Kind | Files |
 |-|-|
 | Only for proofs | rule, proofs/ring |
-| Rules, with no vars or views | ring, word, chant, rhyme, puzzle, beats, round, hint, book, link |
+| Rules, with no vars or views | ring, word, chant, rhyme, puzzle, beats, round, draft, hint, book, link |
 | Circles | circles, careers, inventor, homemade |
 | Sound | tune, synth, music, speaker |
-| State | game, progress, keys |
+| State | game, address, saving, progress, hinting, counting, keys |
 | Views | app, stage, skippers, chalk, jobs, coach, tray, slate, pencil, fortune, envelope, sending, hopscotch, tools, album, maker, help |
 
-A homemade circle's link holds only its jobs and a seed. So changing inventor.stet's fillers or its list of rhymes, or those rhymes' words in rhyme.stet, changes the circle that an old link opens, and a test in homemade.tests pins one such circle. A chant's link adds its words, as a JSON list in base64, and link.tests pins one of those. It stops working if its circle's letters or jobs are changed.
+game.stet holds the round, and makes every move. address.stet says what a link does, saving.stet says when something is saved, and progress.stet stores it. hinting.stet keeps the hint that hint.stet finds, and counting.stet runs the count's clock.
 
-The page uses Stet's look, icons, sortable, tabs, dialog, toasts, tooltips and shortcuts. It leaves out extra/undo, since Take back removes the chant's last word and needs no history. It leaves out the combobox too, since the field for a word takes any word and offers no list.
+These tests have no .stet file of their own.
+
+| File | What it does |
+|-|-|
+| two_tabs.tests | It plays in several tabs at once, by hand and at random. |
+| session.tests | It plays at random, and compares what's shown and sung with a plain model. |
+| rewriting.tests | It types over a chant's words. |
+| timing.tests | It checks when each beat is due, and that every way of starting a count wakes the speaker. |
+| layout.tests | It measures what a phone shows, and checks that no number touches a letter's ring, that the longest words fit, and that a fortune is in sight for its sender and their friend. |
+| player.tests, helpers.tests | They hold the shared helpers, for the page and for the rules. |
+| test/back.mjs | It goes Back and Forward in a real browser. |
+| test/uncopied.mjs | It copies links with a clipboard that refuses. |
+| test/large-text.mjs | It looks for every control at nine widths and five sizes of text. |
+| test/contrast.mjs | It checks that nothing loses contrast in a high-contrast theme. |
+| test/recording.mjs | It records a chant, and checks its tune and its rhythm to within 10 ms, even with late timers. Nothing may clip or sound while muted, missed beats come one at a time, and a fanfare gives way to the next sound. |
+| test/sound.mjs | It checks that real Web Audio gets every beat, even if it's slow to wake, and that a click or a key ends a suspension. |
+| test/support/browser.mjs | It holds the scripts' shared helpers. |
+
+Some changes would break old links. A homemade circle's link holds only its jobs and a seed, so its circle changes with inventor.stet's fillers and rhymes, and with those rhymes' words in rhyme.stet. A chant's link adds its words as a JSON list in base64, and stops working if its circle's letters or jobs change. homemade.tests and link.tests each pin one link, and progress.tests pins the stored form of a draft.
+
+The page uses Stet's look, icons, sortable, tabs, dialog, toasts, tooltips and shortcuts. It leaves out extra/undo, since Take back needs no history, and the combobox, since the field for a word offers no list.

@@ -1,5 +1,5 @@
 import test_tabs { css, open_tab, wait }
-import ./player { chant_of, pick, remark_of, stage_of, tile }
+import ./player { chant_of, goal_of, pick, remark_of, stage_of, tile }
 
 with test_tabs
 
@@ -19,6 +19,24 @@ test "each word knocks out a letter, and the count resumes after it" {
   expect remark_of(tab) == "PI… Now knock out L."
   pick(tab, "your cherry pie")
   expect remark_of(tab) == "You'll be a PILOT!"
+}
+
+test "README.md's example wins a first job as it's shown there" {
+  tab = open_tab("/")
+  expect goal_of(tab) == "PILOT"
+  for (word, counted, fallen) in [
+    ("magpie", "R L B T A P", "P"),
+    ("in", "E I", "PI"),
+    ("your", "K O R L", "PIL"),
+    ("cherry", "B T A E K O", "PILO"),
+    ("pie", "R B T", "PILOT"),
+  ] {
+    expect stage_of(tab).starts_with("In counting order: {counted} ")
+    pick(tab, word)
+    expect stage_of(tab).ends_with("Fallen: {fallen}.")
+  }
+
+  expect tab.texts(css(".fortune h2, .fortune .sticker")) == ["You'll be a PILOT!", "★"]
 }
 
 test "a word that's pressed twice is used once" {
